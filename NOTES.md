@@ -1,0 +1,20 @@
+# Notes
+
+## Open questions
+- **May the first page skip an unbeaten trip to show a more different, beaten one?** We say no. The
+  page takes whole layers while they fit, and variety only chooses within the layer that doesn't.
+  So if twenty unbeaten trips tie on all four counts, they can fill a page.
+- **Can a count be negative?** The spec only says "integer". We refuse one, since a signed departure
+  offset, or -1 for an unknown fare, would otherwise be ranked as the best there is.
+- **How does the service find a row's fare once the rows have moved?** The spec names no id column,
+  so the call returns the position that each row came from.
+
+## Rules that must always hold
+One trip *beats* another if it's at least as good on every count and better on one. Lower is better.
+
+1. A trip never appears ahead of one that beats it, on the first page or after it.
+2. Nothing in a layer beats another member, and no trip is in a later layer than it has to be.
+3. All columns move together, and no row is lost or duplicated.
+4. The first page always includes a cheapest trip.
+5. The first page is full if there are enough trips, and its choices are well spaced.
+6. A call that's refused leaves the columns as they were.
