@@ -1,0 +1,44 @@
+// Sorts trips into layers. Layer 0 has the trips that nothing beats, layer 1 has those that only
+// layer 0 beats, and so on.
+
+import ./trip { Trip }
+
+// A trip, with the position that it came from and the layer that it belongs to.
+pub data Row { trip: Trip, source: Int, layer: Int }
+
+// Returns a row for each trip, in order of layer. In a layer, the rows are in order of `sort_key`,
+// and equal trips keep the order that they came in.
+pub fn into_layers(trips: [Trip]) -> List<Row> {
+  var rows = List.filled_by(trips.size, source => Row { trip: trips[source], source, layer: 0 })
+  rows.sort_by(row => row.trip.sort_key())
+  assign_layers(edit rows)
+  rows.sort_by_int(row => row.layer)
+  rows
+}
+
+// The rows are in order of `sort_key`, so whatever beats a trip has its layer before that trip
+// does.
+fn assign_layers(edit rows: [Row]) {
+  var frontiers = List<Frontier>()
+  for at in 0..rows.size {
+    trip = rows[at].trip
+
+    // If a layer beats the trip then so does each one before it, which allows a binary search.
+    layer = frontiers.partition_point(frontier => frontier.beats(trip))
+    if layer == frontiers.size { frontiers.push(Frontier {}) }
+    frontiers[layer].add(trip)
+    rows[at].layer = layer
+  }
+}
+
+// Stands for a layer while it's being filled. No trip that's still to come is cheaper than a
+// member, so a member that another one covers beats nothing that the other doesn't, and is left
+// out. That keeps the list short, even for a layer of thousands.
+type Frontier { trips: List<Trip> = [] }
+
+fn Frontier.beats(self, trip: Trip) -> Bool { @trips.any(member => member.beats(trip)) }
+
+fn Frontier.add(edit self, trip: Trip) {
+  @trips.retain(member => not trip.covers(member))
+  @trips.push(trip)
+}

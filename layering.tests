@@ -1,0 +1,50 @@
+import random
+import ./model { Sample, peeled_layers, trip_of, trips_of }
+
+fn places(trips: [Trip]) -> List<(Int, Int)> {
+  into_layers(trips).map(row => (row.source, row.layer))
+}
+
+fn expect_plain_order(trips: [Trip]) {
+  layers = peeled_layers(trips)
+  var expected =
+    List.filled_by(trips.size, i => Row { trip: trips[i], source: i, layer: layers[i] })
+  expected.sort_by(row => (row.layer, model.counts(row.trip), row.source))
+  expect into_layers(trips) == expected
+}
+
+test "no trips make no layers" { expect into_layers([]).is_empty() }
+
+test "trade-offs share a layer, cheapest first" {
+  trips = [trip_of(300, 90, 0, 0), trip_of(400, 400, 2, 60), trip_of(100, 300, 1, 0)]
+  expect places(trips) == [(2, 0), (0, 0), (1, 1)]
+}
+
+test "being better on any one count is enough" {
+  better = each(trip_of(4, 5, 5, 5), trip_of(5, 4, 5, 5), trip_of(5, 5, 4, 5), trip_of(5, 5, 5, 4))
+  expect places([trip_of(5, 5, 5, 5), better]) == [(1, 0), (0, 1)]
+}
+
+test "equal trips share a layer, in the order that they came" {
+  twin = trip_of(5, 5, 5, 5)
+  expect places([twin, trip_of(1, 1, 1, 1), twin, twin]) == [(1, 0), (0, 1), (2, 1), (3, 1)]
+}
+
+test "a trip is still beaten after the one that beats it has left the frontier" {
+  trips = [trip_of(1, 9, 0, 0), trip_of(2, 5, 0, 0), trip_of(2, 9, 0, 0)]
+  expect places(trips) == [(0, 0), (1, 0), (2, 1)]
+}
+
+test "the layers are those that peeling finds" (samples: List<Sample>) {
+  expect_plain_order(trips_of(samples))
+}
+
+test "so are those of a few hundred trips" {
+  var rng = random.new(7)
+  limit = each(3, 12, 1000)
+  trips = List.filled_by(300, _ => {
+    trip_of(rng.below(limit), rng.below(limit), rng.below(4), rng.below(limit))
+  })
+
+  expect_plain_order(trips)
+}
