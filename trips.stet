@@ -1,1 +1,61 @@
 // Sorts a search's itineraries into layers of unbeaten trade-offs, and picks a varied first page.
+
+import ./layering
+import ./trip { Trip }
+
+// Says what's in each row, once the columns have been rearranged.
+pub data Arrangement {
+  // The position that each row had before the call.
+  sources: List<Int>,
+  // Each row's layer. Nothing beats a trip in layer 0.
+  layers: List<Int>,
+}
+
+// `negative_count` holds the first row that has one.
+pub type Problem = uneven_columns | negative_count(Int)
+
+// Rearranges the columns together, so that no trip is ahead of one that beats it. Lower is better
+// on every count. A call that fails changes nothing.
+export fn arrange(
+  edit prices: [Int],
+  edit durations: [Int],
+  edit stops: [Int],
+  edit departure_gaps: [Int],
+) -> Arrangement fails Problem {
+  rows = layering.into_layers(read_trips(prices, durations, stops, departure_gaps))
+
+  // This is made before the columns change, so that running out of memory leaves them alone too.
+  arrangement = Arrangement {
+    sources: rows.map(row => row.source),
+    layers: rows.map(row => row.layer),
+  }
+
+  for at, row in rows {
+    prices[at] = row.trip.price
+    durations[at] = row.trip.duration
+    stops[at] = row.trip.stops
+    departure_gaps[at] = row.trip.departure_gap
+  }
+
+  arrangement
+}
+
+fn read_trips(prices: [Int], durations: [Int], stops: [Int], departure_gaps: [Int]) -> List<Trip> {
+  size = prices.size
+  if durations.size != size or stops.size != size or departure_gaps.size != size {
+    fail Problem.uneven_columns
+  }
+
+  trips = List.filled_by(size, at => Trip {
+    price: prices[at],
+    duration: durations[at],
+    stops: stops[at],
+    departure_gap: departure_gaps[at],
+  })
+
+  if trips.find_where(trip => trip.has_negative_count()) is some(at) {
+    fail Problem.negative_count(at)
+  }
+
+  trips
+}
