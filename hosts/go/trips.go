@@ -1,0 +1,112 @@
+// Package trips rearranges itineraries in place into layers of unbeaten trade-offs, and picks a
+// varied first page.
+package trips
+
+// #cgo LDFLAGS: ${SRCDIR}/lib/libtrips.a
+// #include <stdlib.h>
+// #include "lib/trips.h"
+import "C"
+
+import (
+	_ "embed"
+	"errors"
+	"fmt"
+	"runtime"
+	"unsafe"
+)
+
+// Go's build cache doesn't look at an archive in LDFLAGS. Embedding it makes the cache notice each
+// new build of the library, and the linker drops this unused copy.
+//
+//go:embed lib/libtrips.a
+var _ string
+
+// Columns has a row for each itinerary. Lower is better in every column, and the units are the
+// caller's. The slices must be the same length, and must not overlap.
+type Columns struct {
+	Prices    []int64
+	Durations []int64
+	Stops     []int64
+	// DepartureGaps is how far each departure is from the preferred time, whether early or late.
+	DepartureGaps []int64
+}
+
+// Arrangement says what is in each row, once the columns have been rearranged.
+type Arrangement struct {
+	// Sources is the position that each row had before the call. Use it to find the row's fare.
+	Sources []int
+	// Layers is each row's layer. Nothing beats a trip in layer 0.
+	Layers []int
+}
+
+var (
+	// ErrUnevenColumns means that the columns are not all the same length.
+	ErrUnevenColumns = errors.New("trips: the columns differ in length")
+	// ErrStopped means that the library gave up on the call, as it does if columns overlap or
+	// memory runs out. It is wrapped in an error that gives the reason.
+	ErrStopped = errors.New("trips: the call was stopped")
+)
+
+// NegativeCountError names the first row that has a negative number in it.
+type NegativeCountError struct{ Row int }
+
+func (e NegativeCountError) Error() string {
+	return fmt.Sprintf("trips: row %d has a negative count", e.Row)
+}
+
+// Arrange reorders the columns together, in place, so that no trip is ahead of one that is at least
+// as good on every count and better on one. If it returns an error, the columns are unchanged.
+//
+// Any number of goroutines may call it at once, each with columns of its own.
+func Arrange(columns Columns) (Arrangement, error) {
+	// The reason that a call stopped is kept by the thread, so stay on one.
+	runtime.LockOSThread()
+	defer runtime.UnlockOSThread()
+
+	// The library keeps pointers to its heap, so that has to be in C's memory. Freeing the heap
+	// frees the result's lists too.
+	heap := (*C.trips_Heap)(C.calloc(1, C.sizeof_trips_Heap))
+	if heap == nil {
+		return Arrangement{}, fmt.Errorf("%w: out of memory", ErrStopped)
+	}
+	defer C.free(unsafe.Pointer(heap))
+	defer C.trips_free_heap(heap)
+
+	var result C.trips_ArrangementOrProblem
+	status := C.trips_try_arrange(heap, lend(columns.Prices), lend(columns.Durations),
+		lend(columns.Stops), lend(columns.DepartureGaps), &result)
+	if status != C.trips_RETURNED {
+		return Arrangement{}, fmt.Errorf("%w: %s", ErrStopped, C.GoString(C.trips_stopped()))
+	}
+
+	// cgo shows a C union as bytes, in the field anon0.
+	if result.kind == C.trips_ArrangementOrProblem_failed {
+		return Arrangement{}, toError((*C.trips_Problem)(unsafe.Pointer(&result.anon0)))
+	}
+
+	arranged := (*C.trips_Arrangement)(unsafe.Pointer(&result.anon0))
+	return Arrangement{Sources: toInts(arranged.sources), Layers: toInts(arranged.layers)}, nil
+}
+
+func lend(column []int64) C.trips_MutableIntSlice {
+	data := (*C.int64_t)(unsafe.SliceData(column))
+	return C.trips_MutableIntSlice{data: data, size: C.size_t(len(column))}
+}
+
+func toInts(list C.trips_IntList) []int {
+	ints := make([]int, list.size)
+	for i, n := range unsafe.Slice(list.data, list.size) {
+		ints[i] = int(n)
+	}
+	return ints
+}
+
+func toError(problem *C.trips_Problem) error {
+	switch problem.kind {
+	case C.trips_Problem_uneven_columns:
+		return ErrUnevenColumns
+	case C.trips_Problem_negative_count:
+		return NegativeCountError{Row: int(*(*C.int64_t)(unsafe.Pointer(&problem.anon0)))}
+	}
+	panic(fmt.Sprintf("trips: the library has a problem of unknown kind %d", problem.kind))
+}

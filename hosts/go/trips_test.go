@@ -1,0 +1,168 @@
+package trips
+
+import (
+	"errors"
+	"fmt"
+	"math/rand"
+	"reflect"
+	"slices"
+	"sync"
+	"testing"
+)
+
+type row = [4]int64
+
+func columnsOf(rows ...row) Columns {
+	var c Columns
+	for _, r := range rows {
+		c.Prices = append(c.Prices, r[0])
+		c.Durations = append(c.Durations, r[1])
+		c.Stops = append(c.Stops, r[2])
+		c.DepartureGaps = append(c.DepartureGaps, r[3])
+	}
+	return c
+}
+
+func rowsOf(size int, at func(i int64) row) []row {
+	rows := make([]row, size)
+	for i := range rows {
+		rows[i] = at(int64(i))
+	}
+	return rows
+}
+
+// search makes up itineraries in which each stop saves money and costs time.
+func search(size int, seed int64) []row {
+	rng := rand.New(rand.NewSource(seed))
+	return rowsOf(size, func(int64) row {
+		stops := rng.Int63n(4)
+		price := 60_000 - 12_000*stops + rng.Int63n(90_000)
+		return row{price, 420 + 90*stops + rng.Int63n(40+300*stops), stops, 5 * rng.Int63n(144)}
+	})
+}
+
+func beats(a, b row) bool {
+	return a[0] <= b[0] && a[1] <= b[1] && a[2] <= b[2] && a[3] <= b[3] && a != b
+}
+
+// brokenRule arranges the rows, and checks the outcome by comparing every pair.
+func brokenRule(before []row) error {
+	columns := columnsOf(before...)
+	got, err := Arrange(columns)
+	if err != nil {
+		return err
+	}
+	if len(got.Sources) != len(before) || len(got.Layers) != len(before) {
+		return errors.New("the number of rows changed")
+	}
+
+	after := rowsOf(len(before), func(i int64) row { return before[got.Sources[i]] })
+	if !reflect.DeepEqual(columns, columnsOf(after...)) {
+		return errors.New("the columns didn't move together")
+	}
+	if !slices.IsSorted(got.Layers) {
+		return errors.New("the layers are out of order")
+	}
+
+	seen := make([]bool, len(before))
+	for i, trip := range after {
+		if seen[got.Sources[i]] {
+			return fmt.Errorf("row %d is a duplicate", i)
+		}
+		seen[got.Sources[i]] = true
+
+		layer := 0
+		for j, other := range after {
+			if beats(other, trip) {
+				if j > i {
+					return fmt.Errorf("row %d is ahead of row %d, which beats it", i, j)
+				}
+				layer = max(layer, got.Layers[j]+1)
+			}
+		}
+		if got.Layers[i] != layer {
+			return fmt.Errorf("row %d is in layer %d, not %d", i, got.Layers[i], layer)
+		}
+	}
+	return nil
+}
+
+func TestColumnsMoveInPlace(t *testing.T) {
+	beaten, fast, cheap := row{400, 410, 2, 60}, row{300, 90, 0, 20}, row{100, 310, 1, 30}
+	columns := columnsOf(beaten, fast, cheap)
+	got, err := Arrange(columns)
+	want := Arrangement{Sources: []int{2, 1, 0}, Layers: []int{0, 0, 1}}
+	if err != nil || !reflect.DeepEqual(got, want) {
+		t.Errorf("got %v, %v", got, err)
+	}
+	if !reflect.DeepEqual(columns, columnsOf(cheap, fast, beaten)) {
+		t.Errorf("the columns are %v", columns)
+	}
+}
+
+func TestColumnsMayBeNeighborsInOneArray(t *testing.T) {
+	all := []int64{2, 1, 4, 3, 6, 5, 8, 7, 99}
+	_, err := Arrange(Columns{all[0:2], all[2:4], all[4:6], all[6:8]})
+	if err != nil || !slices.Equal(all, []int64{1, 2, 3, 4, 5, 6, 7, 8, 99}) {
+		t.Errorf("got %v, %v", all, err)
+	}
+}
+
+func TestNoTrips(t *testing.T) {
+	for _, none := range [][]int64{nil, {}} {
+		got, err := Arrange(Columns{none, none, none, none})
+		if err != nil || len(got.Sources) != 0 || len(got.Layers) != 0 {
+			t.Errorf("got %v, %v", got, err)
+		}
+	}
+}
+
+func TestRefusalsChangeNothing(t *testing.T) {
+	two := func() []int64 { return []int64{2, 1} }
+	shared := two()
+	for _, c := range []struct {
+		columns Columns
+		want    error
+	}{
+		{Columns{two(), two(), nil, two()}, ErrUnevenColumns},
+		{Columns{two(), two(), two(), []int64{2, -30}}, NegativeCountError{Row: 1}},
+		{Columns{two(), two(), shared, shared}, ErrStopped},
+	} {
+		before := fmt.Sprint(c.columns)
+		if _, err := Arrange(c.columns); !errors.Is(err, c.want) {
+			t.Errorf("got %v, want %v", err, c.want)
+		}
+		if after := fmt.Sprint(c.columns); after != before {
+			t.Errorf("%s became %s", before, after)
+		}
+	}
+}
+
+func TestThousandsOfTrips(t *testing.T) {
+	if err := brokenRule(search(10_000, 1)); err != nil {
+		t.Error(err)
+	}
+}
+
+func TestManyGoroutinesAtOnce(t *testing.T) {
+	var group sync.WaitGroup
+	for worker := range int64(16) {
+		group.Add(1)
+		go func() {
+			defer group.Done()
+			for round := range int64(20) {
+				if err := brokenRule(search(300, 100*worker+round)); err != nil {
+					t.Error(err)
+				}
+
+				// A stopped call must not disturb this thread's next call, or another thread's.
+				shared := []int64{2, 1}
+				_, err := Arrange(Columns{shared, shared, shared, shared})
+				if !errors.Is(err, ErrStopped) {
+					t.Errorf("got %v", err)
+				}
+			}
+		}()
+	}
+	group.Wait()
+}
