@@ -32,3 +32,31 @@ pub fn peeled_layers(trips: [Trip]) -> List<Int> {
 
   layers
 }
+
+// Adds up two trips' differences, each as a share of that count's range in `pool`. The answer is
+// multiplied by all four ranges, which makes it exact.
+pub fn exact_distance(a: Trip, b: Trip, pool: [Trip]) -> Int {
+  ranges = [0, 1, 2, 3].map(k => {
+    column = pool.map(trip => counts(trip)[k]).sorted()
+    max(1, column[column.size - 1] - column[0])
+  })
+
+  whole = ranges[0] * ranges[1] * ranges[2] * ranges[3]
+  [0, 1, 2, 3].sum(k => (counts(a)[k] - counts(b)[k]).abs() * (whole / ranges[k]))
+}
+
+// True if no trip that's left out is farther from the page than a choice is from the rest of it.
+// The page's first `given` trips weren't choices.
+pub fn is_well_spaced(page: [Trip], given: Int, left_out: [Trip]) -> Bool {
+  pool = page.list() + left_out.list()
+  for at in given..page.size {
+    for other in 0..at {
+      apart = exact_distance(page[at], page[other], pool)
+      if left_out.any(trip => page.all(shown => exact_distance(trip, shown, pool) > apart)) {
+        return false
+      }
+    }
+  }
+
+  true
+}

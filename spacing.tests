@@ -1,0 +1,65 @@
+import ./model { Sample, is_well_spaced, trip_of, trips_of }
+
+fn picks(trips: [Trip], given: Int, wanted: Int) -> List<Int> {
+  is_picked = pick(trips, given, wanted)
+  List.filled_by(trips.size, at => at).filter(at => is_picked[at])
+}
+
+test "picks along a line go to the far end, and then halve the gaps" {
+  line = List.filled_by(9, at => trip_of(100 + at, 100 - at, 0, 0))
+  expect picks(line, 1, 1) == [0]
+  expect picks(line, 1, 2) == [0, 8]
+  expect picks(line, 1, 3) == [0, 4, 8]
+  expect picks(line, 1, 5) == [0, 2, 4, 6, 8]
+}
+
+test "the earlier trip wins a tie" {
+  line = List.filled_by(5, at => trip_of(100 + at, 100 - at, 0, 0))
+  expect picks(line, 1, 4) == [0, 1, 2, 4]
+}
+
+test "every count makes a difference" {
+  odd = each(trip_of(6, 5, 5, 5), trip_of(5, 6, 5, 5), trip_of(5, 5, 6, 5), trip_of(5, 5, 5, 6))
+  expect picks([trip_of(5, 5, 5, 5), trip_of(5, 5, 5, 5), odd], 1, 2) == [0, 2]
+}
+
+test "cents don't outweigh stops" {
+  trips = [trip_of(10_000, 60, 2, 0), trip_of(60_000, 60, 0, 0), trip_of(90_000, 60, 2, 0)]
+  expect picks(trips, 1, 2) == [0, 1]
+}
+
+test "a pick keeps away from every trip that's given" {
+  trips = [0, 10, 9, 4].map(price => trip_of(price, 0, 0, 0))
+  expect picks(trips, 2, 3) == [0, 1, 3]
+}
+
+test "equal trips fill the page when there's nothing else" {
+  expect picks(List.filled(4, trip_of(5, 5, 5, 5)), 1, 3) == [0, 1, 2]
+}
+
+test "the largest counts don't overflow" {
+  most = Int.max_value()
+  trips = [0, 1, most / 2, most].map(count => trip_of(count, count, count, count))
+  expect picks(trips, 1, 3) == [0, 2, 3]
+}
+
+test "the picks are as many as were wanted, and well spaced" (
+  first: Sample,
+  rest: List<Sample>,
+  a: u8,
+  b: u8,
+) {
+  trips = trips_of([first]) + trips_of(rest)
+  wanted = 1 + Int(a) % trips.size
+  given = 1 + Int(b) % wanted
+  picked = picks(trips, given, wanted)
+  expect picked.size == wanted and picked[given - 1] == given - 1
+
+  left_out = List.filled_by(trips.size, at => at).filter(at => not picked.has(at))
+  expect is_well_spaced(picked.map(at => trips[at]), given, left_out.map(at => trips[at]))
+}
+
+test "the test of spacing refuses a crowded page" {
+  line = [0, 1, 9].map(price => trip_of(price, 0, 0, 0))
+  expect not is_well_spaced(line[..2], 1, line[2..])
+}
