@@ -1,5 +1,6 @@
 // Sorts a search's itineraries into layers of unbeaten trade-offs, and picks a varied first page.
 
+import ./first_page
 import ./layering
 import ./trip { Trip }
 
@@ -9,25 +10,32 @@ pub data Arrangement {
   sources: List<Int>,
   // Each row's layer. Nothing beats a trip in layer 0.
   layers: List<Int>,
+  // How many of the leading rows make the first page.
+  shown: Int,
 }
 
 // `negative_count` holds the first row that has one.
-pub type Problem = uneven_columns | negative_count(Int)
+pub type Problem = no_room_on_page | uneven_columns | negative_count(Int)
 
-// Rearranges the columns together, so that no trip is ahead of one that beats it. Lower is better
-// on every count. A call that fails changes nothing.
+// Rearranges the columns together, so that no trip is ahead of one that beats it, and the first
+// `page_size` rows are a varied page that begins with a cheapest trip. Lower is better on every
+// count. A call that fails changes nothing.
 export fn arrange(
   edit prices: [Int],
   edit durations: [Int],
   edit stops: [Int],
   edit departure_gaps: [Int],
+  page_size: Int,
 ) -> Arrangement fails Problem {
-  rows = layering.into_layers(read_trips(prices, durations, stops, departure_gaps))
+  if page_size < 1 { fail :no_room_on_page }
+  var rows = layering.into_layers(read_trips(prices, durations, stops, departure_gaps))
+  first_page.bring_forward(edit rows, page_size)
 
   // This is made before the columns change, so that running out of memory leaves them alone too.
   arrangement = Arrangement {
     sources: rows.map(row => row.source),
     layers: rows.map(row => row.layer),
+    shown: min(page_size, rows.size),
   }
 
   for at, row in rows {

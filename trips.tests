@@ -1,4 +1,4 @@
-import ./model { Sample, peeled_layers, plainly_beats, trip_of, trips_of }
+import ./model { Sample, is_well_spaced, peeled_layers, plainly_beats, trip_of, trips_of }
 
 type Columns { prices: List<Int>, durations: List<Int>, stops: List<Int>, gaps: List<Int> }
 
@@ -11,13 +11,16 @@ fn Columns.of(trips: [Trip]) -> Columns {
   }
 }
 
-fn Columns.arranged(edit self) -> Arrangement {
-  arrange(edit @prices, edit @durations, edit @stops, edit @gaps)
+fn Columns.arranged(edit self, page_size: Int = 2) -> Arrangement {
+  arrange(edit @prices, edit @durations, edit @stops, edit @gaps, page_size)
 }
 
-fn expect_every_rule(before: [Trip]) {
+type PageSize = Int where 1 <= it <= 12
+
+// Checks all but the spacing, and returns the trips in their new order.
+fn expect_rules(before: [Trip], page_size: PageSize) -> List<Trip> {
   var columns = Columns.of(before)
-  arrangement = columns.arranged()
+  arrangement = columns.arranged(page_size)
   after = arrangement.sources.map(source => before[source])
   expect arrangement.sources.sorted() == List.filled_by(before.size, i => i)
   expect columns == Columns.of(after)
@@ -26,6 +29,10 @@ fn expect_every_rule(before: [Trip]) {
   for at, trip in after {
     expect not after[at..].any(later => plainly_beats(later, trip))
   }
+
+  expect arrangement.shown == min(page_size, before.size)
+  expect after[..arrangement.shown].map(trip => trip.price).min() == columns.prices.min()
+  after
 }
 
 test "the columns move together" {
@@ -36,14 +43,21 @@ test "the columns move together" {
     gaps: [60, 20, 30],
   }
 
-  expect columns.arranged() == Arrangement { sources: [2, 1, 0], layers: [0, 0, 1] }
+  expect columns.arranged() == Arrangement { sources: [2, 1, 0], layers: [0, 0, 1], shown: 2 }
   expect columns.prices == [100, 300, 400] and columns.durations == [310, 90, 410]
   expect columns.stops == [1, 0, 2] and columns.gaps == [30, 20, 60]
 }
 
 test "a search that found nothing isn't an error" {
   var columns = Columns.of([])
-  expect columns.arranged() == Arrangement { sources: [], layers: [] }
+  expect columns.arranged() == Arrangement { sources: [], layers: [], shown: 0 }
+}
+
+test "a page with no room for the cheapest trip is refused, and nothing moves" {
+  var columns = Columns.of([trip_of(2, 2, 2, 2), trip_of(1, 1, 1, 1)])
+  before = columns
+  expect columns.arranged(each(0, -1, Int.min_value())) fails :no_room_on_page
+  expect columns == before
 }
 
 test "a column of another length is refused, and nothing moves" {
@@ -69,12 +83,29 @@ test "a negative count is refused by its row, and nothing moves" {
   expect columns == before
 }
 
-test "every rule holds of trips that often tie" (samples: List<Sample>) {
-  expect_every_rule(trips_of(samples))
+test "every rule holds of trips that often tie" (samples: List<Sample>, page_size: PageSize) {
+  after = expect_rules(trips_of(samples), page_size)
+  if after.size <= page_size { return }
+
+  layers = peeled_layers(after)
+  start = layers.count(layer => layer < layers[page_size])
+  end = layers.count(layer => layer <= layers[page_size])
+  expect is_well_spaced(after[..page_size], start, after[page_size..end])
+}
+
+test "the order that trips come in doesn't change the columns" (
+  samples: List<Sample>,
+  page_size: PageSize,
+) {
+  trips = trips_of(samples)
+  expect expect_rules(trips, page_size) == expect_rules(trips.reversed(), page_size)
 }
 
 type Count = Int where 0 <= it
 
-test "every rule holds of counts of any size" (samples: List<(Count, Count, Count, Count)>) {
-  expect_every_rule(samples.map(s => trip_of(s.0, s.1, s.2, s.3)))
+test "the rules hold of counts of any size" (
+  samples: List<(Count, Count, Count, Count)>,
+  page_size: PageSize,
+) {
+  _ = expect_rules(samples.map(s => trip_of(s.0, s.1, s.2, s.3)), page_size)
 }

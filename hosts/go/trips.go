@@ -37,9 +37,14 @@ type Arrangement struct {
 	Sources []int
 	// Layers is each row's layer. Nothing beats a trip in layer 0.
 	Layers []int
+	// Shown is how many of the leading rows make the first page. It is the page size, unless there
+	// are fewer rows than that.
+	Shown int
 }
 
 var (
+	// ErrNoRoomOnPage means that the page size is less than 1.
+	ErrNoRoomOnPage = errors.New("trips: the page size must be at least 1")
 	// ErrUnevenColumns means that the columns are not all the same length.
 	ErrUnevenColumns = errors.New("trips: the columns differ in length")
 	// ErrStopped means that the library gave up on the call, as it does if columns overlap or
@@ -55,10 +60,11 @@ func (e NegativeCountError) Error() string {
 }
 
 // Arrange reorders the columns together, in place, so that no trip is ahead of one that is at least
-// as good on every count and better on one. If it returns an error, the columns are unchanged.
+// as good on every count and better on one. The first pageSize rows are then a varied page, which
+// begins with a cheapest trip. If it returns an error, the columns are unchanged.
 //
 // Any number of goroutines may call it at once, each with columns of its own.
-func Arrange(columns Columns) (Arrangement, error) {
+func Arrange(columns Columns, pageSize int) (Arrangement, error) {
 	// The reason that a call stopped is kept by the thread, so stay on one.
 	runtime.LockOSThread()
 	defer runtime.UnlockOSThread()
@@ -74,7 +80,7 @@ func Arrange(columns Columns) (Arrangement, error) {
 
 	var result C.trips_ArrangementOrProblem
 	status := C.trips_try_arrange(heap, lend(columns.Prices), lend(columns.Durations),
-		lend(columns.Stops), lend(columns.DepartureGaps), &result)
+		lend(columns.Stops), lend(columns.DepartureGaps), C.int64_t(pageSize), &result)
 	if status != C.trips_RETURNED {
 		return Arrangement{}, fmt.Errorf("%w: %s", ErrStopped, C.GoString(C.trips_stopped()))
 	}
@@ -85,7 +91,11 @@ func Arrange(columns Columns) (Arrangement, error) {
 	}
 
 	arranged := (*C.trips_Arrangement)(unsafe.Pointer(&result.anon0))
-	return Arrangement{Sources: toInts(arranged.sources), Layers: toInts(arranged.layers)}, nil
+	return Arrangement{
+		Sources: toInts(arranged.sources),
+		Layers:  toInts(arranged.layers),
+		Shown:   int(arranged.shown),
+	}, nil
 }
 
 func lend(column []int64) C.trips_MutableIntSlice {
@@ -103,6 +113,8 @@ func toInts(list C.trips_IntList) []int {
 
 func toError(problem *C.trips_Problem) error {
 	switch problem.kind {
+	case C.trips_Problem_no_room_on_page:
+		return ErrNoRoomOnPage
 	case C.trips_Problem_uneven_columns:
 		return ErrUnevenColumns
 	case C.trips_Problem_negative_count:

@@ -46,9 +46,9 @@ func beats(a, b row) bool {
 }
 
 // brokenRule arranges the rows, and checks the outcome by comparing every pair.
-func brokenRule(before []row) error {
+func brokenRule(before []row, pageSize int) error {
 	columns := columnsOf(before...)
-	got, err := Arrange(columns)
+	got, err := Arrange(columns, pageSize)
 	if err != nil {
 		return err
 	}
@@ -62,6 +62,12 @@ func brokenRule(before []row) error {
 	}
 	if !slices.IsSorted(got.Layers) {
 		return errors.New("the layers are out of order")
+	}
+	if got.Shown != min(pageSize, len(before)) {
+		return fmt.Errorf("the page has %d rows", got.Shown)
+	}
+	if slices.Min(columns.Prices[:got.Shown]) != slices.Min(columns.Prices) {
+		return errors.New("the page lacks a cheapest trip")
 	}
 
 	seen := make([]bool, len(before))
@@ -90,8 +96,8 @@ func brokenRule(before []row) error {
 func TestColumnsMoveInPlace(t *testing.T) {
 	beaten, fast, cheap := row{400, 410, 2, 60}, row{300, 90, 0, 20}, row{100, 310, 1, 30}
 	columns := columnsOf(beaten, fast, cheap)
-	got, err := Arrange(columns)
-	want := Arrangement{Sources: []int{2, 1, 0}, Layers: []int{0, 0, 1}}
+	got, err := Arrange(columns, 2)
+	want := Arrangement{Sources: []int{2, 1, 0}, Layers: []int{0, 0, 1}, Shown: 2}
 	if err != nil || !reflect.DeepEqual(got, want) {
 		t.Errorf("got %v, %v", got, err)
 	}
@@ -100,9 +106,17 @@ func TestColumnsMoveInPlace(t *testing.T) {
 	}
 }
 
+func TestThePageIsSpreadOut(t *testing.T) {
+	columns := columnsOf(rowsOf(9, func(i int64) row { return row{108 - i, 100 + i, 0, 0} })...)
+	got, err := Arrange(columns, 3)
+	if page := columns.Prices[:got.Shown]; err != nil || !slices.Equal(page, []int64{100, 104, 108}) {
+		t.Errorf("got %v, %v", page, err)
+	}
+}
+
 func TestColumnsMayBeNeighborsInOneArray(t *testing.T) {
 	all := []int64{2, 1, 4, 3, 6, 5, 8, 7, 99}
-	_, err := Arrange(Columns{all[0:2], all[2:4], all[4:6], all[6:8]})
+	_, err := Arrange(Columns{all[0:2], all[2:4], all[4:6], all[6:8]}, 2)
 	if err != nil || !slices.Equal(all, []int64{1, 2, 3, 4, 5, 6, 7, 8, 99}) {
 		t.Errorf("got %v, %v", all, err)
 	}
@@ -110,8 +124,8 @@ func TestColumnsMayBeNeighborsInOneArray(t *testing.T) {
 
 func TestNoTrips(t *testing.T) {
 	for _, none := range [][]int64{nil, {}} {
-		got, err := Arrange(Columns{none, none, none, none})
-		if err != nil || len(got.Sources) != 0 || len(got.Layers) != 0 {
+		got, err := Arrange(Columns{none, none, none, none}, 2)
+		if err != nil || len(got.Sources) != 0 || len(got.Layers) != 0 || got.Shown != 0 {
 			t.Errorf("got %v, %v", got, err)
 		}
 	}
@@ -121,15 +135,17 @@ func TestRefusalsChangeNothing(t *testing.T) {
 	two := func() []int64 { return []int64{2, 1} }
 	shared := two()
 	for _, c := range []struct {
-		columns Columns
-		want    error
+		columns  Columns
+		pageSize int
+		want     error
 	}{
-		{Columns{two(), two(), nil, two()}, ErrUnevenColumns},
-		{Columns{two(), two(), two(), []int64{2, -30}}, NegativeCountError{Row: 1}},
-		{Columns{two(), two(), shared, shared}, ErrStopped},
+		{Columns{two(), two(), two(), two()}, 0, ErrNoRoomOnPage},
+		{Columns{two(), two(), nil, two()}, 2, ErrUnevenColumns},
+		{Columns{two(), two(), two(), []int64{2, -30}}, 2, NegativeCountError{Row: 1}},
+		{Columns{two(), two(), shared, shared}, 2, ErrStopped},
 	} {
 		before := fmt.Sprint(c.columns)
-		if _, err := Arrange(c.columns); !errors.Is(err, c.want) {
+		if _, err := Arrange(c.columns, c.pageSize); !errors.Is(err, c.want) {
 			t.Errorf("got %v, want %v", err, c.want)
 		}
 		if after := fmt.Sprint(c.columns); after != before {
@@ -139,7 +155,7 @@ func TestRefusalsChangeNothing(t *testing.T) {
 }
 
 func TestThousandsOfTrips(t *testing.T) {
-	if err := brokenRule(search(10_000, 1)); err != nil {
+	if err := brokenRule(search(10_000, 1), 20); err != nil {
 		t.Error(err)
 	}
 }
@@ -151,13 +167,13 @@ func TestManyGoroutinesAtOnce(t *testing.T) {
 		go func() {
 			defer group.Done()
 			for round := range int64(20) {
-				if err := brokenRule(search(300, 100*worker+round)); err != nil {
+				if err := brokenRule(search(300, 100*worker+round), 1+3*int(round)); err != nil {
 					t.Error(err)
 				}
 
 				// A stopped call must not disturb this thread's next call, or another thread's.
 				shared := []int64{2, 1}
-				_, err := Arrange(Columns{shared, shared, shared, shared})
+				_, err := Arrange(Columns{shared, shared, shared, shared}, 2)
 				if !errors.Is(err, ErrStopped) {
 					t.Errorf("got %v", err)
 				}
