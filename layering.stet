@@ -1,6 +1,7 @@
 // Sorts trips into layers. Layer 0 has the trips that nothing beats, layer 1 has those that only
 // layer 0 beats, and so on.
 
+import ./frontier { Frontier }
 import ./trip { Trip }
 
 // A trip, with the position that it came from and the layer that it belongs to.
@@ -22,23 +23,16 @@ fn assign_layers(edit rows: [Row]) {
   var frontiers = List<Frontier>()
   for at in 0..rows.size {
     trip = rows[at].trip
+    if at > 0 and rows[at - 1].trip == trip {
+      rows[at].layer = rows[at - 1].layer
+      continue
+    }
 
-    // If a layer beats the trip then so does each one before it, which allows a binary search.
-    layer = frontiers.partition_point(frontier => frontier.beats(trip))
-    if layer == frontiers.size { frontiers.push(Frontier {}) }
+    // Each earlier trip is different and no dearer, so one that covers this trip beats it. If a
+    // layer beats it then so does each layer before, which allows a binary search.
+    layer = frontiers.partition_point(each => each.covers(trip))
+    if layer == frontiers.size { frontiers.push(Frontier.new()) }
     frontiers[layer].add(trip)
     rows[at].layer = layer
   }
-}
-
-// Stands for a layer while it's being filled. No trip that's still to come is cheaper than a
-// member, so a member that another one covers beats nothing that the other doesn't, and is left
-// out. That keeps the list short, even for a layer of thousands.
-type Frontier { trips: List<Trip> = [] }
-
-fn Frontier.beats(self, trip: Trip) -> Bool { @trips.any(member => member.beats(trip)) }
-
-fn Frontier.add(edit self, trip: Trip) {
-  @trips.retain(member => not trip.covers(member))
-  @trips.push(trip)
 }

@@ -30,7 +30,7 @@ test "equal trips share a layer, in the order that they came" {
   expect places([twin, trip_of(1, 1, 1, 1), twin, twin]) == [(1, 0), (0, 1), (2, 1), (3, 1)]
 }
 
-test "a trip is still beaten after the one that beats it has left the frontier" {
+test "a trip is still beaten after the one that beats it is covered by a dearer one" {
   trips = [trip_of(1, 9, 0, 0), trip_of(2, 5, 0, 0), trip_of(2, 9, 0, 0)]
   expect places(trips) == [(0, 0), (1, 0), (2, 1)]
 }

@@ -3,17 +3,6 @@
 // Lower is better on every count.
 pub data Trip { price: Int, duration: Int, stops: Int, departure_gap: Int }
 
-// True if this trip is at least as good on every count, and better on one.
-pub fn Trip.beats(self, other: Trip) -> Bool {
-  @covers(other) and @price <= other.price and self != other
-}
-
-// True if this trip is at least as good on every count apart from price.
-pub fn Trip.covers(self, other: Trip) -> Bool {
-  // Each comparison is hard to predict, so `&` takes one branch for all three.
-  (@duration <= other.duration) & (@stops <= other.stops) & (@departure_gap <= other.departure_gap)
-}
-
 // Sorts the cheapest first. A trip's key is less than the key of any trip that it beats.
 pub fn Trip.sort_key(self) -> (Int, Int, Int, Int) { (@price, @duration, @stops, @departure_gap) }
 

@@ -23,11 +23,25 @@ var shapes = []struct {
 	{"duration-against-gap", func(size int) []row {
 		return rowsOf(size, func(i int64) row { return row{i, i, 0, int64(size) - i} })
 	}},
+	// No real search has so many different numbers of stops. This takes quadratic time.
+	{"duration-against-stops", func(size int) []row {
+		return rowsOf(size, func(i int64) row { return row{i, i, int64(size) - i, 0} })
+	}},
+}
+
+func TestThousandsOfTripsOfEachShape(t *testing.T) {
+	for _, shape := range shapes {
+		for _, pageSize := range []int{20, 4999} {
+			if err := brokenRule(shape.rows(5000), pageSize); err != nil {
+				t.Errorf("%s, with a page of %d: %v", shape.name, pageSize, err)
+			}
+		}
+	}
 }
 
 func BenchmarkArrange(b *testing.B) {
 	for _, shape := range shapes {
-		for _, size := range []int{1000, 10_000, 100_000} {
+		for _, size := range []int{1000, 10_000} {
 			b.Run(fmt.Sprintf("%s/%d", shape.name, size), func(b *testing.B) {
 				rows := shape.rows(size)
 				for range b.N {

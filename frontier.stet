@@ -1,0 +1,44 @@
+// Remembers a layer's trips, just well enough to say whether any of them covers another trip.
+
+import ./trip { Trip }
+
+// Trips have few different numbers of stops, so there's a staircase for each.
+pub type Frontier { staircases: List<Staircase> }
+
+pub fn Frontier.new() -> Frontier { Frontier { staircases: [] } }
+
+// True if some trip that was added covers this one.
+pub fn Frontier.covers(self, trip: Trip) -> Bool {
+  @staircases.any(stairs => stairs.stops <= trip.stops and stairs.covers(step_of(trip)))
+}
+
+// The frontier must not cover the trip already.
+pub fn Frontier.add(edit self, trip: Trip) {
+  match @staircases.find_where(stairs => stairs.stops == trip.stops) {
+    some(at) => @staircases[at].add(step_of(trip))
+    none => @staircases.push(Staircase { stops: trip.stops, steps: [step_of(trip)] })
+  }
+}
+
+type Step { duration: Int, departure_gap: Int }
+
+fn step_of(trip: Trip) -> Step {
+  Step { duration: trip.duration, departure_gap: trip.departure_gap }
+}
+
+// A step that another one covers is left out, so along the list durations rise and gaps fall.
+type Staircase { stops: Int, steps: List<Step> }
+
+fn Staircase.covers(self, step: Step) -> Bool {
+  // Of the steps that are quick enough, the last has the smallest gap.
+  quick_enough = @steps.partition_point(each => each.duration <= step.duration)
+  quick_enough > 0 and @steps[quick_enough - 1].departure_gap <= step.departure_gap
+}
+
+fn Staircase.add(edit self, step: Step) {
+  // The new step replaces those that it covers, which lie together.
+  from = @steps.partition_point(each => each.duration < step.duration)
+  to = @steps.partition_point(each => each.departure_gap >= step.departure_gap)
+  @steps.remove_range(from, to)
+  @steps.insert(from, step)
+}
