@@ -5,15 +5,30 @@ import ./trip { Trip }
 // Trips have few different numbers of stops, so there's a staircase for each.
 pub type Frontier { staircases: List<Staircase> }
 
-pub fn Frontier.new() -> Frontier { Frontier { staircases: [] } }
+// What `covers` finds, said without the search.
+pub spec fn Frontier.reaches(self, trip: Trip) -> Bool {
+  any stairs in @staircases { stairs.stops <= trip.stops and stairs.reaches(step_of(trip)) }
+}
+
+pub fn Frontier.new() -> Frontier {
+  claim every trip: Trip { not result.reaches(trip) }
+
+  Frontier { staircases: [] }
+}
 
 // True if some trip that was added covers this one.
 pub fn Frontier.covers(self, trip: Trip) -> Bool {
+  claim result == @reaches(trip)
+
   @staircases.any(stairs => stairs.stops <= trip.stops and stairs.covers(step_of(trip)))
 }
 
-// The frontier must not cover the trip already.
 pub fn Frontier.add(edit self, trip: Trip) {
+  proved require not @reaches(trip)
+  claim every other: Trip {
+    @reaches(other) == ((old self).reaches(other) or trip.covers(other))
+  }
+
   match @staircases.find_where(stairs => stairs.stops == trip.stops) {
     some(at) => @staircases[at].add(step_of(trip))
     none => @staircases.push(Staircase { stops: trip.stops, steps: [step_of(trip)] })
@@ -26,16 +41,37 @@ fn step_of(trip: Trip) -> Step {
   Step { duration: trip.duration, departure_gap: trip.departure_gap }
 }
 
+spec fn Step.covers(self, other: Step) -> Bool {
+  @duration <= other.duration and @departure_gap <= other.departure_gap
+}
+
 // A step that another one covers is left out, so along the list durations rise and gaps fall.
 type Staircase { stops: Int, steps: List<Step> }
+  claim every j in 0..@steps.size {
+    every i in 0..j {
+      @steps[i].duration < @steps[j].duration and @steps[i].departure_gap > @steps[j].departure_gap
+    }
+  }
+
+spec fn Staircase.reaches(self, step: Step) -> Bool {
+  any each in @steps { each.covers(step) }
+}
 
 fn Staircase.covers(self, step: Step) -> Bool {
+  claim result == @reaches(step)
+
   // Of the steps that are quick enough, the last has the smallest gap.
   quick_enough = @steps.partition_point(each => each.duration <= step.duration)
   quick_enough > 0 and @steps[quick_enough - 1].departure_gap <= step.departure_gap
 }
 
 fn Staircase.add(edit self, step: Step) {
+  proved require not @reaches(step)
+  claim @stops == old @stops
+  claim every other: Step {
+    @reaches(other) == ((old self).reaches(other) or step.covers(other))
+  }
+
   // The new step replaces those that it covers, which lie together.
   from = @steps.partition_point(each => each.duration < step.duration)
   to = @steps.partition_point(each => each.departure_gap >= step.departure_gap)

@@ -7,6 +7,18 @@ import ./trip { Trip }
 // A trip, with the position that it came from and the layer that it belongs to.
 pub data Row { trip: Trip, source: Int, layer: Int }
 
+// True if each row is in a later layer than all that beat it, and in the first such layer.
+pub spec fn has_right_layers(rows: [Row]) -> Bool {
+  every row in rows {
+    row.layer >= 0
+      and every other in rows {
+        if other.trip.beats(row.trip) { other.layer < row.layer }
+      }
+      and (row.layer == 0
+        or any other in rows { other.layer == row.layer - 1 and other.trip.beats(row.trip) })
+  }
+}
+
 // Returns a row for each trip, in order of layer. In a layer, the rows are in order of `sort_key`,
 // and equal trips keep the order that they came in.
 pub fn into_layers(trips: [Trip]) -> List<Row> {
@@ -20,8 +32,43 @@ pub fn into_layers(trips: [Trip]) -> List<Row> {
 // The rows are in order of `sort_key`, so whatever beats a trip has its layer before that trip
 // does.
 fn assign_layers(edit rows: [Row]) {
+  proved require rows.sorted((a, b) => a.trip.sort_key() < b.trip.sort_key())
+  claim every at in 0..rows.size {
+    rows[at].trip == (old rows)[at].trip and rows[at].source == (old rows)[at].source
+  }
+
+  claim has_right_layers(rows)
+
   var frontiers = List<Frontier>()
   for at in 0..rows.size {
+    invariant every i in 0..rows.size {
+      rows[i].trip == (old rows)[i].trip and rows[i].source == (old rows)[i].source
+    }
+
+    invariant has_right_layers(rows[..at])
+    invariant every i in 0..at { rows[i].layer < frontiers.size }
+    invariant every i in 0..at {
+      every other: Trip {
+        if rows[i].trip.covers(other) { frontiers[rows[i].layer].reaches(other) }
+      }
+    }
+
+    invariant every k in 0..frontiers.size {
+      every other: Trip {
+        if frontiers[k].reaches(other) {
+          any i in 0..at { rows[i].layer == k and rows[i].trip.covers(other) }
+        }
+      }
+    }
+
+    invariant every k in 0..frontiers.size {
+      every j in 0..k {
+        every other: Trip {
+          if frontiers[k].reaches(other) { frontiers[j].reaches(other) }
+        }
+      }
+    }
+
     trip = rows[at].trip
     if at > 0 and rows[at - 1].trip == trip {
       rows[at].layer = rows[at - 1].layer
