@@ -1,13 +1,15 @@
 // Decides which rows make the first page.
 
-import ./layering { Row }
+import ./layering { Row, is_layered }
 import ./spacing
 
 // Takes rows as `into_layers` leaves them. The page gets whole layers while they fit, and then
 // well-spaced members of the layer that doesn't, which move to the front of that layer. Reordering
 // one layer can't put a trip ahead of one that beats it.
 pub fn bring_forward(edit rows: [Row], page_size: Int) {
-  require page_size >= 1
+  proved require page_size >= 1, is_layered(rows)
+  claim is_permutation(rows, old rows)
+  claim is_layered(rows)
 
   if rows.size <= page_size { return }
   split_layer = rows[page_size].layer

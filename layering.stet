@@ -19,13 +19,43 @@ pub spec fn has_right_layers(rows: [Row]) -> Bool {
   }
 }
 
+// True if each trip has exactly one row.
+pub spec fn has_each_once(rows: [Row], trips: [Trip]) -> Bool {
+  rows.size == trips.size and rows.all_distinct(row => row.source) and every row in rows {
+    0 <= row.source < trips.size and row.trip == trips[row.source]
+  }
+}
+
+// True if the rows are in their right layers, the layers are in order, and a cheapest trip leads.
+pub spec fn is_layered(rows: [Row]) -> Bool {
+  has_right_layers(rows)
+    and rows.sorted((a, b) => a.layer < b.layer)
+    and every row in rows { rows[0].trip.price <= row.trip.price }
+}
+
 // Returns a row for each trip, in order of layer. In a layer, the rows are in order of `sort_key`,
 // and equal trips keep the order that they came in.
 pub fn into_layers(trips: [Trip]) -> List<Row> {
+  claim has_each_once(result, trips)
+  claim is_layered(result)
+
   var rows = List.filled_by(trips.size, source => Row { trip: trips[source], source, layer: 0 })
   rows.sort_by(row => row.trip.sort_key())
   assign_layers(edit rows)
+
+  // Nothing beats the first row, and this sort is stable, so a cheapest trip stays in front.
+  prove if rows.size > 0 { rows[0].layer == 0 }
+  prove every j in 0..rows.size {
+    every i in 0..j { rows[i].trip.price <= rows[j].trip.price }
+  }
+
   rows.sort_by_int(row => row.layer)
+  prove every j in 0..rows.size {
+    every i in 0..j {
+      rows[i].layer < rows[j].layer or rows[i].trip.price <= rows[j].trip.price
+    }
+  }
+
   rows
 }
 

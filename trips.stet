@@ -1,7 +1,8 @@
 // Sorts a search's itineraries into layers of unbeaten trade-offs, and picks a varied first page.
 
 import ./first_page
-import ./layering
+import ./layering { Row }
+import ./rules { Table }
 import ./trip { Trip }
 
 // Says what's in each row, once the columns have been rearranged.
@@ -27,6 +28,25 @@ export fn arrange(
   edit departure_gaps: [Int],
   page_size: Int,
 ) -> Arrangement fails Problem {
+  spec before = old Table { prices, durations, stops, departure_gaps }
+
+  // Only bad input is refused, and then nothing moves.
+  claim succeeds == (page_size >= 1 and before.is_valid())
+  claim if fails { Table { prices, durations, stops, departure_gaps } == before }
+
+  claim if succeeds {
+    after = Table { prices, durations, stops, departure_gaps }
+    after.is_reordering_of(before, result.sources)
+      and after.has_layers(result.layers)
+      and after.has_no_trip_ahead_of_a_better()
+  }
+
+  // The page is as full as it can be, and begins with a cheapest trip.
+  claim if succeeds { result.shown == min(page_size, prices.size) }
+  claim if succeeds {
+    every price in before.prices { prices[0] <= price }
+  }
+
   if page_size < 1 { fail :no_room_on_page }
   var rows = layering.into_layers(read_trips(prices, durations, stops, departure_gaps))
   first_page.bring_forward(edit rows, page_size)
@@ -38,11 +58,14 @@ export fn arrange(
     shown: min(page_size, rows.size),
   }
 
-  for at, row in rows {
-    prices[at] = row.trip.price
-    durations[at] = row.trip.duration
-    stops[at] = row.trip.stops
-    departure_gaps[at] = row.trip.departure_gap
+  write_rows(rows, edit prices, edit durations, edit stops, edit departure_gaps)
+  proof rules.layers_carry_over(
+    rows,
+    Table { prices, durations, stops, departure_gaps },
+    arrangement.layers,
+  )
+  prove every at in 0..rows.size { rows[0].trip.price <= before.prices[at] } by {
+    pigeonhole_in_range(rows, row => row.source, 0, rows.size)
   }
 
   arrangement
@@ -66,4 +89,27 @@ fn read_trips(prices: [Int], durations: [Int], stops: [Int], departure_gaps: [In
   }
 
   trips
+}
+
+fn write_rows(
+  rows: [Row],
+  edit prices: [Int],
+  edit durations: [Int],
+  edit stops: [Int],
+  edit departure_gaps: [Int],
+) {
+  proved require prices.size == rows.size,
+    durations.size == rows.size,
+    stops.size == rows.size,
+    departure_gaps.size == rows.size
+  claim every at, row in rows {
+    Table { prices, durations, stops, departure_gaps }.trip(at) == row.trip
+  }
+
+  for at, row in rows {
+    prices[at] = row.trip.price
+    durations[at] = row.trip.duration
+    stops[at] = row.trip.stops
+    departure_gaps[at] = row.trip.departure_gap
+  }
 }

@@ -1,0 +1,72 @@
+// The words that `arrange` makes its promises in. Only claims use them.
+
+import ./layering { Row, is_layered }
+import ./trip { Trip }
+
+// The caller's four columns.
+pub data Table { prices: [Int], durations: [Int], stops: [Int], departure_gaps: [Int] }
+
+pub spec fn Table.trip(self, at: Int) -> Trip {
+  Trip {
+    price: @prices[at],
+    duration: @durations[at],
+    stops: @stops[at],
+    departure_gap: @departure_gaps[at],
+  }
+}
+
+// The columns are the same length, and no count is negative.
+pub spec fn Table.is_valid(self) -> Bool {
+  size = @prices.size
+  @durations.size == size
+    and @stops.size == size
+    and @departure_gaps.size == size
+    and every at in 0..size {
+      @prices[at] >= 0 and @durations[at] >= 0 and @stops[at] >= 0 and @departure_gaps[at] >= 0
+    }
+}
+
+// Each row is the whole of the row that `sources` names, and it names each old row exactly once.
+pub spec fn Table.is_reordering_of(self, before: Table, sources: [Int]) -> Bool {
+  sources.size == before.prices.size
+    and sources.all_distinct(source => source)
+    and every at, source in sources {
+      0 <= source < sources.size and @trip(at) == before.trip(source)
+    }
+}
+
+// The layers are in order, and each trip is in the first one after all that beat it.
+pub spec fn Table.has_layers(self, layers: [Int]) -> Bool {
+  layers.size == @prices.size and layers.sorted((a, b) => a < b) and every at, layer in layers {
+    layer >= 0
+      and every other in 0..layers.size {
+        if @trip(other).beats(@trip(at)) { layers[other] < layer }
+      }
+      and (layer == 0 or any other in 0..layers.size {
+        layers[other] == layer - 1 and @trip(other).beats(@trip(at))
+      })
+  }
+}
+
+// This is the traveler's view, so it spells out the comparison and doesn't rely on `beats`.
+pub spec fn Table.has_no_trip_ahead_of_a_better(self) -> Bool {
+  every later in 0..@prices.size {
+    every earlier in 0..later {
+      @trip(earlier) == @trip(later)
+        or @prices[earlier] < @prices[later]
+        or @durations[earlier] < @durations[later]
+        or @stops[earlier] < @stops[later]
+        or @departure_gaps[earlier] < @departure_gaps[later]
+    }
+  }
+}
+
+pub proof fn layers_carry_over(rows: [Row], table: Table, layers: [Int]) {
+  require is_layered(rows), layers.size == rows.size
+  require table.prices.size == rows.size,
+    table.durations.size == rows.size,
+    table.stops.size == rows.size,
+    table.departure_gaps.size == rows.size
+  require every at, row in rows { table.trip(at) == row.trip and layers[at] == row.layer }
+  claim table.has_layers(layers)
+}
