@@ -19,10 +19,14 @@ pub fn pick(trips: [Trip], given: Int, wanted: Int) -> List<Bool> {
 
 fn pick_farthest(points: [Point], given: Int, wanted: Int) -> List<Bool> {
   require 1 <= given <= wanted <= points.size
+  claim result.size == points.size and result.count(each => each) == wanted
 
   var is_picked = List.filled(points.size, false)
   var to_nearest_pick = List.filled(points.size, Int.max_value())
   for round in 0..wanted {
+    invariant is_picked.count(each => each) == round
+    invariant round > given or every at in round..points.size { not is_picked[at] }
+
     next = if round < given { round } else { farthest(to_nearest_pick, is_picked) }
     is_picked[next] = true
     for at in given..points.size {
@@ -35,9 +39,10 @@ fn pick_farthest(points: [Point], given: Int, wanted: Int) -> List<Bool> {
 
 // Returns the position of the first of the greatest distances that aren't picked.
 fn farthest(distances: [Int], is_picked: [Bool]) -> Int {
-  require distances.size == is_picked.size
+  require distances.size == is_picked.size, is_picked.has(false)
+  claim 0 <= result < is_picked.size and not is_picked[result]
 
-  var best = is_picked.find(false) else panic("a page has no more places than there are trips")
+  var best = is_picked.find(false) else never
   for at in best + 1..distances.size {
     if distances[at] > distances[best] and not is_picked[at] { best = at }
   }
@@ -64,7 +69,7 @@ fn scaled(trips: [Trip]) -> List<Point> {
 fn stretched(counts: [Int]) -> List<Coordinate> {
   require counts.size > 0
 
-  low = i128(counts.min() else panic("there's a count"))
-  high = i128(counts.max() else panic("there's a count"))
+  low = i128(counts.min() else never)
+  high = i128(counts.max() else never)
   counts.map(count => if low == high { 0 } else { Int((count - low) * full_range / (high - low)) })
 }

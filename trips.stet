@@ -1,5 +1,7 @@
 // Sorts a search's itineraries into layers of unbeaten trade-offs, and picks a varied first page.
 
+must not panic
+
 import ./first_page
 import ./layering { Row }
 import ./rules { Table }
@@ -31,6 +33,7 @@ export fn arrange(
   spec before = old Table { prices, durations, stops, departure_gaps }
 
   // Only bad input is refused, and then nothing moves.
+  claim terminates
   claim succeeds == (page_size >= 1 and before.is_valid())
   claim if fails { Table { prices, durations, stops, departure_gaps } == before }
 
