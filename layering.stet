@@ -76,6 +76,8 @@ fn assign_layers(edit rows: [Row]) {
     }
 
     invariant has_right_layers(rows[..at])
+
+    // A frontier reaches all that its layer covers.
     invariant every i in 0..at { rows[i].layer < frontiers.size }
     invariant every i in 0..at {
       every other: Trip {
@@ -83,6 +85,7 @@ fn assign_layers(edit rows: [Row]) {
       }
     }
 
+    // It reaches nothing else.
     invariant every k in 0..frontiers.size {
       every other: Trip {
         if frontiers[k].reaches(other) {
@@ -91,6 +94,7 @@ fn assign_layers(edit rows: [Row]) {
       }
     }
 
+    // Whatever it reaches, so do the frontiers before it.
     invariant every k in 0..frontiers.size {
       every j in 0..k {
         every other: Trip {

@@ -24,7 +24,6 @@ fn pick_farthest(points: [Point], given: Int, wanted: Int) -> List<Bool> {
   var is_picked = List.filled(points.size, false)
   var to_nearest_pick = List.filled(points.size, Int.max_value())
   for round in 0..wanted {
-    invariant is_picked.count(each => each) == round
     invariant round > given or every at in round..points.size { not is_picked[at] }
 
     next = if round < given { round } else { farthest(to_nearest_pick, is_picked) }

@@ -32,11 +32,14 @@ export fn arrange(
 ) -> Arrangement fails Problem {
   spec before = old Table { prices, durations, stops, departure_gaps }
 
-  // Only bad input is refused, and then nothing moves.
+  claim never panics
   claim terminates
+
+  // Only bad input is refused, and then nothing moves.
   claim succeeds == (page_size >= 1 and before.is_valid())
   claim if fails { Table { prices, durations, stops, departure_gaps } == before }
 
+  // The columns move together into their layers, and no row is lost or duplicated.
   claim if succeeds {
     after = Table { prices, durations, stops, departure_gaps }
     after.is_reordering_of(before, result.sources)
