@@ -38,7 +38,7 @@ fn pick_farthest(points: [Point], given: Int, wanted: Int) -> List<Bool> {
 
 // Returns the position of the first of the greatest distances that aren't picked.
 fn farthest(distances: [Int], is_picked: [Bool]) -> Int {
-  require distances.size == is_picked.size, is_picked.has(false)
+  proved require distances.size == is_picked.size, is_picked.has(false)
   claim 0 <= result < is_picked.size and not is_picked[result]
 
   var best = is_picked.find(false) else never
