@@ -18,3 +18,17 @@ One trip *beats* another if it's at least as good on every count and better on o
 4. The first page always includes a cheapest trip.
 5. The first page is full if there are enough trips, and its choices are well spaced.
 6. A call that's refused leaves the columns as they were.
+
+## Other rules
+- Two trips are as far apart as the sum of their four differences, each taken as a share of that
+  count's range. So the counts weigh the same, whatever their units. Shares are rounded to 2^-60.
+- A count's range is measured over the layers up to the one that the page is picked from. Trips in
+  later layers have no say.
+- Spacing favors the extremes. An unbeaten trip can make the page though it costs far more than
+  another to save five minutes.
+- Of two trips that are equally far from the page, the one that comes first by price is picked.
+- In a layer, the page's trips come before the rest. Each group is in order of price, and then of
+  duration, stops and departure gap. Only the first page is spaced.
+- Trips that are equal on all four counts share a layer, are all kept, and stay in the order that
+  they came. Apart from that, the order of the input makes no difference.
+- A search with no trips gives an empty page, and isn't an error.
