@@ -21,12 +21,13 @@ One trip *beats* another if it's at least as good on every count and better on o
 
 ## Other rules
 - Two trips are as far apart as the sum of their four differences, each taken as a share of that
-  count's range. So the counts weigh the same, whatever their units. Shares are rounded to 2^-60.
+  count's range. So the counts weigh the same, whatever their units. Nothing is rounded.
 - A count's range is measured over the layers up to the one that the page is picked from. Trips in
   later layers have no say.
 - Spacing favors the extremes. An unbeaten trip can make the page though it costs far more than
   another to save five minutes.
-- Of two trips that are equally far from the page, the one that comes first by price is picked.
+- Of two trips that are equally far from the page, the cheaper is picked. At the same price it's
+  the one that comes first by duration, stops, departure gap and then position in the input.
 - In a layer, the page's trips come before the rest. Each group is in order of price, and then of
   duration, stops and departure gap. Only the first page is spaced.
 - Trips that are equal on all four counts share a layer, are all kept, and stay in the order that

@@ -8,6 +8,7 @@ import ./spacing
 // one layer can't put a trip ahead of one that beats it.
 pub fn bring_forward(edit rows: [Row], page_size: Int) {
   proved require page_size >= 1, is_layered(rows)
+  proved require every row in rows { not row.trip.has_negative_count() }
   claim is_permutation(rows, old rows)
   claim is_layered(rows)
 

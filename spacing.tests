@@ -18,6 +18,26 @@ test "the earlier trip wins a tie" {
   expect picks(line, 1, 4) == [0, 1, 2, 4]
 }
 
+// Both middle trips are 1.5 from the page, as 5/10 + 5/5 and as 4/10 + 3/5 + 2/4.
+test "the earlier trip wins a tie that's made of different shares, in any units" {
+  unit = each(1, 1000, 1_000_000_007, Int.max_value() / 10)
+  trips = [(0, 5, 1, 0), (5, 0, 1, 0), (6, 5, 0, 2), (10, 2, 0, 4)].map(((a, b, c, d)) => {
+    trip_of(a * unit, b * unit, c * unit, d * unit)
+  })
+
+  expect picks(trips, 1, 3) == [0, 1, 3]
+}
+
+test "a difference of 1 in the largest range isn't taken for a tie" {
+  most = Int.max_value()
+  expect picks([0, most - 1, most].map(price => trip_of(price, 0, 0, 0)), 1, 2) == [0, 2]
+}
+
+test "the longest distance fits, on each side of the change from an Int to a Wide" {
+  most = Int.max_value() / 4 + each(0, 1)
+  expect picks([trip_of(0, 0, 0, 0), trip_of(1, 1, 1, 1), trip_of(most, 1, 1, 1)], 1, 2) == [0, 2]
+}
+
 test "every count makes a difference" {
   odd = each(trip_of(6, 5, 5, 5), trip_of(5, 6, 5, 5), trip_of(5, 5, 6, 5), trip_of(5, 5, 5, 6))
   expect picks([trip_of(5, 5, 5, 5), trip_of(5, 5, 5, 5), odd], 1, 2) == [0, 2]

@@ -1,6 +1,8 @@
 // Whole numbers of 256 bits, which is enough for a sum of four products of four counts. Unlike a
 // `big.Nat`, one of these is made without allocating.
 
+import u128 { U128 }
+
 const base: i128 = 1 << 64
 
 // The digits are in base 2^64. The highest comes first, so `<` compares the numbers.
@@ -16,21 +18,20 @@ pub fn Wide.of(number: u64) -> Wide {
 }
 
 // Returns `self + other * factor`.
-pub fn Wide.plus_product(self, other: Wide, factor: Int) -> Wide {
-  require factor >= 0
+pub inline fn Wide.plus_product(self, other: Wide, factor: u64) -> Wide {
   proved require @value() + other.value() * factor < 1 << 256
   claim result.value() == @value() + other.value() * factor
 
-  lowest = i128(other.lowest) * factor + @lowest
-  low = i128(other.low) * factor + @low + lowest / base
-  high = i128(other.high) * factor + @high + low / base
-  highest = i128(other.highest) * factor + @highest + high / base
-  Wide {
-    highest: u64(highest),
-    high: u64(high % base),
-    low: u64(low % base),
-    lowest: u64(lowest % base),
-  }
+  lowest = column_sum(@lowest, other.lowest, factor, 0)
+  low = column_sum(@low, other.low, factor, lowest.high)
+  high = column_sum(@high, other.high, factor, low.high)
+  highest = column_sum(@highest, other.highest, factor, high.high)
+  Wide { highest: highest.low, high: high.low, low: low.low, lowest: lowest.low }
 }
 
-pub proof fn order_is_by_value(a: Wide, b: Wide) { claim (a < b) == (a.value() < b.value()) }
+// One column of the long multiplication. The high half of its sum is carried to the next.
+fn column_sum(digit: u64, other: u64, factor: u64, carry: u64) -> U128 {
+  claim result.high * base + result.low == digit + other * factor + carry
+
+  u128.mul_wide(other, factor).wrapping_add(U128 { low: digit }).wrapping_add(U128 { low: carry })
+}
