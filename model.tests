@@ -1,5 +1,6 @@
 // Slow, plain versions of the rules, written from the spec's words, and inputs to try them on.
 
+import big { Integer }
 import ./trip { Trip }
 
 // With so few values, generated trips often tie, repeat and beat each other.
@@ -33,26 +34,63 @@ pub fn peeled_layers(trips: [Trip]) -> List<Int> {
   layers
 }
 
-// Adds up two trips' differences, each as a share of that count's range in `pool`. The answer is
-// multiplied by all four ranges, which makes it exact.
-pub fn exact_distance(a: Trip, b: Trip, pool: [Trip]) -> Int {
-  ranges = [0, 1, 2, 3].map(k => {
+fn ranges_of(pool: [Trip]) -> List<Int> {
+  [0, 1, 2, 3].map(k => {
     column = pool.map(trip => counts(trip)[k]).sorted()
     max(1, column[column.size - 1] - column[0])
   })
+}
 
-  whole = ranges[0] * ranges[1] * ranges[2] * ranges[3]
-  [0, 1, 2, 3].sum(k => (counts(a)[k] - counts(b)[k]).abs() * (whole / ranges[k]))
+// Adds up two trips' differences as fractions of the ranges, and returns the numerator. The
+// denominator is always the product of the ranges.
+fn exact_distance(a: Trip, b: Trip, ranges: [Int]) -> Integer {
+  var numerator = Integer.from_int(0), denominator = Integer.from_int(1)
+  for k, range in ranges {
+    difference = (counts(a)[k] - counts(b)[k]).abs()
+    numerator = numerator.mul_int(range).add(denominator.mul_int(difference))
+    denominator = denominator.mul_int(range)
+  }
+
+  numerator
+}
+
+fn distance_to_page(trip: Trip, page: [Trip], ranges: [Int]) -> Integer {
+  var distances = page.map(shown => exact_distance(trip, shown, ranges))
+  distances.sort_with((a, b) => a.compare(b) < 0)
+  distances[0]
+}
+
+// Returns the trips' positions in the order that NOTES.md asks for. It fills the page one trip at a
+// time, from the best layer that has any left.
+pub fn plain_order(trips: [Trip], page_size: Int) -> List<Int> {
+  layers = peeled_layers(trips)
+  order = List.filled_by(trips.size, i => i).sorted_by(i => (layers[i], counts(trips[i]), i))
+  var page = List<Int>(), left = copy order
+  while page.size < page_size and not left.is_empty() {
+    layer = layers[left[0]]
+    ranges = ranges_of(order.filter(i => layers[i] <= layer).map(i => trips[i]))
+    shown = page.map(i => trips[i])
+    var best = left[0]
+    for i in left.filter(each => layers[each] == layer and not page.is_empty()) {
+      apart = distance_to_page(trips[i], shown, ranges)
+      if apart.compare(distance_to_page(trips[best], shown, ranges)) > 0 { best = i }
+    }
+
+    page.push(best)
+    left.retain(i => i != best)
+  }
+
+  order.filter(i => page.has(i)) + left
 }
 
 // True if no trip that's left out is farther from the page than a choice is from the rest of it.
 // The page's first `given` trips weren't choices.
 pub fn is_well_spaced(page: [Trip], given: Int, left_out: [Trip]) -> Bool {
-  pool = page.list() + left_out.list()
+  ranges = ranges_of(page.list() + left_out.list())
   for at in given..page.size {
     for other in 0..at {
-      apart = exact_distance(page[at], page[other], pool)
-      if left_out.any(trip => page.all(shown => exact_distance(trip, shown, pool) > apart)) {
+      apart = exact_distance(page[at], page[other], ranges)
+      if left_out.any(trip => distance_to_page(trip, page, ranges).compare(apart) > 0) {
         return false
       }
     }

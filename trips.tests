@@ -1,4 +1,7 @@
-import ./model { Sample, is_well_spaced, peeled_layers, plainly_beats, trip_of, trips_of }
+import random
+import ./model {
+  Sample, is_well_spaced, peeled_layers, plain_order, plainly_beats, trip_of, trips_of,
+}
 
 type Columns { prices: List<Int>, durations: List<Int>, stops: List<Int>, gaps: List<Int> }
 
@@ -17,10 +20,13 @@ fn Columns.arranged(edit self, page_size: Int = 2) -> Arrangement {
 
 type PageSize = Int where 1 <= it <= 12
 
-// Checks all but the spacing, and returns the trips in their new order.
+// Checks the whole answer against the plain version, and then the spec's rules by themselves.
+// Returns the trips in their new order.
 fn expect_rules(before: [Trip], page_size: PageSize) -> List<Trip> {
   var columns = Columns.of(before)
   arrangement = columns.arranged(page_size)
+  expect arrangement.sources == plain_order(before, page_size)
+
   after = arrangement.sources.map(source => before[source])
   expect arrangement.sources.sorted() == List.filled_by(before.size, i => i)
   expect columns == Columns.of(after)
@@ -108,4 +114,24 @@ test "the rules hold of counts of any size" (
   page_size: PageSize,
 ) {
   _ = expect_rules(samples.map(s => trip_of(s.0, s.1, s.2, s.3)), page_size)
+}
+
+test "of two trips that are exactly as far from the page, the cheaper is shown" {
+  trips = [trip_of(0, 5, 1, 0), trip_of(5, 0, 1, 0), trip_of(6, 5, 0, 2), trip_of(10, 2, 0, 4)]
+  expect expect_rules(trips, 3).map(trip => trip.price) == [0, 5, 10, 6]
+}
+
+// Drawn lists seldom have a large layer, so here the price falls as the other counts rise. Ranges
+// that aren't powers of two make ties that rounding would miss, and the larger unit needs a Wide.
+test "the rules hold of trade-offs, which crowd a layer" (seed: u64, page_size: PageSize) {
+  var rng = random.new(seed)
+  limit = [4, 6, 11, 1000][rng.below(4)]
+  unit = [1, 1_000_000_000_000_037][rng.below(2)]
+  trips = List.filled_by(4 + rng.below(24), _ => {
+    (duration, stops, gap) = (rng.below(limit), rng.below(4), rng.below(limit))
+    price = 2 * limit + 3 - duration - stops - gap + rng.below(3)
+    trip_of(price * unit, duration * unit, stops, gap * unit)
+  })
+
+  _ = expect_rules(trips, page_size)
 }
