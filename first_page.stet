@@ -1,16 +1,29 @@
 // Decides which rows make the first page.
 
-import ./layering { Row, is_layered }
+import ./layering { Row, has_each_layer_in_order, is_layered }
 import ./spacing
+
+// True if each layer is in order, both on a page of this size and after it.
+pub spec fn has_each_group_in_order(rows: [Row], page_size: Int) -> Bool {
+  every j in 0..rows.size {
+    every i in 0..j {
+      if rows[i].layer == rows[j].layer and (j < page_size or i >= page_size) {
+        rows[i].precedes(rows[j])
+      }
+    }
+  }
+}
 
 // Takes rows as `into_layers` leaves them. The page gets whole layers while they fit, and then
 // well-spaced members of the layer that doesn't, which move to the front of that layer. Reordering
 // one layer can't put a trip ahead of one that beats it.
 pub fn bring_forward(edit rows: [Row], page_size: Int) {
-  proved require page_size >= 1, is_layered(rows)
+  proved require page_size >= 1, is_layered(rows), has_each_layer_in_order(rows)
+  proved require rows.all_distinct(row => row.source)
   proved require every row in rows { not row.trip.has_negative_count() }
   claim is_permutation(rows, old rows)
   claim is_layered(rows)
+  claim has_each_group_in_order(rows, page_size)
 
   if rows.size <= page_size { return }
   split_layer = rows[page_size].layer
@@ -21,10 +34,56 @@ pub fn bring_forward(edit rows: [Row], page_size: Int) {
 
   // Later layers are left out, so that a hopeless trip can't change the scale of a count.
   is_picked = spacing.pick(rows[..end].map(row => row.trip), start, page_size)
-  var picked_sources = Set<Int>()
-  for at in start..end {
-    if is_picked[at] { picked_sources.add(rows[at].source) }
+  prove is_picked[start..end].count(each => each) == page_size - start
+  move_to_front(edit rows[start..end], is_picked[start..end])
+  prove is_permutation(rows, old rows)
+  prove every at in 0..rows.size { rows[at].layer == (old rows)[at].layer }
+  prove rows[0] == (old rows)[0]
+}
+
+// Puts the picked rows of a layer ahead of the others, and keeps each group in order.
+fn move_to_front(edit rows: [Row], is_picked: [Bool]) {
+  spec picked = is_picked.count(each => each)
+
+  require is_picked.size == rows.size
+  proved require rows.all_distinct(row => row.source)
+  proved require every j in 0..rows.size {
+    every i in 0..j { rows[i].precedes(rows[j]) }
   }
 
-  rows[start..end].sort_by_int(row => if picked_sources.has(row.source) { 0 } else { 1 })
+  claim is_permutation(rows, old rows)
+  claim every to in 0..rows.size {
+    every from in 0..rows.size {
+      if rows[to] == (old rows)[from] { is_picked[from] == (to < picked) }
+    }
+  }
+
+  claim every j in 0..rows.size {
+    every i in 0..j {
+      if j < picked or i >= picked { rows[i].precedes(rows[j]) }
+    }
+  }
+
+  var picked_sources = Set<Int>()
+  for at, row in rows {
+    invariant every i in 0..rows.size {
+      picked_sources.has(rows[i].source) == (i < at and is_picked[i])
+    }
+
+    if is_picked[at] { picked_sources.add(row.source) }
+  }
+
+  prove rows.map(row => picked_sources.has(row.source)) == is_picked
+  rows.sort_by_int(row => if picked_sources.has(row.source) { 0 } else { 1 })
+  proof permutation_map(rows, old rows, row => picked_sources.has(row.source))
+  proof trues_lead(rows.map(row => picked_sources.has(row.source)))
+  prove every at in 0..rows.size { picked_sources.has(rows[at].source) == (at < picked) }
+}
+
+proof fn trues_lead(flags: [Bool]) {
+  require every j in 0..flags.size {
+    every i in 0..j { flags[i] or not flags[j] }
+  }
+
+  claim every at, flag in flags { flag == (at < flags.count(each => each)) }
 }

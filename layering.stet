@@ -7,6 +7,21 @@ import ./trip { Trip }
 // A trip, with the position that it came from and the layer that it belongs to.
 pub data Row { trip: Trip, source: Int, layer: Int }
 
+// The order within a layer. It's spelled out, so that it doesn't rely on `sort_key`.
+pub spec fn Row.precedes(self, other: Row) -> Bool {
+  (a, b) = (@trip, other.trip)
+  (a.price, a.duration, a.stops, a.departure_gap, @source)
+    < (b.price, b.duration, b.stops, b.departure_gap, other.source)
+}
+
+pub spec fn has_each_layer_in_order(rows: [Row]) -> Bool {
+  every j in 0..rows.size {
+    every i in 0..j {
+      if rows[i].layer == rows[j].layer { rows[i].precedes(rows[j]) }
+    }
+  }
+}
+
 // True if each row is in a later layer than all that beat it, and in the first such layer.
 pub spec fn has_right_layers(rows: [Row]) -> Bool {
   every row in rows {
@@ -38,10 +53,18 @@ pub spec fn is_layered(rows: [Row]) -> Bool {
 pub fn into_layers(trips: [Trip]) -> List<Row> {
   claim has_each_once(result, trips)
   claim is_layered(result)
+  claim has_each_layer_in_order(result)
 
   var rows = List.filled_by(trips.size, source => Row { trip: trips[source], source, layer: 0 })
   rows.sort_by(row => row.trip.sort_key())
+  prove every j in 0..rows.size {
+    every i in 0..j { rows[i].precedes(rows[j]) }
+  }
+
   assign_layers(edit rows)
+  prove every j in 0..rows.size {
+    every i in 0..j { rows[i].precedes(rows[j]) }
+  }
 
   // Nothing beats the first row, and this sort is stable, so a cheapest trip stays in front.
   prove if rows.size > 0 { rows[0].layer == 0 }

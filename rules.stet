@@ -15,6 +15,11 @@ pub spec fn Table.trip(self, at: Int) -> Trip {
   }
 }
 
+pub spec fn Table.rows(self, sources: [Int], layers: [Int]) -> [Row] {
+  range_list(0, @prices.size)
+    .map(at => Row { trip: @trip(at), source: sources[at], layer: layers[at] })
+}
+
 // The columns are the same length, and no count is negative.
 pub spec fn Table.is_valid(self) -> Bool {
   size = @prices.size

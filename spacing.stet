@@ -11,7 +11,8 @@ import ./wide { Wide }
 pub fn pick(trips: [Trip], given: Int, wanted: Int) -> List<Bool> {
   require 1 <= given <= wanted <= trips.size
   proved require every trip in trips { not trip.has_negative_count() }
-  claim result.size == trips.size
+  claim result.size == trips.size and result.count(each => each) == wanted
+  claim every at in 0..given { result[at] }
 
   ranges = Ranges.of(trips)
   if ranges.fit_an_int() {
@@ -28,6 +29,7 @@ fn pick_farthest<L: Length>(trips: [Trip], ruler: Ruler<L>, given: Int, wanted: 
   }
 
   claim result.size == trips.size and result.count(each => each) == wanted
+  claim every at in 0..given { result[at] }
 
   var is_picked = List.filled(trips.size, false)
   var to_nearest_pick = trips.map(trip => ruler.distance(trip, trips[0]))

@@ -53,6 +53,12 @@ export fn arrange(
     every price in before.prices { prices[0] <= price }
   }
 
+  // Each layer is in order of price and then the other counts, both on the page and after it.
+  claim if succeeds {
+    after = Table { prices, durations, stops, departure_gaps }.rows(result.sources, result.layers)
+    first_page.has_each_group_in_order(after, page_size)
+  }
+
   if page_size < 1 { fail :no_room_on_page }
   var rows = layering.into_layers(read_trips(prices, durations, stops, departure_gaps))
   first_page.bring_forward(edit rows, page_size)
@@ -70,6 +76,9 @@ export fn arrange(
     Table { prices, durations, stops, departure_gaps },
     arrangement.layers,
   )
+  prove Table { prices, durations, stops, departure_gaps }.rows(
+    arrangement.sources, arrangement.layers,
+  ) == rows
   prove every at in 0..rows.size { rows[0].trip.price <= before.prices[at] } by {
     pigeonhole_in_range(rows, row => row.source, 0, rows.size)
   }
