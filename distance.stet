@@ -11,10 +11,22 @@ pub data Ranges { price: Range, duration: Range, stops: Range, departure_gap: Ra
 // Adds up the four differences, each as a share of that count's range. The sum is multiplied by
 // all four ranges, which makes it a whole number.
 pub spec fn Ranges.distance(self, a: Trip, b: Trip) -> Int {
+  opaque
+
   (a.price - b.price).abs() * (@duration * @stops * @departure_gap)
     + (a.duration - b.duration).abs() * (@price * @stops * @departure_gap)
     + (a.stops - b.stops).abs() * (@price * @duration * @departure_gap)
     + (a.departure_gap - b.departure_gap).abs() * (@price * @duration * @stops)
+}
+
+// The distance from a trip to the nearest one on a page, or 0 if the page is empty.
+pub spec fn Ranges.to_page(self, trip: Trip, page: [Trip]) -> Int {
+  claim every shown in page { result <= @distance(trip, shown) }
+  claim page.size == 0 or any shown in page { result == @distance(trip, shown) }
+
+  last = page.last() else return 0
+  to_last = @distance(trip, last)
+  if page.size == 1 { to_last } else { min(@to_page(trip, page[..page.size - 1]), to_last) }
 }
 
 pub spec fn Ranges.are_those_of(self, trips: [Trip]) -> Bool {

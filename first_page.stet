@@ -1,5 +1,6 @@
 // Decides which rows make the first page.
 
+import ./distance { Ranges }
 import ./layering { Row, has_each_layer_in_order, is_layered }
 import ./spacing
 
@@ -33,7 +34,11 @@ pub fn bring_forward(edit rows: [Row], page_size: Int) {
   end = rows.partition_point(row => row.layer <= split_layer)
 
   // Later layers are left out, so that a hopeless trip can't change the scale of a count.
-  is_picked = spacing.pick(rows[..end].map(row => row.trip), start, page_size)
+  trips = rows[..end].map(row => row.trip)
+  ranges = Ranges.of(trips)
+  picks = spacing.pick(trips, ranges, start, page_size)
+  is_picked = picks.is_picked
+  prove every at in 0..start { is_picked[at] }
   prove is_picked[start..end].count(each => each) == page_size - start
   move_to_front(edit rows[start..end], is_picked[start..end])
   prove is_permutation(rows, old rows)

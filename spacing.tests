@@ -1,7 +1,7 @@
 import ./model { Sample, is_well_spaced, trip_of, trips_of }
 
 fn picks(trips: [Trip], given: Int, wanted: Int) -> List<Int> {
-  is_picked = pick(trips, given, wanted)
+  is_picked = pick(trips, Ranges.of(trips), given, wanted).is_picked
   List.filled_by(trips.size, at => at).filter(at => is_picked[at])
 }
 
