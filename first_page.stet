@@ -2,18 +2,10 @@
 
 import ./distance { Ranges }
 import ./layering { Row, has_each_layer_in_order, is_layered }
-import ./spacing
+import ./page_rules { explains_page, has_each_group_in_order, has_right_page, is_best_left }
+import ./spacing { Picks, is_farthest }
 
-// True if each layer is in order, both on a page of this size and after it.
-pub spec fn has_each_group_in_order(rows: [Row], page_size: Int) -> Bool {
-  every j in 0..rows.size {
-    every i in 0..j {
-      if rows[i].layer == rows[j].layer and (j < page_size or i >= page_size) {
-        rows[i].precedes(rows[j])
-      }
-    }
-  }
-}
+part proofs/first_page
 
 // Takes rows as `into_layers` leaves them. The page gets whole layers while they fit, and then
 // well-spaced members of the layer that doesn't, which move to the front of that layer. Reordering
@@ -25,6 +17,7 @@ pub fn bring_forward(edit rows: [Row], page_size: Int) {
   claim is_permutation(rows, old rows)
   claim is_layered(rows)
   claim has_each_group_in_order(rows, page_size)
+  claim has_right_page(rows, page_size)
 
   if rows.size <= page_size { return }
   split_layer = rows[page_size].layer
@@ -44,6 +37,9 @@ pub fn bring_forward(edit rows: [Row], page_size: Int) {
   prove is_permutation(rows, old rows)
   prove every at in 0..rows.size { rows[at].layer == (old rows)[at].layer }
   prove rows[0] == (old rows)[0]
+  prove every at in 0..end { rows[..page_size].has((old rows)[at]) == is_picked[at] }
+  prove every at in end..rows.size { rows[at] == (old rows)[at] }
+  proof picks_explain_page(old rows, rows, start, page_size, end, ranges, picks)
 }
 
 // Puts the picked rows of a layer ahead of the others, and keeps each group in order.
@@ -83,12 +79,4 @@ fn move_to_front(edit rows: [Row], is_picked: [Bool]) {
   proof permutation_map(rows, old rows, row => picked_sources.has(row.source))
   proof trues_lead(rows.map(row => picked_sources.has(row.source)))
   prove every at in 0..rows.size { picked_sources.has(rows[at].source) == (at < picked) }
-}
-
-proof fn trues_lead(flags: [Bool]) {
-  require every j in 0..flags.size {
-    every i in 0..j { flags[i] or not flags[j] }
-  }
-
-  claim every at, flag in flags { flag == (at < flags.count(each => each)) }
 }

@@ -4,6 +4,7 @@ must not panic
 
 import ./first_page
 import ./layering { Row }
+import ./page_rules { has_each_group_in_order, has_right_page }
 import ./rules { Table }
 import ./trip { Trip }
 
@@ -53,10 +54,11 @@ export fn arrange(
     every price in before.prices { prices[0] <= price }
   }
 
-  // Each layer is in order of price and then the other counts, both on the page and after it.
+  // The page is picked farthest first. Each layer is in order of price and then the other counts,
+  // both on the page and after it.
   claim if succeeds {
     after = Table { prices, durations, stops, departure_gaps }.rows(result.sources, result.layers)
-    first_page.has_each_group_in_order(after, page_size)
+    has_right_page(after, page_size) and has_each_group_in_order(after, page_size)
   }
 
   if page_size < 1 { fail :no_room_on_page }
