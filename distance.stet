@@ -29,6 +29,15 @@ pub spec fn Ranges.to_page(self, trip: Trip, page: [Trip]) -> Int {
   if page.size == 1 { to_last } else { min(@to_page(trip, page[..page.size - 1]), to_last) }
 }
 
+pub proof fn Ranges.zero_means_shown(self, trip: Trip, page: [Trip]) {
+  require page.size > 0
+  claim @to_page(trip, page) >= 0 and (@to_page(trip, page) == 0) == page.has(trip)
+
+  prove every shown in page {
+    @distance(trip, shown) >= 0 and (@distance(trip, shown) == 0) == (trip == shown)
+  }
+}
+
 pub spec fn Ranges.are_those_of(self, trips: [Trip]) -> Bool {
   is_range_of(@price, trips.map(trip => trip.price))
     and is_range_of(@duration, trips.map(trip => trip.duration))

@@ -1,7 +1,9 @@
 // Says which trips make the first page, and in what order. Only claims use these.
 
 import ./distance { Ranges }
-import ./layering { Row }
+import ./layering { Row, is_layered }
+
+part proofs/page_rules
 
 // True if each layer is in order, both on a page of this size and after it.
 pub spec fn has_each_group_in_order(rows: [Row], page_size: Int) -> Bool {
@@ -56,6 +58,32 @@ pub spec fn is_best_left(
       lead > 0
     } else {
       pick.precedes(other)
+    }
+  }
+}
+
+// The last two rules are the traveler's view, so they don't rely on what a distance is.
+
+// Equal trips are in the order that they came, even if the page ends between them.
+pub spec fn has_equal_trips_in_order(rows: [Row]) -> Bool {
+  every j in 0..rows.size {
+    every i in 0..j {
+      if rows[i].trip == rows[j].trip { rows[i].source < rows[j].source }
+    }
+  }
+}
+
+// If the page shows the same trip twice, then it hides nothing different from that layer.
+pub spec fn has_no_needless_repeat(rows: [Row], page_size: Int) -> Bool {
+  require page_size >= 1
+
+  rows.size <= page_size or every j in 0..page_size {
+    every i in 0..j {
+      every hidden in rows[page_size..] {
+        if rows[i].trip == rows[j].trip and hidden.layer == rows[j].layer {
+          any shown in rows[..page_size] { shown.trip == hidden.trip }
+        }
+      }
     }
   }
 }

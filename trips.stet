@@ -4,7 +4,9 @@ must not panic
 
 import ./first_page
 import ./layering { Row }
-import ./page_rules { has_each_group_in_order, has_right_page }
+import ./page_rules {
+  has_each_group_in_order, has_equal_trips_in_order, has_no_needless_repeat, has_right_page,
+}
 import ./rules { Table }
 import ./trip { Trip }
 
@@ -61,9 +63,16 @@ export fn arrange(
     has_right_page(after, page_size) and has_each_group_in_order(after, page_size)
   }
 
+  // Equal trips stay in the order that they came, and don't crowd a different one off the page.
+  claim if succeeds {
+    after = Table { prices, durations, stops, departure_gaps }.rows(result.sources, result.layers)
+    has_equal_trips_in_order(after) and has_no_needless_repeat(after, page_size)
+  }
+
   if page_size < 1 { fail :no_room_on_page }
   var rows = layering.into_layers(read_trips(prices, durations, stops, departure_gaps))
   first_page.bring_forward(edit rows, page_size)
+  proof page_rules.right_page_does_no_harm(rows, page_size)
 
   // This is made before the columns change, so that running out of memory leaves them alone too.
   arrangement = Arrangement {
