@@ -20,15 +20,19 @@ pub spec fn Table.rows(self, sources: [Int], layers: [Int]) -> [Row] {
     .map(at => Row { trip: @trip(at), source: sources[at], layer: layers[at] })
 }
 
+pub spec fn Table.is_even(self) -> Bool {
+  @durations.size == @prices.size
+    and @stops.size == @prices.size
+    and @departure_gaps.size == @prices.size
+}
+
+pub spec fn Table.is_negative_at(self, at: Int) -> Bool {
+  @prices[at] < 0 or @durations[at] < 0 or @stops[at] < 0 or @departure_gaps[at] < 0
+}
+
 // The columns are the same length, and no count is negative.
 pub spec fn Table.is_valid(self) -> Bool {
-  size = @prices.size
-  @durations.size == size
-    and @stops.size == size
-    and @departure_gaps.size == size
-    and every at in 0..size {
-      @prices[at] >= 0 and @durations[at] >= 0 and @stops[at] >= 0 and @departure_gaps[at] >= 0
-    }
+  @is_even() and every at in 0..@prices.size { not @is_negative_at(at) }
 }
 
 // Each row is the whole of the row that `sources` names, and it names each old row exactly once.

@@ -42,6 +42,15 @@ export fn arrange(
   claim succeeds == (page_size >= 1 and before.is_valid())
   claim if fails { Table { prices, durations, stops, departure_gaps } == before }
 
+  // A refusal names the first thing that's wrong.
+  claim (fails :no_room_on_page) == (page_size < 1)
+  claim (fails :uneven_columns) == (page_size >= 1 and not before.is_even())
+  claim if fails :negative_count(row) {
+    0 <= row < prices.size
+      and before.is_negative_at(row)
+      and every at in 0..row { not before.is_negative_at(at) }
+  }
+
   // The columns move together into their layers, and no row is lost or duplicated.
   claim if succeeds {
     after = Table { prices, durations, stops, departure_gaps }
