@@ -2,7 +2,7 @@
 
 import ./trip { Trip }
 
-// Trips have few different numbers of stops, so there's a staircase for each.
+// Trips have few different numbers of stops, so there's a staircase for each, and seldom more.
 pub type Frontier { staircases: List<Staircase> }
 
 // What `covers` finds, said without the search.
@@ -23,15 +23,20 @@ pub fn Frontier.covers(self, trip: Trip) -> Bool {
   @staircases.any(stairs => stairs.stops <= trip.stops and stairs.covers(step_of(trip)))
 }
 
-pub fn Frontier.add(edit self, trip: Trip) {
+// A new step moves those after it, so a long run of steps that each go in front would take
+// quadratic time. One that would move too many starts another staircase instead. Each staircase
+// costs `covers` a search, so the limit grows with their number.
+pub fn Frontier.add(edit self, trip: Trip, moves_per_staircase: u16 = 256) {
   proved require not @reaches(trip)
   claim every other: Trip {
     @reaches(other) == ((old self).reaches(other) or trip.covers(other))
   }
 
-  match @staircases.find_where(stairs => stairs.stops == trip.stops) {
-    some(at) => @staircases[at].add(step_of(trip))
-    none => @staircases.push(Staircase { stops: trip.stops, steps: [step_of(trip)] })
+  step = step_of(trip)
+  most_moves = i128(moves_per_staircase) * @staircases.size
+  match @staircases.find_last_where(stairs => stairs.stops == trip.stops) {
+    some(at) if @staircases[at].steps_after(step) <= most_moves => @staircases[at].add(step)
+    else => @staircases.push(Staircase { stops: trip.stops, steps: [step] })
   }
 }
 
@@ -63,6 +68,10 @@ fn Staircase.covers(self, step: Step) -> Bool {
   // Of the steps that are quick enough, the last has the smallest gap.
   quick_enough = @steps.partition_point(each => each.duration <= step.duration)
   quick_enough > 0 and @steps[quick_enough - 1].departure_gap <= step.departure_gap
+}
+
+fn Staircase.steps_after(self, step: Step) -> Int {
+  @steps.size - @steps.partition_point(each => each.duration < step.duration)
 }
 
 fn Staircase.add(edit self, step: Step) {

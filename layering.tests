@@ -48,3 +48,9 @@ test "so are those of a few hundred trips" {
 
   expect_plain_order(trips)
 }
+
+test "and those of a layer that's too long for one staircase" {
+  trade_offs = List.filled_by(300, i => trip_of(i, 300 - i, 0, i))
+  beaten = [0, 150, 299].map(i => trip_of(999, 300 - i, 0, i))
+  expect_plain_order(trade_offs + beaten)
+}

@@ -23,6 +23,14 @@ var shapes = []struct {
 	{"duration-against-gap", func(size int) []row {
 		return rowsOf(size, func(i int64) row { return row{i, i, 0, int64(size) - i} })
 	}},
+	// Each of these goes at the front of a staircase, where those above go at the end.
+	{"gap-against-duration", func(size int) []row {
+		return rowsOf(size, func(i int64) row { return row{i, int64(size) - i, 0, i} })
+	}},
+	// These ranges are too large for a distance to fit in 64 bits.
+	{"huge-counts", func(size int) []row {
+		return rowsOf(size, func(i int64) row { return row{i << 40, (int64(size) - i) << 40, 0, 0} })
+	}},
 	// No real search has so many different numbers of stops. This takes quadratic time.
 	{"duration-against-stops", func(size int) []row {
 		return rowsOf(size, func(i int64) row { return row{i, i, int64(size) - i, 0} })
