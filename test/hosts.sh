@@ -6,3 +6,6 @@ stet build --lib c trips.stet -o hosts/go/lib
 cd hosts/go
 go vet ./...
 go test -count=1 ./...
+
+# Again under the race detector, and with cgo's full checks on the pointers that cross over.
+GOEXPERIMENT=cgocheck2 go test -count=1 -race ./...

@@ -6,6 +6,7 @@ import (
 	"math/rand"
 	"reflect"
 	"slices"
+	"strings"
 	"sync"
 	"testing"
 )
@@ -119,6 +120,34 @@ func TestColumnsMayBeNeighborsInOneArray(t *testing.T) {
 	_, err := Arrange(Columns{all[0:2], all[2:4], all[4:6], all[6:8]}, 2)
 	if err != nil || !slices.Equal(all, []int64{1, 2, 3, 4, 5, 6, 7, 8, 99}) {
 		t.Errorf("got %v, %v", all, err)
+	}
+}
+
+// Slides each column across each other one, from just before it to just after.
+func TestColumnsThatShareAnyRowAreRefused(t *testing.T) {
+	const size = 3
+	for fixed := range 4 {
+		for sliding := range 4 {
+			if sliding == fixed {
+				continue
+			}
+			for shift := -size; shift <= size; shift++ {
+				all := []int64{9, 8, 7, 6, 5, 4, 3, 2, 1}
+				c := [4][]int64{{3, 2, 1}, {3, 2, 1}, {3, 2, 1}, {3, 2, 1}}
+				c[fixed], c[sliding] = all[size:][:size], all[size+shift:][:size]
+				before := fmt.Sprint(all, c)
+
+				_, err := Arrange(Columns{c[0], c[1], c[2], c[3]}, 2)
+				moved := fmt.Sprint(all, c) != before
+				ok := errors.Is(err, ErrStopped) && strings.Contains(err.Error(), "overlaps") && !moved
+				if shift == -size || shift == size {
+					ok = err == nil && moved
+				}
+				if !ok {
+					t.Errorf("column %d at %+d from column %d: got %v, %v", sliding, shift, fixed, c, err)
+				}
+			}
+		}
 	}
 }
 
