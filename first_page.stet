@@ -31,12 +31,15 @@ pub fn bring_forward(edit rows: [Row], page_size: Int) {
   ranges = Ranges.of(trips)
   picks = spacing.pick(trips, ranges, start, page_size)
   is_picked = picks.is_picked
-  prove every at in 0..start { is_picked[at] }
-  prove is_picked[start..end].count(each => each) == page_size - start
+
+  // The picks that weren't given are just enough to fill the page.
+  prove is_picked[start..end].count(each => each) == page_size - start by {
+    prove every at in 0..start { is_picked[at] }
+  }
+
   move_to_front(edit rows[start..end], is_picked[start..end])
-  prove is_permutation(rows, old rows)
-  prove every at in 0..rows.size { rows[at].layer == (old rows)[at].layer }
-  prove rows[0] == (old rows)[0]
+
+  proof layers_survive_moves_within_one(old rows, rows)
   prove every at in 0..end { rows[..page_size].has((old rows)[at]) == is_picked[at] }
   prove every at in end..rows.size { rows[at] == (old rows)[at] }
   proof picks_explain_page(old rows, rows, start, page_size, end, ranges, picks)

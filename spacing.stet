@@ -95,8 +95,6 @@ fn pick_farthest<L: Length>(trips: [Trip], ruler: Ruler<L>, given: Int, wanted: 
     } by {
       prove order.map(each => trips[each])[..turn] == before.map(each => trips[each])
     }
-
-    prove every each in 0..=turn { order[..each] == before[..each] }
   }
 
   Picks { is_picked, order: proof_only(order) }

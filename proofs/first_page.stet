@@ -10,6 +10,12 @@ proof fn trues_lead(flags: [Bool]) {
   claim every at, flag in flags { flag == (at < flags.count(each => each)) }
 }
 
+proof fn layers_survive_moves_within_one(before: [Row], after: [Row]) {
+  require is_layered(before), is_permutation(after, before), after.size == before.size > 0
+  require after[0] == before[0], every at, row in after { row.layer == before[at].layer }
+  claim is_layered(after)
+}
+
 // The rows up to `end` are the ones that had a chance, and those from `start` on had to compete.
 spec fn is_split_at(rows: [Row], start: Int, page_size: Int, end: Int) -> Bool {
   1 <= start <= page_size < end <= rows.size
@@ -51,8 +57,6 @@ proof fn picks_explain_page(
   split_layer = before[page_size].layer
   page = picks.order.map(at => before[at])
   pool = after.filter(row => row.layer <= split_layer)
-  prove every row in pool { before[..end].has(row) }
-  prove every row in before[..end] { pool.has(row) }
   same_rows_have_same_ranges(before[..end], pool, ranges)
   prove every pick in page { after[..page_size].has(pick) }
   prove every row in after[..page_size] { page.has(row) }
@@ -60,11 +64,7 @@ proof fn picks_explain_page(
     is_best_left(pick, page[..turn], after, split_layer, ranges)
   } by {
     prove page[..turn] == picks.order[..turn].map(at => before[at])
-    if turn < start {
-      prove page[..turn] == before[..turn]
-      given_row_is_best(before, start, page_size, end, ranges, turn)
-    } else {
-      prove every at in 0..start { picks.order[..turn][at] == at }
+    if turn >= start {
       farthest_row_is_best(
         before,
         start,
@@ -88,18 +88,6 @@ proof fn same_rows_have_same_ranges(a: [Row], b: [Row], ranges: Ranges) {
   claim ranges.are_those_of(b.map(row => row.trip))
 }
 
-proof fn given_row_is_best(
-  rows: [Row],
-  start: Int,
-  page_size: Int,
-  end: Int,
-  ranges: Ranges,
-  turn: Int,
-) {
-  require is_split_at(rows, start, page_size, end), 0 <= turn < start
-  claim is_best_left(rows[turn], rows[..turn], rows, rows[page_size].layer, ranges)
-}
-
 proof fn farthest_row_is_best(
   rows: [Row],
   start: Int,
@@ -118,10 +106,4 @@ proof fn farthest_row_is_best(
   trips = rows[..end].map(row => row.trip)
   page = order.map(at => rows[at])
   prove page.map(row => row.trip) == order.map(at => trips[at])
-  prove every at in 0..start { order.has(at) }
-  prove every at in 0..end {
-    if order.has(at) { page.has(rows[at]) }
-  }
-
-  prove every at in 0..end { trips[at] == rows[at].trip }
 }

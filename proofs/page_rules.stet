@@ -7,12 +7,6 @@ pub proof fn right_page_does_no_harm(rows: [Row], page_size: Int) {
   require has_right_page(rows, page_size), has_each_group_in_order(rows, page_size)
   claim has_equal_trips_in_order(rows) and has_no_needless_repeat(rows, page_size)
 
-  prove every a in rows {
-    every b in rows {
-      if a.trip == b.trip { a.layer == b.layer }
-    }
-  }
-
   if rows.size > page_size {
     prove every ranges: Ranges {
       every picks: List<Row> {
@@ -49,8 +43,6 @@ proof fn picks_keep_equal_trips_in_order(
       if pick.trip == rows[j].trip { pick.source < rows[j].source }
     }
   }
-
-  prove every i in 0..page_size { picks.has(rows[i]) }
 }
 
 proof fn picks_make_no_needless_repeat(rows: [Row], page_size: Int, ranges: Ranges, picks: [Row]) {
@@ -79,7 +71,6 @@ proof fn picks_make_no_needless_repeat(rows: [Row], page_size: Int, ranges: Rang
     prove picks[later].layer == rows[page_size].layer
     prove shown[earlier] == picks[later].trip
     ranges.zero_means_shown(picks[later].trip, shown)
-    ranges.zero_means_shown(rows[at].trip, shown)
     prove is_best_left(picks[later], picks[..later], rows, rows[page_size].layer, ranges)
     prove not picks[..later].has(rows[at])
     prove shown.has(rows[at].trip)
