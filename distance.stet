@@ -126,6 +126,7 @@ pub fn Ruler.distance(self, a: Trip, b: Trip) -> L {
   proved require @ranges.span(a, b)
   claim result.value() == @ranges.distance(a, b)
 
+  // Each term is at most a quarter of the longest distance.
   proof term_fits(@price.value(), (a.price - b.price).abs(), @ranges.price, L.most())
   proof term_fits(@duration.value(), (a.duration - b.duration).abs(), @ranges.duration, L.most())
   proof term_fits(@stops.value(), (a.stops - b.stops).abs(), @ranges.stops, L.most())

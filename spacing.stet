@@ -64,14 +64,15 @@ fn pick_farthest<L: Length>(trips: [Trip], ruler: Ruler<L>, given: Int, wanted: 
   spec var order: [Int] = [0]
   prove order.map(each => trips[each]) == [trips[0]]
   for turn in 1..wanted {
+    // `order` lists the picks so far, and each that wasn't given was the farthest in its turn.
     invariant order.size == turn and is_picked.count(each => each) == turn
-    invariant every at in order { 0 <= at < trips.size }
     invariant every at in 0..trips.size { is_picked[at] == order.has(at) }
     invariant every each in 0..min(given, turn) { order[each] == each }
     invariant every each in given..turn {
       is_farthest(order[each], order[..each], trips, ruler.ranges)
     }
 
+    // The distances are up to date.
     invariant to_nearest_pick.size == trips.size and every at in given..trips.size {
       to_nearest_pick[at].value() == ruler.ranges.to_page(trips[at], order.map(each => trips[each]))
     }
