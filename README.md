@@ -12,7 +12,7 @@ The first page begins with a cheapest trip, and takes whole layers while they fi
 that doesn't fit, it keeps adding the trip that's least like any that it already has.
 
 ## Build it, and try the demo
-You need Go 1.22 or later, and a C compiler for cgo.
+You need Go 1.22 or later, and a C compiler for cgo. On Linux, the tests need glibc 2.33 or later.
 ```sh
 stet release trips.stet --lib c -o hosts/go/lib
 cd hosts/go
@@ -70,10 +70,14 @@ func main() {
 `Arrange` returns an error, and moves nothing, if the page size is under 1, a count is negative, or
 the columns differ in length or overlap. Goroutines may call it at once, each with its own columns.
 
-A page of 20 takes about 0.3 ms from 1,000 trips and 5 ms from 10,000, with scratch memory in
-proportion to the number of trips. A larger page costs its size times that of the layer it's picked
-from. Thousands of different numbers of stops are slow too: 70 ms for 10,000. To time it yourself,
-run `go test -bench .` in hosts/go.
+A page of 20 takes about 0.15 ms from 1,000 trips, 2 ms from 10,000 and 25 ms from 100,000, with
+scratch memory in proportion to the number of trips. To time it yourself, run `go test -bench .` in
+hosts/go. These are the slower cases that we know of:
+- A page costs its size times that of the layer it's picked from: 0.1 s for 5,000 from 10,000. The
+  picking takes about five times as long if the four counts' ranges multiply to 2^61 or more.
+- Thousands of different numbers of stops take quadratic time: 40 ms for 10,000.
+- A huge layer in which duration trades against departure gap, as in the trips (i, n - i, 0, i),
+  takes 3 ms for 10,000, 0.1 s for 100,000 and about 5 s for a million.
 
 ## What's proved, and what's tested
 Proved for every input, of `arrange` in trips.stet:
@@ -82,13 +86,31 @@ Proved for every input, of `arrange` in trips.stet:
   nothing in a layer beats another member.
 - All columns move together, no row is lost or duplicated, and each row's source is right.
 - The first row is a cheapest trip, and the page is full if there are enough trips.
+- The page takes whole layers while they fit. Each pick from the next layer is the trip that's
+  farthest from those picked before it, by the exact distance in NOTES.md, and the cheaper wins a
+  tie. That's what "well spaced" means here. It needn't be the most spread-out page there is.
+- Each layer is in order of price, duration, stops and departure gap, both on the page and after it.
+- Equal trips stay in the order that they came, even if the page ends between them.
+- If the page shows the same trip twice, it leaves out no trip of that layer that's different from
+  all that it shows.
 - It refuses just a page size under 1, uneven columns and negative counts, and then moves nothing.
+  The error names the first of those that applies, and the first row with a negative count.
 - It always ends, and never panics, though it can run out of memory.
 
-Only tested:
-- That the page is well spaced, and the order of the trips within a layer.
-- Which error a refusal gives.
-- The Go package, including calls from many goroutines at once.
+rules.stet and page_rules.stet define the words of those claims. The proofs stop at the Stet
+function. They don't cover the C and Go around it, its speed, or a call that runs out of memory.
 
-Overlapping columns are checked for on every call. NOTES.md has the finer rules, and the questions
-that the spec left open.
+Checked on every call: that the columns don't overlap, even in part.
+
+Only tested:
+- That the whole answer matches a plain version of NOTES.md's rules, which has its own arithmetic.
+- That the order of the input makes no difference to the columns.
+- That no trip which is left out of the page's last layer is farther from the page than a pick from
+  that layer is from the rest of it.
+- That running out of memory moves nothing and leaks nothing. That's tested from C.
+- The Go package, including overlapping columns, calls from many goroutines at once and, on Linux,
+  leaks. Its tests also run under cgo's pointer checks and the race detector, which sees only the Go
+  side of a call.
+
+`stet prove --thorough` checks the proofs, and `stet test --thorough --scripts` runs all the tests.
+NOTES.md has the finer rules, and the questions that the spec left open.
