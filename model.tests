@@ -87,12 +87,15 @@ pub fn plain_order(trips: [Trip], page_size: Int) -> List<Int> {
 // The page's first `given` trips weren't choices.
 pub fn is_well_spaced(page: [Trip], given: Int, left_out: [Trip]) -> Bool {
   ranges = ranges_of(page.list() + left_out.list())
+  var farthest = Integer.from_int(0)
+  for trip in left_out {
+    apart = distance_to_page(trip, page, ranges)
+    if apart.compare(farthest) > 0 { farthest = apart }
+  }
+
   for at in given..page.size {
-    for other in 0..at {
-      apart = exact_distance(page[at], page[other], ranges)
-      if left_out.any(trip => distance_to_page(trip, page, ranges).compare(apart) > 0) {
-        return false
-      }
+    if page[..at].any(other => exact_distance(page[at], other, ranges).compare(farthest) < 0) {
+      return false
     }
   }
 
