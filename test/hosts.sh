@@ -1,12 +1,7 @@
 #!/bin/sh
 # Builds the library for Go, and runs the Go tests against it.
 set -e
-
-# A service links the release in hosts/go/lib, so a test must leave that as it was.
-release=$PWD/hosts/go/lib
-checksums() { cksum "$release"/* 2>/dev/null || true; }
-before=$(checksums)
-trap '[ "$(checksums)" = "$before" ] || { echo "the test changed hosts/go/lib" >&2; exit 1; }' EXIT
+. test/scratch.sh
 
 stet build --lib c trips.stet -o hosts/go/lib
 cd hosts/go

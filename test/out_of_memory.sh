@@ -1,9 +1,9 @@
 #!/bin/sh
-# Runs out_of_memory.c against a build of its own, since scripts run side by side.
+# Builds the library for C, and runs out_of_memory.c against it.
 set -e
+. test/scratch.sh
 
-out=tmp/out_of_memory
-stet build --lib c trips.stet -o $out
-cc -O1 -iquote $out test/out_of_memory.c $out/trips_rt.c $out/trips_try.c $out/libtrips.a \
-  -pthread -o $out/test
-$out/test
+stet build --lib c trips.stet -o "$scratch"
+cc -O1 -iquote "$scratch" test/out_of_memory.c "$scratch"/*.c "$scratch/libtrips.a" \
+  -pthread -o "$scratch/test"
+"$scratch/test"
