@@ -3,8 +3,8 @@
 set -e
 . test/scratch.sh
 
-stet build --lib c trips.stet -o hosts/go/lib
-cd hosts/go
+build_go_package
+cd "$scratch/trips"
 go vet ./...
 go test -count=1 ./...
 

@@ -10,3 +10,10 @@ release=$PWD/hosts/go/lib
 checksums() { cksum "$release"/* 2>/dev/null || true; }
 before=$(checksums)
 trap '[ "$(checksums)" = "$before" ] || { echo "the test changed hosts/go/lib" >&2; exit 1; }' EXIT
+
+# Copies the Go package to $scratch/trips, and builds the library into the copy.
+build_go_package() {
+  cp -R hosts/go "$scratch/trips"
+  rm -rf "$scratch/trips/lib"
+  stet build --lib c trips.stet -o "$scratch/trips/lib"
+}
