@@ -8,18 +8,18 @@ package trips
 import "C"
 
 import (
-	_ "embed"
+	"embed"
 	"errors"
 	"fmt"
 	"runtime"
 	"unsafe"
 )
 
-// Go's build cache doesn't look at an archive in LDFLAGS. Embedding it makes the cache notice each
-// new build of the library, and the linker drops this unused copy.
+// Go's build cache and `go mod vendor` overlook the archive and the C files in a subfolder, unless
+// they're embedded. The linker drops this unused copy.
 //
-//go:embed lib/libtrips.a
-var _ string
+//go:embed lib
+var _ embed.FS
 
 // Columns has a row for each itinerary. Lower is better in every column, and the units are the
 // caller's. The slices must be the same length, and must not overlap.
