@@ -107,6 +107,16 @@ func TestColumnsMoveInPlace(t *testing.T) {
 	}
 }
 
+// Only this order treats the last three counts differently, so nothing else would notice if two of
+// those columns were passed in each other's place.
+func TestALayerGoesByPriceThenDurationThenStops(t *testing.T) {
+	columns := columnsOf(row{1, 1, 1, 0}, row{1, 1, 0, 1}, row{1, 0, 1, 1}, row{0, 1, 1, 1})
+	got, err := Arrange(columns, 4)
+	if err != nil || !slices.Equal(got.Sources, []int{3, 2, 1, 0}) {
+		t.Errorf("got %v, %v", got, err)
+	}
+}
+
 func TestThePageIsSpreadOut(t *testing.T) {
 	columns := columnsOf(rowsOf(9, func(i int64) row { return row{108 - i, 100 + i, 0, 0} })...)
 	got, err := Arrange(columns, 3)
