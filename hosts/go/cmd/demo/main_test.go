@@ -1,8 +1,11 @@
 package main
 
 import (
+	"errors"
+	"io"
 	"log"
 	"os"
+	"testing"
 )
 
 // README.md shows this page too.
@@ -21,4 +24,12 @@ func Example() {
 	// ST3765   471.93    10h55m      2    09:10      0
 	// ST2187   641.27     7h05m      0    16:15      0
 	// ST3048  1194.10     7h10m      0    09:00      0
+}
+
+func TestAPageThatCannotBeWrittenIsAnError(t *testing.T) {
+	reader, writer := io.Pipe()
+	reader.Close()
+	if err := printFirstPage(writer, search(10), 8); !errors.Is(err, io.ErrClosedPipe) {
+		t.Errorf("got %v", err)
+	}
 }
