@@ -2,6 +2,7 @@
 package main
 
 import (
+	"bufio"
 	"flag"
 	"fmt"
 	"io"
@@ -37,7 +38,7 @@ func search(count uint) []itinerary {
 	return found
 }
 
-func printFirstPage(out io.Writer, found []itinerary, pageSize int) error {
+func printFirstPage(to io.Writer, found []itinerary, pageSize int) error {
 	var columns trips.Columns
 	for _, it := range found {
 		gap := max(it.departs-preferredDeparture, preferredDeparture-it.departs)
@@ -52,6 +53,7 @@ func printFirstPage(out io.Writer, found []itinerary, pageSize int) error {
 		return err
 	}
 
+	out := bufio.NewWriter(to)
 	fmt.Fprintf(out, "%d of %d itineraries, for a departure near 09:00\n", arranged.Shown, len(found))
 	fmt.Fprintln(out, "flight    price  duration  stops  departs  layer")
 	for row, source := range arranged.Sources[:arranged.Shown] {
@@ -60,7 +62,7 @@ func printFirstPage(out io.Writer, found []itinerary, pageSize int) error {
 			it.cents/100, it.cents%100, it.minutes/60, it.minutes%60, it.stops,
 			it.departs/60, it.departs%60, arranged.Layers[row])
 	}
-	return nil
+	return out.Flush()
 }
 
 func main() {
