@@ -141,6 +141,9 @@ fn write_rows(
     Table { prices, durations, stops, departure_gaps }.trip(at) == row.trip
   }
 
+  // Running out of memory partway through would lose rows.
+  claim never allocates
+
   for at, row in rows {
     prices[at] = row.trip.price
     durations[at] = row.trip.duration
