@@ -1,13 +1,23 @@
 # Notes
 
 ## Open questions
+A trip is written here as (price, duration, stops, departure gap).
+
 - **May the first page skip an unbeaten trip to show a more different, beaten one?** We say no. The
   page takes whole layers while they fit, and variety only chooses within the layer that doesn't.
-  So if twenty unbeaten trips tie on all four counts, they can fill a page.
+  So codeshares can crowd a page: given (100, 600, 2, 0) twice, (300, 120, 0, 0) and
+  (310, 130, 0, 240), a page of three has both copies and leaves out the last. To show it, the rows
+  would have to leave the order of their layers.
+- **Should a pick be good, as well as different?** Within a layer we only ask for different. After
+  (100, 60, 0, 0), a page of two takes (900, 900, 3, 20) and not (110, 70, 0, 30). A page can also
+  lack the fastest trip, or the only nonstop. It could keep a place for the best on each count.
 - **Can a count be negative?** The spec only says "integer". We refuse one, since a signed departure
   offset, or -1 for an unknown fare, would otherwise be ranked as the best there is.
 - **How does the service find a row's fare once the rows have moved?** The spec names no id column,
   so the call returns the position that each row came from.
+- **How large can a search and a page be?** We take the spec to mean thousands of trips, a few stops
+  and a page that a person reads, and set no limit. Far beyond that, README.md's slow cases take
+  seconds, and a call can't be canceled. We could refuse such calls, or use more intricate searches.
 
 ## Rules that must always hold
 One trip *beats* another if it's at least as good on every count and better on one. Lower is better.

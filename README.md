@@ -37,6 +37,7 @@ In your service's module, with the path to this folder in place of `../trips`:
 ```sh
 go mod edit -require trips@v0.0.0 -replace trips=../trips/hosts/go
 ```
+A workspace works too, and so does `go mod vendor`, once you've built the library.
 ```go
 package main
 
@@ -72,10 +73,12 @@ the columns differ in length or overlap. Goroutines may call it at once, each wi
 
 A page of 20 takes about 0.15 ms from 1,000 trips, 2 ms from 10,000 and 25 ms from 100,000, with
 scratch memory in proportion to the number of trips. To time it yourself, run `go test -bench .` in
-hosts/go. These are the slower cases that we know of:
-- A page costs its size times that of the layer it's picked from: 0.1 s for 5,000 from 10,000. The
-  picking takes about five times as long if the four counts' ranges multiply to 2^61 or more.
-- Thousands of different numbers of stops take quadratic time: 40 ms for 10,000.
+hosts/go, since some machines take twice as long. These are the slower cases that we know of:
+- A page costs its size times that of the layer it's picked from: 0.1 s for 5,000 from 10,000, and
+  several seconds for 25,000 from 50,000. The picking takes about five times as long if the four
+  counts' ranges multiply to 2^61 or more.
+- Thousands of different numbers of stops take quadratic time: 40 ms for 10,000, and several seconds
+  for 100,000.
 - A huge layer in which duration trades against departure gap, as in the trips (i, n - i, 0, i),
   takes 3 ms for 10,000, 0.1 s for 100,000 and about 5 s for a million.
 
@@ -88,11 +91,12 @@ Proved for every input, of `arrange` in trips.stet:
 - The first row is a cheapest trip, and the page is full if there are enough trips.
 - The page takes whole layers while they fit. Each pick from the next layer is the trip that's
   farthest from those picked before it, by the exact distance in NOTES.md, and the cheaper wins a
-  tie. That's what "well spaced" means here. It needn't be the most spread-out page there is.
+  tie. That's what "well spaced" means here. It needn't be the most spread-out page there is, or
+  have the best trip on any count but price.
 - Each layer is in order of price, duration, stops and departure gap, both on the page and after it.
 - Equal trips stay in the order that they came, even if the page ends between them.
 - If the page shows the same trip twice, it leaves out no trip of that layer that's different from
-  all that it shows.
+  all that it shows. It may leave out a different trip of a later layer.
 - It refuses just a page size under 1, uneven columns and negative counts, and then moves nothing.
   The error names the first of those that applies, and the first row with a negative count.
 - It always ends, and never panics, though it can run out of memory.
@@ -107,10 +111,12 @@ Only tested:
 - That the order of the input makes no difference to the columns.
 - That no trip which is left out of the page's last layer is farther from the page than a pick from
   that layer is from the rest of it.
-- That running out of memory moves nothing and leaks nothing. That's tested from C.
+- That running out of memory moves nothing and leaks nothing. That's tested from C. The compiler
+  does check that nothing is allocated while the columns are being written.
 - The Go package, including overlapping columns, calls from many goroutines at once and, on Linux,
   leaks. Its tests also run under cgo's pointer checks and the race detector, which sees only the Go
   side of a call.
+- That the example above works from a module of its own, vendored or not.
 
 `stet prove --thorough` checks the proofs, and `stet test --thorough --scripts` runs all the tests.
 NOTES.md has the finer rules, and the questions that the spec left open.
