@@ -111,8 +111,9 @@ Only tested:
 - That the order of the input makes no difference to the columns.
 - That no trip which is left out of the page's last layer is farther from the page than a pick from
   that layer is from the rest of it.
-- That running out of memory moves nothing and leaks nothing. That's tested from C. The compiler
-  does check that nothing is allocated while the columns are being written.
+- That running out of memory moves nothing and leaks nothing. On some 12,000 searches, a test in C
+  fails each allocation in turn, and sees that nothing, however small, is allocated once a column has
+  moved. The compiler does check that nothing is allocated while the columns are being written.
 - The Go package, including overlapping columns, calls from many goroutines at once and, on Linux,
   leaks. Its tests also run under cgo's pointer checks and the race detector, which sees only the Go
   side of a call.

@@ -83,7 +83,8 @@ export fn arrange(
   first_page.bring_forward(edit rows, page_size)
   proof page_rules.right_page_does_no_harm(rows, page_size)
 
-  // This is made before the columns change, so that running out of memory leaves them alone too.
+  // Nothing may allocate once the columns start to change, or running out of memory would fail a
+  // call that had moved them. test/out_of_memory.c checks that.
   arrangement = Arrangement {
     sources: rows.map(row => row.source),
     layers: rows.map(row => row.layer),
