@@ -29,7 +29,7 @@ pub fn bring_forward(edit rows: [Row], page_size: Int) {
   // Later layers are left out, so that a hopeless trip can't change the scale of a count.
   trips = rows[..end].map(row => row.trip)
   ranges = Ranges.of(trips)
-  picks = spacing.pick(trips, ranges, start, page_size)
+  picks = spacing.pick(trips, ranges, List.filled_by(start, at => at), page_size)
   is_picked = picks.is_picked
 
   // The picks that weren't given are just enough to fill the page.

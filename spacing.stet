@@ -8,14 +8,19 @@ import ./wide { Wide }
 // Which trips were picked, and for the claims, their positions in the order that they were.
 pub data Picks { is_picked: List<Bool>, order: ProofOnly<List<Int>> }
 
-// True if `wanted` different trips are picked, beginning with the first `given`.
-pub spec fn Picks.are_complete(self, size: Int, given: Int, wanted: Int) -> Bool {
+// True if `wanted` different trips are picked, beginning with those that are `given`.
+pub spec fn Picks.are_complete(self, size: Int, given: [Int], wanted: Int) -> Bool {
   @is_picked.size == size
     and @is_picked.count(each => each) == wanted
     and @order.size == wanted
     and every at in @order { 0 <= at < size }
     and every at in 0..size { @is_picked[at] == @order.has(at) }
-    and every turn in 0..min(given, wanted) { @order[turn] == turn }
+    and every turn in 0..min(given.size, wanted) { @order[turn] == given[turn] }
+}
+
+// True if these are different positions in a list of this size.
+pub spec fn are_positions(positions: [Int], size: Int) -> Bool {
+  positions.all_distinct(at => at) and every at in positions { 0 <= at < size }
 }
 
 // True if `next` is the earliest of the trips that are farthest from those picked before it.
@@ -29,14 +34,14 @@ pub spec fn is_farthest(next: Int, before: [Int], trips: [Trip], ranges: Ranges)
   }
 }
 
-// Says which `wanted` trips to show. The first `given` are shown in any case, and each of the
-// others is the one that's farthest from its nearest neighbor among those picked before it. The
-// earlier trip wins a tie.
-pub fn pick(trips: [Trip], ranges: Ranges, given: Int, wanted: Int) -> Picks {
-  require 1 <= given <= wanted <= trips.size
-  proved require ranges.are_those_of(trips)
+// Says which `wanted` trips to show. Those at the `given` positions are shown in any case, and each
+// of the others is the one that's farthest from its nearest neighbor among those picked before it.
+// The earlier trip wins a tie.
+pub fn pick(trips: [Trip], ranges: Ranges, given: [Int], wanted: Int) -> Picks {
+  require 1 <= given.size <= wanted <= trips.size
+  proved require are_positions(given, trips.size), ranges.are_those_of(trips)
   claim result.are_complete(trips.size, given, wanted)
-  claim every turn in given..wanted {
+  claim every turn in given.size..wanted {
     is_farthest(result.order[turn], result.order[..turn], trips, ranges)
   }
 
@@ -47,51 +52,55 @@ pub fn pick(trips: [Trip], ranges: Ranges, given: Int, wanted: Int) -> Picks {
   }
 }
 
-fn pick_farthest<L: Length>(trips: [Trip], ruler: Ruler<L>, given: Int, wanted: Int) -> Picks {
-  require 1 <= given <= wanted <= trips.size
+fn pick_farthest<L: Length>(trips: [Trip], ruler: Ruler<L>, given: [Int], wanted: Int) -> Picks {
+  require 1 <= given.size <= wanted <= trips.size
+  proved require are_positions(given, trips.size)
   proved require every a in trips {
     every b in trips { ruler.ranges.span(a, b) }
   }
 
   claim result.are_complete(trips.size, given, wanted)
-  claim every turn in given..wanted {
+  claim every turn in given.size..wanted {
     is_farthest(result.order[turn], result.order[..turn], trips, ruler.ranges)
   }
 
+  // Whole layers may be given, and it would take quadratic time to keep their distances.
+  skipped = leading_run(given)
+
   var is_picked = List.filled(trips.size, false)
-  var to_nearest_pick = trips.map(trip => ruler.distance(trip, trips[0]))
-  is_picked[0] = true
-  spec var order: [Int] = [0]
-  prove order.map(each => trips[each]) == [trips[0]]
+  var to_nearest_pick = trips.map(trip => ruler.distance(trip, trips[given[0]]))
+  is_picked[given[0]] = true
+  spec var order: [Int] = [given[0]]
+  prove order.map(each => trips[each]) == [trips[given[0]]]
   for turn in 1..wanted {
     // `order` lists the picks so far, and each that wasn't given was the farthest in its turn.
     invariant order.size == turn and is_picked.count(each => each) == turn
     invariant every at in 0..trips.size { is_picked[at] == order.has(at) }
-    invariant every each in 0..min(given, turn) { order[each] == each }
-    invariant every each in given..turn {
+    invariant every each in 0..min(given.size, turn) { order[each] == given[each] }
+    invariant every each in given.size..turn {
       is_farthest(order[each], order[..each], trips, ruler.ranges)
     }
 
     // The distances are up to date.
-    invariant to_nearest_pick.size == trips.size and every at in given..trips.size {
+    invariant to_nearest_pick.size == trips.size and every at in skipped..trips.size {
       to_nearest_pick[at].value() == ruler.ranges.to_page(trips[at], order.map(each => trips[each]))
     }
 
-    next = if turn < given { turn } else { farthest(to_nearest_pick, is_picked) }
+    next = if turn < given.size { given[turn] } else { farthest(to_nearest_pick, is_picked) }
     prove not is_picked[next]
-    prove if turn >= given { is_farthest(next, order, trips, ruler.ranges) } by {
-      prove every other in 0..trips.size { is_picked[other] or other >= given }
-      prove every other in given..trips.size {
+    prove if turn >= given.size { is_farthest(next, order, trips, ruler.ranges) } by {
+      prove every other in 0..trips.size { is_picked[other] or other >= skipped }
+      prove every other in skipped..trips.size {
         lead = to_nearest_pick[next].value() - to_nearest_pick[other].value()
         order.has(other) or lead > 0 or (lead == 0 and next <= other)
       }
     }
 
     is_picked[next] = true
-    shorten(edit to_nearest_pick, trips, given, trips[next], ruler)
+    shorten(edit to_nearest_pick, trips, skipped, trips[next], ruler)
     spec before = order
     spec order = order + [next]
-    prove every at in given..trips.size {
+    prove every at in skipped..trips.size {
       to_nearest_pick[at].value() == ruler.ranges.to_page(trips[at], order.map(each => trips[each]))
     } by {
       prove order.map(each => trips[each])[..turn] == before.map(each => trips[each])
@@ -101,22 +110,33 @@ fn pick_farthest<L: Length>(trips: [Trip], ruler: Ruler<L>, given: Int, wanted: 
   Picks { is_picked, order: proof_only(order) }
 }
 
-// Takes a new pick into account, in the distances of the trips that aren't given.
+// Returns how many of the positions, from the first, run 0, 1, 2 and so on.
+fn leading_run(positions: [Int]) -> Size {
+  claim result <= positions.size and every at in 0..result { positions[at] == at }
+
+  for at, position in positions {
+    if position != at { return at }
+  }
+
+  positions.size
+}
+
+// Takes a new pick into account, in the distances of all but the first `skipped` trips.
 fn shorten<L: Length>(
   edit distances: [L],
   trips: [Trip],
-  given: Size,
+  skipped: Size,
   picked: Trip,
   ruler: Ruler<L>,
 ) {
   require distances.size == trips.size
   proved require every trip in trips { ruler.ranges.span(trip, picked) }
-  claim every at in given..trips.size {
+  claim every at in skipped..trips.size {
     distances[at].value()
       == min((old distances)[at].value(), ruler.ranges.distance(trips[at], picked))
   }
 
-  for at in given..trips.size {
+  for at in skipped..trips.size {
     distances[at] = distances[at].lesser(ruler.distance(trips[at], picked))
   }
 }

@@ -45,7 +45,7 @@ proof fn picks_explain_page(
     after.size == before.size,
     after[page_size].layer == before[page_size].layer
   require ranges.are_those_of(before[..end].map(row => row.trip))
-  require picks.are_complete(end, start, page_size)
+  require picks.are_complete(end, range_list(0, start), page_size)
   require every turn in start..page_size {
     is_farthest(picks.order[turn], picks.order[..turn], before[..end].map(row => row.trip), ranges)
   }
