@@ -9,7 +9,10 @@ on every count and better on one. Layer 0 has the trips that nothing beats, laye
 only layer 0 beats, and so on.
 
 The first page begins with a cheapest trip, and takes whole layers while they fit. From the layer
-that doesn't fit, it keeps adding the trip that's least like any that it already has.
+that doesn't fit, it keeps adding the trip that's least like any that it already has. But first,
+while it has room, it keeps a place for the best on each count: the cheapest trip, the fastest, the
+one with the fewest stops and the one that's nearest the preferred time, in that order. A tie goes to
+the cheaper, so if there's a nonstop, a page of three or more has the cheapest one.
 
 ## Build it, and try the demo
 You need Go 1.22 or later, and a C compiler for cgo. On Linux, the tests need glibc 2.33 or later.
@@ -24,11 +27,11 @@ go run ./cmd/demo
 flight    price  duration  stops  departs  layer
 ST0020   260.41    16h00m      2    13:25      0
 ST1779   265.34    11h20m      2    22:30      0
-ST2705   452.62     8h40m      1    20:20      0
+ST4665   276.05    12h05m      2    09:00      0
 ST1955   452.66    14h00m      1    09:50      0
-ST1602   454.25    10h45m      1    14:05      0
-ST3765   471.93    10h55m      2    09:10      0
-ST2187   641.27     7h05m      0    16:15      0
+ST1342   458.63     9h40m      1    15:50      0
+ST2379   640.21     7h30m      0    21:25      0
+ST0301   642.11     7h00m      0    07:05      0
 ST3048  1194.10     7h10m      0    09:00      0
 ```
 

@@ -1,6 +1,7 @@
 // Decides which rows make the first page.
 
 import ./distance { Ranges }
+import ./kept
 import ./layering { Row, has_each_layer_in_order, is_layered }
 import ./page_rules { explains_page, has_each_group_in_order, has_right_page, is_best_left }
 import ./spacing { Picks, is_farthest }
@@ -8,8 +9,9 @@ import ./spacing { Picks, is_farthest }
 part proofs/first_page
 
 // Takes rows as `into_layers` leaves them. The page gets whole layers while they fit, and then
-// well-spaced members of the layer that doesn't, which move to the front of that layer. Reordering
-// one layer can't put a trip ahead of one that beats it.
+// well-spaced members of the layer that doesn't, which move to the front of that layer. If that's
+// layer 0, the best on each count get their places first. Reordering one layer can't put a trip
+// ahead of one that beats it.
 pub fn bring_forward(edit rows: [Row], page_size: Int) {
   proved require page_size >= 1, is_layered(rows), has_each_layer_in_order(rows)
   proved require rows.all_distinct(row => row.source)
@@ -26,10 +28,19 @@ pub fn bring_forward(edit rows: [Row], page_size: Int) {
   start = max(1, rows.partition_point(row => row.layer < split_layer))
   end = rows.partition_point(row => row.layer <= split_layer)
 
+  // These are on the page however like each other they are.
+  var given = if split_layer == 0 {
+    kept.best_on_each_count(rows[..end])
+  } else {
+    List.filled_by(start, at => at)
+  }
+
+  given.truncate(page_size)
+
   // Later layers are left out, so that a hopeless trip can't change the scale of a count.
   trips = rows[..end].map(row => row.trip)
   ranges = Ranges.of(trips)
-  picks = spacing.pick(trips, ranges, List.filled_by(start, at => at), page_size)
+  picks = spacing.pick(trips, ranges, given, page_size)
   is_picked = picks.is_picked
 
   // The picks that weren't given are just enough to fill the page.

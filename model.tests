@@ -60,18 +60,33 @@ fn distance_to_page(trip: Trip, page: [Trip], ranges: [Int]) -> Integer {
   distances[0]
 }
 
-// Returns the trips' positions in the order that NOTES.md asks for. It fills the page one trip at a
-// time, from the best layer that has any left.
+// Returns the positions of the best on each count, of the whole search, for as many as fit.
+pub fn plainly_kept(trips: [Trip], page_size: Int) -> List<Int> {
+  var page = List<Int>()
+  for k in 0..4 {
+    ranked =
+      List.filled_by(trips.size, i => i).sorted_by(i => (counts(trips[i])[k], counts(trips[i]), i))
+    if ranked.first() is some(best) and not page.has(best) and page.size < page_size {
+      page.push(best)
+    }
+  }
+
+  page
+}
+
+// Returns the trips' positions in the order that NOTES.md asks for. After the kept places, it fills
+// the page one trip at a time, from the best layer that has any left.
 pub fn plain_order(trips: [Trip], page_size: Int) -> List<Int> {
   layers = peeled_layers(trips)
   order = List.filled_by(trips.size, i => i).sorted_by(i => (layers[i], counts(trips[i]), i))
-  var page = List<Int>(), left = copy order
+  var page = plainly_kept(trips, page_size)
+  var left = order.filter(i => not page.has(i))
   while page.size < page_size and not left.is_empty() {
     layer = layers[left[0]]
     ranges = ranges_of(order.filter(i => layers[i] <= layer).map(i => trips[i]))
     shown = page.map(i => trips[i])
     var best = left[0]
-    for i in left.filter(each => layers[each] == layer and not page.is_empty()) {
+    for i in left.filter(each => layers[each] == layer) {
       apart = distance_to_page(trips[i], shown, ranges)
       if apart.compare(distance_to_page(trips[best], shown, ranges)) > 0 { best = i }
     }

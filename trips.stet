@@ -24,8 +24,9 @@ pub data Arrangement {
 pub type Problem = no_room_on_page | uneven_columns | negative_count(Int)
 
 // Rearranges the columns together, so that no trip is ahead of one that beats it, and the first
-// `page_size` rows are a varied page that begins with a cheapest trip. Lower is better on every
-// count. A call that fails changes nothing.
+// `page_size` rows are a varied page that begins with a cheapest trip. The page has the best on
+// each count, as far as it has room. Lower is better on every count. A call that fails changes
+// nothing.
 export fn arrange(
   edit prices: [Int],
   edit durations: [Int],

@@ -1,6 +1,7 @@
 import random
 import ./model {
-  Sample, is_well_spaced, peeled_layers, plain_order, plainly_beats, trip_of, trips_of,
+  Sample, counts, is_well_spaced, peeled_layers, plain_order, plainly_beats, plainly_kept, trip_of,
+  trips_of,
 }
 
 type Columns { prices: List<Int>, durations: List<Int>, stops: List<Int>, gaps: List<Int> }
@@ -38,7 +39,24 @@ fn expect_rules(before: [Trip], page_size: PageSize) -> List<Trip> {
 
   expect arrangement.shown == min(page_size, before.size)
   expect after[..arrangement.shown].map(trip => trip.price).min() == columns.prices.min()
+  for k in 0..min(page_size, 4) {
+    expect after[..arrangement.shown].map(trip => counts(trip)[k]).min()
+      == before.map(trip => counts(trip)[k]).min()
+  }
+
   after
+}
+
+// Returns the sources of all the rows, with a bar where the page ends.
+fn answer(rows: [(Int, Int, Int, Int)], page_size: PageSize) -> Text {
+  trips = rows.map(row => trip_of(row.0, row.1, row.2, row.3))
+  _ = expect_rules(trips, page_size)
+
+  var columns = Columns.of(trips)
+  arrangement = columns.arranged(page_size)
+  var words = arrangement.sources.map(source => "{source}")
+  words.insert(arrangement.shown, "|")
+  words.join(" ")
 }
 
 test "the columns move together" {
@@ -96,7 +114,13 @@ test "every rule holds of trips that often tie" (samples: List<Sample>, page_siz
   layers = peeled_layers(after)
   start = layers.count(layer => layer < layers[page_size])
   end = layers.count(layer => layer <= layers[page_size])
-  expect is_well_spaced(after[..page_size], start, after[page_size..end])
+
+  // The earlier layers and the kept places weren't choices.
+  kept = plainly_kept(after, page_size)
+  on_page = List.filled_by(page_size, at => at)
+  given = on_page.filter(at => at < start or kept.has(at))
+  page = given + on_page.filter(at => not given.has(at))
+  expect is_well_spaced(page.map(at => after[at]), given.size, after[page_size..end])
 }
 
 test "the order that trips come in doesn't change the columns" (
@@ -116,9 +140,15 @@ test "the rules hold of counts of any size" (
   _ = expect_rules(samples.map(s => trip_of(s.0, s.1, s.2, s.3)), page_size)
 }
 
+// Both middle trips are 0.8 from the kept ones, as 1/10 + 1/5 + 2/4 and as 4/10 + 2/5.
 test "of two trips that are exactly as far from the page, the cheaper is shown" {
+  trips = [trip_of(0, 5, 0, 0), trip_of(1, 4, 0, 2), trip_of(4, 3, 0, 0), trip_of(10, 0, 0, 4)]
+  expect expect_rules(trips, 3).map(trip => trip.price) == [0, 1, 10, 4]
+}
+
+test "the cheapest nonstop is shown before a nonstop that's farther from the page" {
   trips = [trip_of(0, 5, 1, 0), trip_of(5, 0, 1, 0), trip_of(6, 5, 0, 2), trip_of(10, 2, 0, 4)]
-  expect expect_rules(trips, 3).map(trip => trip.price) == [0, 5, 10, 6]
+  expect expect_rules(trips, 3).map(trip => trip.price) == [0, 5, 6, 10]
 }
 
 // Drawn lists seldom have a large layer, so here the price falls as the other counts rise. Ranges
@@ -134,4 +164,52 @@ test "the rules hold of trade-offs, which crowd a layer" (seed: u64, page_size: 
   })
 
   _ = expect_rules(trips, page_size)
+}
+
+const seven_unbeaten: List<(Int, Int, Int, Int)> = [
+  (200, 900, 2, 120),
+  (520, 430, 0, 60),
+  (450, 460, 0, 90),
+  (300, 700, 1, 0),
+  (1200, 440, 0, 30),
+  (210, 600, 1, 600),
+  (260, 800, 2, 20),
+]
+
+test "places are kept for price, duration, stops and departure gap, in that order" {
+  expect answer(seven_unbeaten, 1) == "0 | 5 6 3 2 1 4"
+  expect answer(seven_unbeaten, 2) == "0 1 | 5 6 3 2 4"
+  expect answer(seven_unbeaten, 3) == "0 2 1 | 5 6 3 4"
+  expect answer(seven_unbeaten, 4) == "0 3 2 1 | 5 6 4"
+}
+
+test "the next place goes to the trip that's farthest from all the kept ones" {
+  expect answer(seven_unbeaten, 5) == "0 5 3 2 1 | 6 4"
+}
+
+test "a tie for the best on a count goes to the cheaper, and then to the one that came first" {
+  rows = [
+    (500, 400, 0, 50),
+    (100, 900, 1, 10),
+    (500, 400, 0, 50),
+    (600, 400, 0, 20),
+    (300, 600, 1, 600),
+  ]
+
+  expect answer(rows, 2) == "1 0 | 4 2 3"
+  expect answer(rows, 3) == "1 4 0 | 2 3"
+}
+
+test "a trip that's best on two counts uses one place" {
+  rows = [(100, 300, 1, 50), (900, 800, 1, 0), (120, 400, 0, 50), (500, 310, 1, 40)]
+  expect answer(rows, 2) == "0 2 | 3 1"
+}
+
+test "the fastest trip gets its place, however like the cheapest it is" {
+  rows = [(100, 500, 1, 100), (110, 490, 1, 100), (900, 495, 1, 0), (400, 499, 1, 50)]
+  expect answer(rows, 2) == "0 1 | 3 2"
+}
+
+test "a later layer gets no kept places" {
+  expect answer([(100, 60, 0, 0), (110, 70, 0, 30), (900, 900, 3, 20)], 2) == "0 2 | 1"
 }

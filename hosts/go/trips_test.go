@@ -1,6 +1,7 @@
 package trips
 
 import (
+	"cmp"
 	"errors"
 	"fmt"
 	"math/rand"
@@ -69,6 +70,14 @@ func brokenRule(before []row, pageSize int) error {
 	}
 	if slices.Min(columns.Prices[:got.Shown]) != slices.Min(columns.Prices) {
 		return errors.New("the page lacks a cheapest trip")
+	}
+	for count := range min(pageSize, 4) {
+		best := slices.MinFunc(before, func(a, b row) int {
+			return cmp.Or(cmp.Compare(a[count], b[count]), slices.Compare(a[:], b[:]))
+		})
+		if !slices.Contains(got.Sources[:got.Shown], slices.Index(before, best)) {
+			return fmt.Errorf("the page lacks %v, which is the best on count %d", best, count)
+		}
 	}
 
 	seen := make([]bool, len(before))

@@ -18,11 +18,11 @@ func Example() {
 	// flight    price  duration  stops  departs  layer
 	// ST0020   260.41    16h00m      2    13:25      0
 	// ST1779   265.34    11h20m      2    22:30      0
-	// ST2705   452.62     8h40m      1    20:20      0
+	// ST4665   276.05    12h05m      2    09:00      0
 	// ST1955   452.66    14h00m      1    09:50      0
-	// ST1602   454.25    10h45m      1    14:05      0
-	// ST3765   471.93    10h55m      2    09:10      0
-	// ST2187   641.27     7h05m      0    16:15      0
+	// ST1342   458.63     9h40m      1    15:50      0
+	// ST2379   640.21     7h30m      0    21:25      0
+	// ST0301   642.11     7h00m      0    07:05      0
 	// ST3048  1194.10     7h10m      0    09:00      0
 }
 
