@@ -3,8 +3,10 @@
 import ./distance { Ranges }
 import ./kept
 import ./layering { Row, has_each_layer_in_order, is_layered }
-import ./page_rules { explains_page, has_each_group_in_order, has_right_page, is_best_left }
-import ./spacing { Picks, is_farthest }
+import ./page_rules {
+  explains_page, has_each_group_in_order, has_right_page, is_best_left, is_best_on, not_kept, rank,
+}
+import ./spacing { Picks, are_positions, is_farthest }
 
 part proofs/first_page
 
@@ -35,15 +37,25 @@ pub fn bring_forward(edit rows: [Row], page_size: Int) {
     List.filled_by(start, at => at)
   }
 
+  spec all_given = given
   given.truncate(page_size)
 
   // Later layers are left out, so that a hopeless trip can't change the scale of a count.
   trips = rows[..end].map(row => row.trip)
   ranges = Ranges.of(trips)
+  prove is_right_start(given, rows, page_size, end, ranges) by {
+    if split_layer == 0 {
+      kept_rows_start_right(all_given, rows, page_size, end, ranges)
+      prove given == all_given[..min(all_given.size, page_size)]
+    } else {
+      earlier_layers_start_right(given, rows, page_size, end, ranges)
+    }
+  }
+
   picks = spacing.pick(trips, ranges, given, page_size)
   is_picked = picks.is_picked
 
-  // The picks that weren't given are just enough to fill the page.
+  // The picks from `start` on are just enough to fill the page.
   prove is_picked[start..end].count(each => each) == page_size - start by {
     prove every at in 0..start { is_picked[at] }
   }
@@ -53,7 +65,7 @@ pub fn bring_forward(edit rows: [Row], page_size: Int) {
   proof layers_survive_moves_within_one(old rows, rows)
   prove every at in 0..end { rows[..page_size].has((old rows)[at]) == is_picked[at] }
   prove every at in end..rows.size { rows[at] == (old rows)[at] }
-  proof picks_explain_page(old rows, rows, start, page_size, end, ranges, picks)
+  proof picks_explain_page(old rows, rows, given, start, page_size, end, ranges, picks)
 }
 
 // Puts the picked rows of a layer ahead of the others, and keeps each group in order.

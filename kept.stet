@@ -1,13 +1,22 @@
 // Finds the rows that have a place kept for them, because travelers look for them.
 
 import ./layering { Row }
+import ./page_rules { count_of, is_best_on, not_kept, rank }
+import ./spacing { are_positions }
 import ./trip { Trip }
 
 // Returns the positions of the best on each count, once each, in the order that they get places.
 // Nothing beats such a row, so this only needs layer 0. That's in order, so the first of the lowest
 // is the one that wins a tie.
 pub fn best_on_each_count(unbeaten: [Row]) -> List<Int> {
-  proved require unbeaten.size > 0
+  proved require unbeaten.size > 0, is_in_order(unbeaten)
+  claim are_positions(result, unbeaten.size) and result.size > 0 and result[0] == 0
+  claim every at, row in unbeaten { result.has(at) == (rank(row, unbeaten) < not_kept) }
+  claim every j in 0..result.size {
+    every i in 0..j {
+      rank(unbeaten[result[i]], unbeaten) < rank(unbeaten[result[j]], unbeaten)
+    }
+  }
 
   var best = List<Int>()
   best.push_unique(first_lowest(unbeaten, trip => trip.price))
@@ -19,6 +28,14 @@ pub fn best_on_each_count(unbeaten: [Row]) -> List<Int> {
 
 fn first_lowest(rows: [Row], count: fn(Trip) -> Int) -> Int {
   proved require rows.size > 0
+  claim 0 <= result < rows.size
+    and every at, row in rows { (count(rows[result].trip), result) <= (count(row.trip), at) }
 
   rows.find_min_by(row => count(row.trip)) else never
+}
+
+spec fn is_in_order(rows: [Row]) -> Bool {
+  every j in 0..rows.size {
+    every i in 0..j { rows[i].precedes(rows[j]) }
+  }
 }

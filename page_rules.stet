@@ -16,6 +16,38 @@ pub spec fn has_each_group_in_order(rows: [Row], page_size: Int) -> Bool {
   }
 }
 
+// The counts are numbered in the order that they get places.
+pub spec fn count_of(row: Row, count: Int) -> Int {
+  match count {
+    0 => row.trip.price
+    1 => row.trip.duration
+    2 => row.trip.stops
+    else => row.trip.departure_gap
+  }
+}
+
+// True if the row is the lowest on this count, and comes first of those that are as low.
+pub spec fn is_best_on(count: Int, row: Row, rows: [Row]) -> Bool {
+  every other in rows {
+    other == row
+      or count_of(row, count) < count_of(other, count)
+      or (count_of(row, count) == count_of(other, count) and row.precedes(other))
+  }
+}
+
+pub const not_kept = 4
+
+// The first count that the row is best on. A lower rank gets its place first.
+pub spec fn rank(row: Row, rows: [Row]) -> Int {
+  opaque
+
+  if is_best_on(0, row, rows) { return 0 }
+  if is_best_on(1, row, rows) { return 1 }
+  if is_best_on(2, row, rows) { return 2 }
+  if is_best_on(3, row, rows) { return 3 }
+  not_kept
+}
+
 // True if the page is what comes of picking the best row that's left, again and again.
 pub spec fn has_right_page(rows: [Row], page_size: Int) -> Bool {
   require page_size >= 1
@@ -38,8 +70,8 @@ pub spec fn explains_page(rows: [Row], page_size: Int, ranges: Ranges, picks: [R
     and every turn, pick in picks { is_best_left(pick, picks[..turn], rows, split_layer, ranges) }
 }
 
-// An earlier layer always wins. In the layer that doesn't fit, the row that's farthest from the
-// page does, and then the one that comes first by price.
+// An earlier layer always wins. In the layer that doesn't fit, the best on a count does, then the
+// row that's farthest from the page, and then the one that comes first by price.
 pub spec fn is_best_left(
   pick: Row,
   page: [Row],
@@ -54,6 +86,8 @@ pub spec fn is_best_left(
       true
     } else if pick.layer != other.layer {
       pick.layer < other.layer
+    } else if pick.layer == split_layer and rank(pick, rows) != rank(other, rows) {
+      rank(pick, rows) < rank(other, rows)
     } else if pick.layer == split_layer and lead != 0 {
       lead > 0
     } else {
@@ -62,7 +96,31 @@ pub spec fn is_best_left(
   }
 }
 
-// The last two rules are the traveler's view, so they don't rely on what a distance is.
+// The last four rules are the traveler's view, so they don't rely on what a distance is.
+
+// A page of one has the best on price, a page of two has the best on duration too, and so on.
+pub spec fn has_best_on_each_count(rows: [Row], page_size: Int) -> Bool {
+  require page_size >= 1
+
+  rows.size == 0 or every count in 0..min(page_size, 4) {
+    any shown in rows[..min(page_size, rows.size)] { is_best_on(count, shown, rows) }
+  }
+}
+
+// If the best on a count is left out, then every place went to the best on an earlier count.
+pub spec fn has_as_many_best_as_fit(rows: [Row], page_size: Int) -> Bool {
+  require page_size >= 1
+
+  rows.size <= page_size or every hidden in rows[page_size..] {
+    every count in 0..4 {
+      if is_best_on(count, hidden, rows) {
+        every shown in rows[..page_size] {
+          any earlier in 0..count { is_best_on(earlier, shown, rows) }
+        }
+      }
+    }
+  }
+}
 
 // Equal trips are in the order that they came, even if the page ends between them.
 pub spec fn has_equal_trips_in_order(rows: [Row]) -> Bool {

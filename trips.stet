@@ -5,7 +5,8 @@ must not panic
 import ./first_page
 import ./layering { Row }
 import ./page_rules {
-  has_each_group_in_order, has_equal_trips_in_order, has_no_needless_repeat, has_right_page,
+  has_as_many_best_as_fit, has_best_on_each_count, has_each_group_in_order,
+  has_equal_trips_in_order, has_no_needless_repeat, has_right_page,
 }
 import ./rules { Table }
 import ./trip { Trip }
@@ -66,8 +67,14 @@ export fn arrange(
     every price in before.prices { prices[0] <= price }
   }
 
-  // The page is picked farthest first. Each layer is in order of price and then the other counts,
-  // both on the page and after it.
+  // The page has the best on each count, or as many of them as fit.
+  claim if succeeds {
+    after = Table { prices, durations, stops, departure_gaps }.rows(result.sources, result.layers)
+    has_best_on_each_count(after, page_size) and has_as_many_best_as_fit(after, page_size)
+  }
+
+  // Its other places are picked farthest first. Each layer is in order of price and then the other
+  // counts, both on the page and after it.
   claim if succeeds {
     after = Table { prices, durations, stops, departure_gaps }.rows(result.sources, result.layers)
     has_right_page(after, page_size) and has_each_group_in_order(after, page_size)
@@ -83,6 +90,7 @@ export fn arrange(
   var rows = layering.into_layers(read_trips(prices, durations, stops, departure_gaps))
   first_page.bring_forward(edit rows, page_size)
   proof page_rules.right_page_does_no_harm(rows, page_size)
+  proof page_rules.right_page_has_the_best(rows, page_size)
 
   // Nothing may allocate once the columns start to change, or running out of memory would fail a
   // call that had moved them. test/out_of_memory.c checks that.

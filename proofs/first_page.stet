@@ -31,9 +31,101 @@ spec fn is_split_at(rows: [Row], start: Int, page_size: Int, end: Int) -> Bool {
     }
 }
 
+// The given rows are the best left in their turns, and leave only distance to choose the rest.
+spec fn is_right_start(
+  given: [Int],
+  rows: [Row],
+  page_size: Int,
+  end: Int,
+  ranges: Ranges,
+) -> Bool {
+  require 0 <= page_size < end <= rows.size, are_positions(given, end)
+
+  split_layer = rows[page_size].layer
+  every turn, next in given {
+    is_best_left(rows[next], given[..turn].map(at => rows[at]), rows, split_layer, ranges)
+  }
+    and (given.size == page_size or every at in 0..end {
+      given.has(at) or (rows[at].layer == split_layer and rank(rows[at], rows) == not_kept)
+    })
+}
+
+proof fn earlier_layers_start_right(
+  given: [Int],
+  rows: [Row],
+  page_size: Int,
+  end: Int,
+  ranges: Ranges,
+) {
+  require is_layered(rows), is_split_at(rows, given.size, page_size, end)
+  require rows[page_size].layer > 0, every turn, at in given { at == turn }
+  claim are_positions(given, end) and is_right_start(given, rows, page_size, end, ranges)
+
+  prove rows[0].layer == 0
+  prove every at in given.size..end { rank(rows[at], rows) == not_kept } by {
+    page_rules.beaten_row_is_not_kept(rows[at], rows)
+  }
+
+  prove every turn in 0..given.size { given[..turn].map(at => rows[at]) == rows[..turn] }
+}
+
+proof fn kept_rows_start_right(best: [Int], rows: [Row], page_size: Int, end: Int, ranges: Ranges) {
+  require is_layered(rows), is_split_at(rows, 1, page_size, end), rows[page_size].layer == 0
+  require are_positions(best, end)
+  require every at in 0..end { best.has(at) == (rank(rows[at], rows[..end]) < not_kept) }
+  require every j in 0..best.size {
+    every i in 0..j {
+      rank(rows[best[i]], rows[..end]) < rank(rows[best[j]], rows[..end])
+    }
+  }
+
+  claim is_right_start(best[..min(best.size, page_size)], rows, page_size, end, ranges)
+
+  prove every at in 0..end { rank(rows[at], rows[..end]) == rank(rows[at], rows) } by {
+    later_layers_change_no_rank(rows[at], rows, end)
+  }
+
+  given = best[..min(best.size, page_size)]
+  prove every turn, next in given {
+    is_best_left(rows[next], given[..turn].map(at => rows[at]), rows, 0, ranges)
+  } by {
+    prove every at in 0..end {
+      at == next or given[..turn].has(at) or rank(rows[next], rows) < rank(rows[at], rows)
+    }
+  }
+}
+
+proof fn later_layers_change_no_rank(row: Row, rows: [Row], end: Int) {
+  require is_layered(rows), 0 <= end <= rows.size, rows[..end].has(row)
+  require every at, each in rows { (at < end) == (each.layer == 0) }
+  claim rank(row, rows[..end]) == rank(row, rows)
+
+  prove every at in end..rows.size {
+    any best in rows[..end] { best.trip.beats(rows[at].trip) }
+  } by {
+    layer_0_beats(rows[at], rows)
+  }
+
+  prove every count in 0..4 {
+    is_best_on(count, row, rows[..end]) == is_best_on(count, row, rows)
+  }
+}
+
+proof fn layer_0_beats(row: Row, rows: [Row]) {
+  require is_layered(rows), rows.has(row), row.layer > 0
+  decreases row.layer
+  claim any best in rows { best.layer == 0 and best.trip.beats(row.trip) }
+
+  if rows.first_where(each => each.layer == row.layer - 1 and each.trip.beats(row.trip))
+      is some(better) {
+    if better.layer > 0 { layer_0_beats(better, rows) }
+  }
+}
+
 proof fn picks_explain_page(
   before: [Row],
   after: [Row],
+  given: [Int],
   start: Int,
   page_size: Int,
   end: Int,
@@ -45,8 +137,10 @@ proof fn picks_explain_page(
     after.size == before.size,
     after[page_size].layer == before[page_size].layer
   require ranges.are_those_of(before[..end].map(row => row.trip))
-  require picks.are_complete(end, range_list(0, start), page_size)
-  require every turn in start..page_size {
+  require given.size <= page_size, are_positions(given, end)
+  require is_right_start(given, before, page_size, end, ranges)
+  require picks.are_complete(end, given, page_size)
+  require every turn in given.size..page_size {
     is_farthest(picks.order[turn], picks.order[..turn], before[..end].map(row => row.trip), ranges)
   }
 
@@ -60,11 +154,18 @@ proof fn picks_explain_page(
   same_rows_have_same_ranges(before[..end], pool, ranges)
   prove every pick in page { after[..page_size].has(pick) }
   prove every row in after[..page_size] { page.has(row) }
+  prove every row in before { rank(row, before) == rank(row, after) } by {
+    page_rules.same_rows_give_same_rank(row, before, after)
+  }
+
   prove every turn, pick in page {
     is_best_left(pick, page[..turn], after, split_layer, ranges)
   } by {
     prove page[..turn] == picks.order[..turn].map(at => before[at])
-    if turn >= start {
+    if turn < given.size {
+      prove picks.order[..turn] == given[..turn]
+    } else {
+      prove every at in given { picks.order[..turn].has(at) }
       farthest_row_is_best(
         before,
         start,
@@ -99,7 +200,10 @@ proof fn farthest_row_is_best(
 ) {
   require is_split_at(rows, start, page_size, end)
   require 0 <= next < end, every at in order { 0 <= at < end }
-  require start <= order.size, every at in 0..start { order[at] == at }
+  require every at in 0..end {
+    order.has(at) or (rows[at].layer == rows[page_size].layer and rank(rows[at], rows) == not_kept)
+  }
+
   require is_farthest(next, order, rows[..end].map(row => row.trip), ranges)
   claim is_best_left(rows[next], order.map(at => rows[at]), rows, rows[page_size].layer, ranges)
 

@@ -38,6 +38,14 @@ proof fn picks_keep_equal_trips_in_order(
   claim has_equal_trips_in_order(rows)
 
   prove every j in page_size..rows.size { not picks.has(rows[j]) }
+  prove every a in rows {
+    every b in rows {
+      if a.trip == b.trip and a.source < b.source { rank(a, rows) <= rank(b, rows) }
+    }
+  } by {
+    later_copy_is_not_kept(a, b, rows)
+  }
+
   prove every j in page_size..rows.size {
     every pick in picks {
       if pick.trip == rows[j].trip { pick.source < rows[j].source }
@@ -59,22 +67,107 @@ proof fn picks_make_no_needless_repeat(rows: [Row], page_size: Int, ranges: Rang
 
   prove every at in page_size..rows.size { not picks.has(rows[at]) }
   prove every at in page_size..rows.size {
-    every later in 0..page_size {
-      every earlier in 0..later {
-        if picks[earlier].trip == picks[later].trip and rows[at].layer == picks[later].layer {
+    every turn, pick in picks {
+      every first in rows {
+        if first.trip == pick.trip and first.source < pick.source and rows[at].layer == pick.layer {
           any shown in rows[..page_size] { shown.trip == rows[at].trip }
         }
       }
     }
   } by {
-    shown = picks[..later].map(row => row.trip)
-    prove picks[later].layer == rows[page_size].layer
-    prove shown[earlier] == picks[later].trip
-    ranges.zero_means_shown(picks[later].trip, shown)
-    prove is_best_left(picks[later], picks[..later], rows, rows[page_size].layer, ranges)
-    prove not picks[..later].has(rows[at])
+    shown = picks[..turn].map(row => row.trip)
+    prove pick.layer == rows[page_size].layer
+    prove is_best_left(pick, picks[..turn], rows, rows[page_size].layer, ranges)
+    later_copy_is_not_kept(first, pick, rows)
+    prove picks[..turn].has(first)
+    prove shown.has(pick.trip)
+    ranges.zero_means_shown(pick.trip, shown)
+    ranges.zero_means_shown(rows[at].trip, shown)
+    prove not picks[..turn].has(rows[at])
     prove shown.has(rows[at].trip)
   }
 
   prove every i in 0..page_size { picks.has(rows[i]) }
+}
+
+proof fn later_copy_is_not_kept(first: Row, later: Row, rows: [Row]) {
+  claim if rows.has(first) and first.trip == later.trip and first.source < later.source {
+    rank(later, rows) == not_kept
+  }
+}
+
+pub proof fn beaten_row_is_not_kept(row: Row, rows: [Row]) {
+  require is_layered(rows), rows.has(row), row.layer > 0
+  claim rank(row, rows) == not_kept
+}
+
+pub proof fn same_rows_give_same_rank(row: Row, a: [Row], b: [Row]) {
+  require every each in a { b.has(each) }, every each in b { a.has(each) }
+  claim rank(row, a) == rank(row, b)
+}
+
+pub proof fn right_page_has_the_best(rows: [Row], page_size: Int) {
+  require page_size >= 1, is_layered(rows), rows.all_distinct(row => row.source)
+  require has_right_page(rows, page_size)
+  claim has_best_on_each_count(rows, page_size) and has_as_many_best_as_fit(rows, page_size)
+
+  if rows.size > page_size {
+    prove every ranges: Ranges {
+      every picks: List<Row> {
+        if explains_page(rows, page_size, ranges, picks) {
+          has_as_many_best_as_fit(rows, page_size)
+        }
+      }
+    } by {
+      picks_have_as_many_best_as_fit(rows, page_size, ranges, picks)
+    }
+  }
+
+  if rows.size > 0 {
+    prove every count in 0..min(page_size, 4) {
+      any shown in rows[..min(page_size, rows.size)] { is_best_on(count, shown, rows) }
+    } by {
+      some_row_is_best(count, rows)
+      if rows.size > page_size { best_row_is_shown(count, rows, page_size) }
+    }
+  }
+}
+
+proof fn picks_have_as_many_best_as_fit(rows: [Row], page_size: Int, ranges: Ranges, picks: [Row]) {
+  require 1 <= page_size < rows.size, is_layered(rows), rows.all_distinct(row => row.source)
+  require explains_page(rows, page_size, ranges, picks)
+  claim has_as_many_best_as_fit(rows, page_size)
+
+  prove every at in page_size..rows.size { not picks.has(rows[at]) }
+  prove every at in page_size..rows.size {
+    every turn in 0..page_size {
+      if rank(rows[at], rows) < not_kept { rank(picks[turn], rows) < rank(rows[at], rows) }
+    }
+  } by {
+    if rows[at].layer > 0 { beaten_row_is_not_kept(rows[at], rows) }
+    prove rows[page_size].layer == 0
+    prove is_best_left(picks[turn], picks[..turn], rows, 0, ranges)
+    prove not picks[..turn].has(rows[at])
+    prove rank(picks[turn], rows) != rank(rows[at], rows)
+  }
+}
+
+proof fn some_row_is_best(count: Int, rows: [Row]) {
+  require rows.size > 0, rows.all_distinct(row => row.source)
+  claim any row in rows { is_best_on(count, row, rows) }
+
+  if rows.size > 1 { some_row_is_best(count, rows[..rows.size - 1]) }
+}
+
+// Otherwise the first `count + 1` places would go to the best on only `count` counts.
+proof fn best_row_is_shown(count: Int, rows: [Row], page_size: Int) {
+  require 0 <= count < min(page_size, 4), page_size < rows.size
+  require rows.all_distinct(row => row.source), has_as_many_best_as_fit(rows, page_size)
+  claim every hidden in rows[page_size..] { not is_best_on(count, hidden, rows) }
+
+  if any hidden in rows[page_size..] { is_best_on(count, hidden, rows) } {
+    prove every row in rows[..count + 1] { 0 <= rank(row, rows) < count }
+    prove rows[..count + 1].all_distinct(row => rank(row, rows))
+    pigeonhole_in_range(rows[..count + 1], row => rank(row, rows), 0, count)
+  }
 }
