@@ -4,7 +4,7 @@ import ./distance { Ranges }
 import ./kept
 import ./layering { Row, has_each_layer_in_order, is_layered }
 import ./page_rules {
-  explains_page, has_each_group_in_order, has_right_page, is_best_left, is_best_on, not_kept, rank,
+  explains_page, has_each_group_in_order, has_right_page, is_best_left, not_kept, rank,
 }
 import ./spacing { Picks, are_positions, is_farthest }
 

@@ -1,7 +1,7 @@
 // Finds the rows that have a place kept for them, because travelers look for them.
 
 import ./layering { Row }
-import ./page_rules { count_of, is_best_on, not_kept, rank }
+import ./page_rules { not_kept, rank }
 import ./spacing { are_positions }
 import ./trip { Trip }
 

@@ -79,3 +79,15 @@ pub proof fn layers_carry_over(rows: [Row], table: Table, layers: [Int]) {
   require every at, row in rows { table.trip(at) == row.trip and layers[at] == row.layer }
   claim table.has_layers(layers)
 }
+
+pub proof fn first_row_is_cheapest(rows: [Row], prices: [Int]) {
+  require is_layered(rows), rows.all_distinct(row => row.source), prices.size == rows.size
+  require every row in rows {
+    0 <= row.source < prices.size and row.trip.price == prices[row.source]
+  }
+
+  claim every price in prices { rows[0].trip.price <= price }
+
+  // Each of the old rows is among the new ones.
+  pigeonhole_in_range(rows, row => row.source, 0, rows.size)
+}

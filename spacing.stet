@@ -73,10 +73,12 @@ fn pick_farthest<L: Length>(trips: [Trip], ruler: Ruler<L>, given: [Int], wanted
   spec var order: [Int] = [given[0]]
   prove order.map(each => trips[each]) == [trips[given[0]]]
   for turn in 1..wanted {
-    // `order` lists the picks so far, and each that wasn't given was the farthest in its turn.
+    // `order` lists the picks so far, beginning with those that are given.
     invariant order.size == turn and is_picked.count(each => each) == turn
     invariant every at in 0..trips.size { is_picked[at] == order.has(at) }
     invariant every each in 0..min(given.size, turn) { order[each] == given[each] }
+
+    // Each of the others was the farthest in its turn.
     invariant every each in given.size..turn {
       is_farthest(order[each], order[..each], trips, ruler.ranges)
     }

@@ -109,9 +109,7 @@ export fn arrange(
   prove Table { prices, durations, stops, departure_gaps }.rows(
     arrangement.sources, arrangement.layers,
   ) == rows
-  prove every at in 0..rows.size { rows[0].trip.price <= before.prices[at] } by {
-    pigeonhole_in_range(rows, row => row.source, 0, rows.size)
-  }
+  proof rules.first_row_is_cheapest(rows, before.prices)
 
   arrangement
 }

@@ -61,11 +61,6 @@ proof fn earlier_layers_start_right(
   require rows[page_size].layer > 0, every turn, at in given { at == turn }
   claim are_positions(given, end) and is_right_start(given, rows, page_size, end, ranges)
 
-  prove rows[0].layer == 0
-  prove every at in given.size..end { rank(rows[at], rows) == not_kept } by {
-    page_rules.beaten_row_is_not_kept(rows[at], rows)
-  }
-
   prove every turn in 0..given.size { given[..turn].map(at => rows[at]) == rows[..turn] }
 }
 
@@ -84,15 +79,6 @@ proof fn kept_rows_start_right(best: [Int], rows: [Row], page_size: Int, end: In
   prove every at in 0..end { rank(rows[at], rows[..end]) == rank(rows[at], rows) } by {
     later_layers_change_no_rank(rows[at], rows, end)
   }
-
-  given = best[..min(best.size, page_size)]
-  prove every turn, next in given {
-    is_best_left(rows[next], given[..turn].map(at => rows[at]), rows, 0, ranges)
-  } by {
-    prove every at in 0..end {
-      at == next or given[..turn].has(at) or rank(rows[next], rows) < rank(rows[at], rows)
-    }
-  }
 }
 
 proof fn later_layers_change_no_rank(row: Row, rows: [Row], end: Int) {
@@ -104,10 +90,6 @@ proof fn later_layers_change_no_rank(row: Row, rows: [Row], end: Int) {
     any best in rows[..end] { best.trip.beats(rows[at].trip) }
   } by {
     layer_0_beats(rows[at], rows)
-  }
-
-  prove every count in 0..4 {
-    is_best_on(count, row, rows[..end]) == is_best_on(count, row, rows)
   }
 }
 

@@ -42,8 +42,6 @@ proof fn picks_keep_equal_trips_in_order(
     every b in rows {
       if a.trip == b.trip and a.source < b.source { rank(a, rows) <= rank(b, rows) }
     }
-  } by {
-    later_copy_is_not_kept(a, b, rows)
   }
 
   prove every j in page_size..rows.size {
@@ -76,18 +74,13 @@ proof fn picks_make_no_needless_repeat(rows: [Row], page_size: Int, ranges: Rang
     }
   } by {
     shown = picks[..turn].map(row => row.trip)
-    prove pick.layer == rows[page_size].layer
     prove is_best_left(pick, picks[..turn], rows, rows[page_size].layer, ranges)
     later_copy_is_not_kept(first, pick, rows)
     prove picks[..turn].has(first)
-    prove shown.has(pick.trip)
     ranges.zero_means_shown(pick.trip, shown)
     ranges.zero_means_shown(rows[at].trip, shown)
-    prove not picks[..turn].has(rows[at])
     prove shown.has(rows[at].trip)
   }
-
-  prove every i in 0..page_size { picks.has(rows[i]) }
 }
 
 proof fn later_copy_is_not_kept(first: Row, later: Row, rows: [Row]) {
@@ -96,7 +89,7 @@ proof fn later_copy_is_not_kept(first: Row, later: Row, rows: [Row]) {
   }
 }
 
-pub proof fn beaten_row_is_not_kept(row: Row, rows: [Row]) {
+proof fn beaten_row_is_not_kept(row: Row, rows: [Row]) {
   require is_layered(rows), rows.has(row), row.layer > 0
   claim rank(row, rows) == not_kept
 }
@@ -166,8 +159,6 @@ proof fn best_row_is_shown(count: Int, rows: [Row], page_size: Int) {
   claim every hidden in rows[page_size..] { not is_best_on(count, hidden, rows) }
 
   if any hidden in rows[page_size..] { is_best_on(count, hidden, rows) } {
-    prove every row in rows[..count + 1] { 0 <= rank(row, rows) < count }
-    prove rows[..count + 1].all_distinct(row => rank(row, rows))
     pigeonhole_in_range(rows[..count + 1], row => rank(row, rows), 0, count)
   }
 }
