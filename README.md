@@ -11,8 +11,8 @@ only layer 0 beats, and so on.
 The first page begins with a cheapest trip, and takes whole layers while they fit. From the layer
 that doesn't fit, it keeps adding the trip that's least like any that it already has. But first,
 while it has room, it keeps a place for the best on each count: the cheapest trip, the fastest, the
-one with the fewest stops and the one that's nearest the preferred time, in that order. A tie goes to
-the cheaper, so if there's a nonstop, a page of three or more has the cheapest one.
+one with the fewest stops and the one that's nearest the preferred time, in that order. A tie goes
+to the cheaper, so if there's a nonstop, a page of three or more has the cheapest one.
 
 ## Build it, and try the demo
 You need Go 1.22 or later, and a C compiler for cgo. On Linux, the tests need glibc 2.33 or later.
@@ -76,7 +76,8 @@ the columns differ in length or overlap. Goroutines may call it at once, each wi
 
 A page of 20 takes about 0.15 ms from 1,000 trips, 2 ms from 10,000 and 25 ms from 100,000, with
 scratch memory in proportion to the number of trips. To time it yourself, run `go test -bench .` in
-hosts/go, since some machines take twice as long. These are the slower cases that we know of:
+hosts/go, since some machines take twice as long. There's no limit on size, and these are the slower
+cases that we know of:
 - A page costs its size times that of the layer it's picked from: 0.1 s for 5,000 from 10,000, and
   several seconds for 25,000 from 50,000. The picking takes about five times as long if the four
   counts' ranges multiply to 2^61 or more.
@@ -92,10 +93,13 @@ Proved for every input, of `arrange` in trips.stet:
   nothing in a layer beats another member.
 - All columns move together, no row is lost or duplicated, and each row's source is right.
 - The first row is a cheapest trip, and the page is full if there are enough trips.
-- The page takes whole layers while they fit. Each pick from the next layer is the trip that's
-  farthest from those picked before it, by the exact distance in NOTES.md, and the cheaper wins a
-  tie. That's what "well spaced" means here. It needn't be the most spread-out page there is, or
-  have the best trip on any count but price.
+- A page of four or more has the best trip of the whole search on every count, with ties settled as
+  in NOTES.md. A smaller page has as many of them as fit, in the order of price, duration, stops and
+  departure gap.
+- The page takes whole layers while they fit. Apart from the kept places, each pick from the next
+  layer is the trip that's farthest from all that are already on the page, by the exact distance in
+  NOTES.md, and the cheaper wins a tie. That's what "well spaced" means here. It needn't be the most
+  spread-out page there is, and two kept trips may be very alike.
 - Each layer is in order of price, duration, stops and departure gap, both on the page and after it.
 - Equal trips stay in the order that they came, even if the page ends between them.
 - If the page shows the same trip twice, it leaves out no trip of that layer that's different from
@@ -113,14 +117,14 @@ Only tested:
 - That the whole answer matches a plain version of NOTES.md's rules, which has its own arithmetic.
 - That the order of the input makes no difference to the columns.
 - That no trip which is left out of the page's last layer is farther from the page than a pick from
-  that layer is from the rest of it.
+  that layer is from the rest of it. A kept place doesn't count as a pick.
 - That running out of memory moves nothing and leaks nothing. On some 12,000 searches, a test in C
-  fails each allocation in turn, and sees that nothing, however small, is allocated once a column has
-  moved. The compiler does check that nothing is allocated while the columns are being written.
+  fails each allocation in turn, and sees that nothing, however small, is allocated once a column
+  has moved. The compiler does check that nothing is allocated while the columns are being written.
 - The Go package, including overlapping columns, calls from many goroutines at once and, on Linux,
   leaks. Its tests also run under cgo's pointer checks and the race detector, which sees only the Go
   side of a call.
 - That the example above works from a module of its own, vendored or not.
 
 `stet prove --thorough` checks the proofs, and `stet test --thorough --scripts` runs all the tests.
-NOTES.md has the finer rules, and the questions that the spec left open.
+NOTES.md has the finer rules.

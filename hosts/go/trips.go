@@ -61,8 +61,9 @@ func (e NegativeCountError) Error() string {
 
 // Arrange reorders the columns together, in place, so that no trip is ahead of one that is at least
 // as good on every count and better on one. The first pageSize rows are then a varied page, which
-// begins with a cheapest trip. While it has room, the page keeps a place for the best trip on price,
-// duration, stops and departure gap, in that order. If it returns an error, the columns are unchanged.
+// begins with a cheapest trip. While it has room, the page keeps a place for the best trip on
+// price, duration, stops and departure gap, in that order. If it returns an error, the columns are
+// unchanged.
 //
 // Any number of goroutines may call it at once, each with columns of its own.
 func Arrange(columns Columns, pageSize int) (Arrangement, error) {
