@@ -69,7 +69,7 @@ pub fn bring_forward(edit rows: [Row], page_size: Int) {
 }
 
 // Puts the picked rows of a layer ahead of the others, and keeps each group in order.
-fn move_to_front(edit rows: [Row], is_picked: [Bool]) {
+pub fn move_to_front(edit rows: [Row], is_picked: [Bool]) {
   spec picked = is_picked.count(each => each)
 
   require is_picked.size == rows.size

@@ -1,6 +1,7 @@
 // Slow, plain versions of the rules, written from the spec's words, and inputs to try them on.
 
 import big { Integer }
+import ./margins { Margins }
 import ./trip { Trip }
 
 // With so few values, generated trips often tie, repeat and beat each other.
@@ -12,6 +13,10 @@ pub fn trip_of(price: Int, duration: Int, stops: Int, departure_gap: Int) -> Tri
 }
 
 pub fn trips_of(samples: [Sample]) -> List<Trip> { samples.map(s => trip_of(s.0, s.1, s.2, s.3)) }
+
+pub fn margins_of(duration: Int, stops: Int, departure_gap: Int) -> Margins {
+  Margins { duration, stops, departure_gap }
+}
 
 pub fn counts(trip: Trip) -> [Int; 4] {
   [trip.price, trip.duration, trip.stops, trip.departure_gap]
@@ -72,6 +77,24 @@ pub fn plainly_kept(trips: [Trip], page_size: Int) -> List<Int> {
   }
 
   page
+}
+
+pub fn plainly_stands_in(a: Trip, b: Trip, margins: Margins) -> Bool {
+  allowed = [0, margins.duration, margins.stops, margins.departure_gap]
+  [0, 1, 2, 3].all(k => i128(counts(a)[k]) <= i128(counts(b)[k]) + allowed[k])
+}
+
+// Returns the positions of the leads, by price.
+pub fn plain_leads(trips: [Trip], margins: Margins) -> List<Int> {
+  layers = peeled_layers(trips)
+  best = plainly_kept(trips, 4)
+  var leads = List<Int>()
+  for i in List.filled_by(trips.size, i => i).sorted_by(i => (counts(trips[i]), i)) {
+    has_stand_in = leads.any(lead => plainly_stands_in(trips[lead], trips[i], margins))
+    if layers[i] == 0 and (best.has(i) or not has_stand_in) { leads.push(i) }
+  }
+
+  leads
 }
 
 // Returns the trips' positions in the order that NOTES.md asks for. After the kept places, it fills

@@ -1,0 +1,30 @@
+// Finds the leads, which are the trips that are worth showing when small gains don't matter.
+
+import ./first_page { move_to_front }
+import ./kept
+import ./layering { Row }
+import ./margins { Margins }
+import ./trip { Trip }
+
+// Takes rows as `into_layers` leaves them, moves the leads to the front, and returns how many there
+// are. Both they and the rest of layer 0 stay in order.
+pub fn put_first(edit rows: [Row], margins: Margins) -> Int {
+  if rows.is_empty() { return 0 }
+  end = rows.partition_point(row => row.layer == 0)
+  is_lead = mark_leads(rows[..end], margins)
+  move_to_front(edit rows[..end], is_lead)
+  is_lead.count(each => each)
+}
+
+fn mark_leads(unbeaten: [Row], margins: Margins) -> List<Bool> {
+  best = kept.best_on_each_count(unbeaten)
+  var is_lead = List.filled(unbeaten.size, false), leads = List<Trip>()
+  for at, row in unbeaten {
+    if best.has(at) or not leads.any(lead => margins.allow(lead, row.trip)) {
+      is_lead[at] = true
+      leads.push(row.trip)
+    }
+  }
+
+  is_lead
+}
