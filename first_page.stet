@@ -10,11 +10,11 @@ import ./spacing { Picks, are_positions, is_farthest }
 
 part proofs/first_page
 
-// Takes rows as `into_layers` leaves them. The page gets whole layers while they fit, and then
-// well-spaced members of the layer that doesn't, which move to the front of that layer. If that's
-// layer 0, the best on each count get their places first. Reordering one layer can't put a trip
-// ahead of one that beats it.
-pub fn bring_forward(edit rows: [Row], page_size: Int) {
+// Takes rows as `into_layers` leaves them, but with any `leads` in front. The page gets whole
+// layers while they fit, and then well-spaced members of the layer that doesn't, which move to the
+// front of that layer. If that's layer 0, the best on each count get their places first, and then
+// the other leads. Reordering one layer can't put a trip ahead of one that beats it.
+pub fn bring_forward(edit rows: [Row], page_size: Int, leads: Int = 0) {
   proved require page_size >= 1, is_layered(rows), has_each_layer_in_order(rows)
   proved require rows.all_distinct(row => row.source)
   proved require every row in rows { not row.trip.has_negative_count() }
@@ -30,9 +30,12 @@ pub fn bring_forward(edit rows: [Row], page_size: Int) {
   start = max(1, rows.partition_point(row => row.layer < split_layer))
   end = rows.partition_point(row => row.layer <= split_layer)
 
+  // If there are leads, the best on each count are among them.
+  contenders = if leads > 0 { leads } else { end }
+
   // These are on the page however like each other they are.
   var given = if split_layer == 0 {
-    kept.best_on_each_count(rows[..end])
+    kept.best_on_each_count(rows[..contenders])
   } else {
     List.filled_by(start, at => at)
   }
@@ -52,7 +55,7 @@ pub fn bring_forward(edit rows: [Row], page_size: Int) {
     }
   }
 
-  picks = spacing.pick(trips, ranges, given, page_size)
+  picks = spacing.pick(trips, ranges, given, page_size, leads)
   is_picked = picks.is_picked
 
   // The picks from `start` on are just enough to fill the page.

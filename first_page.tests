@@ -1,4 +1,5 @@
-import ./model { trip_of }
+import ./leads
+import ./model { Few, Sample, margins_of, plain_leads, plain_order, trip_of, trips_of }
 import ./trip { Trip }
 
 fn sources(trips: [Trip], page_size: Int) -> List<Int> {
@@ -33,4 +34,17 @@ test "a trip that can't make the page doesn't change the scale" {
   trips = [trip_of(10, 20, 0, 20), trip_of(11, 19, 0, 10), trip_of(20, 10, 0, 20)]
   expect sources(trips, 2) == [0, 2, 1]
   expect sources(trips + [trip_of(9000, 9000, 0, 20)], 2) == [0, 2, 1, 3]
+}
+
+test "with leads in front, the order is that of the plain version" (
+  samples: List<Sample>,
+  sizes: (Few, Few, Few),
+) {
+  trips = trips_of(samples)
+  margins = margins_of(sizes.0, sizes.1, sizes.2)
+  page_size = each(1..8)
+  var rows = layering.into_layers(trips)
+  lead_count = leads.put_first(edit rows, margins)
+  bring_forward(edit rows, page_size, lead_count)
+  expect rows.map(row => row.source) == plain_order(trips, page_size, plain_leads(trips, margins))
 }

@@ -98,8 +98,9 @@ pub fn plain_leads(trips: [Trip], margins: Margins) -> List<Int> {
 }
 
 // Returns the trips' positions in the order that NOTES.md asks for. After the kept places, it fills
-// the page one trip at a time, from the best layer that has any left.
-pub fn plain_order(trips: [Trip], page_size: Int) -> List<Int> {
+// the page one trip at a time, from the leads if any are left, or else from the best layer that has
+// any left.
+pub fn plain_order(trips: [Trip], page_size: Int, leads: [Int] = []) -> List<Int> {
   layers = peeled_layers(trips)
   order = List.filled_by(trips.size, i => i).sorted_by(i => (layers[i], counts(trips[i]), i))
   var page = plainly_kept(trips, page_size)
@@ -108,8 +109,10 @@ pub fn plain_order(trips: [Trip], page_size: Int) -> List<Int> {
     layer = layers[left[0]]
     ranges = ranges_of(order.filter(i => layers[i] <= layer).map(i => trips[i]))
     shown = page.map(i => trips[i])
-    var best = left[0]
-    for i in left.filter(each => layers[each] == layer) {
+    var rivals = left.filter(i => leads.has(i))
+    if rivals.is_empty() { rivals = left.filter(i => layers[i] == layer) }
+    var best = rivals[0]
+    for i in rivals {
       apart = distance_to_page(trips[i], shown, ranges)
       if apart.compare(distance_to_page(trips[best], shown, ranges)) > 0 { best = i }
     }
@@ -118,7 +121,10 @@ pub fn plain_order(trips: [Trip], page_size: Int) -> List<Int> {
     left.retain(i => i != best)
   }
 
-  order.filter(i => page.has(i)) + left
+  order.filter(i => page.has(i) and leads.has(i))
+    + order.filter(i => page.has(i) and not leads.has(i))
+    + left.filter(i => leads.has(i))
+    + left.filter(i => not leads.has(i))
 }
 
 // True if no trip that's left out is farther from the page than a choice is from the rest of it.

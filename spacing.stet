@@ -36,9 +36,9 @@ pub spec fn is_farthest(next: Int, before: [Int], trips: [Trip], ranges: Ranges)
 
 // Says which `wanted` trips to show. Those at the `given` positions are shown in any case, and each
 // of the others is the one that's farthest from its nearest neighbor among those picked before it.
-// The earlier trip wins a tie.
-pub fn pick(trips: [Trip], ranges: Ranges, given: [Int], wanted: Int) -> Picks {
-  require 1 <= given.size <= wanted <= trips.size
+// The earlier trip wins a tie. While any of the first `leads` trips is left, only those compete.
+pub fn pick(trips: [Trip], ranges: Ranges, given: [Int], wanted: Int, leads: Int = 0) -> Picks {
+  require 1 <= given.size <= wanted <= trips.size, 0 <= leads <= trips.size
   proved require are_positions(given, trips.size), ranges.are_those_of(trips)
   claim result.are_complete(trips.size, given, wanted)
   claim every turn in given.size..wanted {
@@ -46,14 +46,20 @@ pub fn pick(trips: [Trip], ranges: Ranges, given: [Int], wanted: Int) -> Picks {
   }
 
   if ranges.fit_an_int() {
-    pick_farthest(trips, Ruler<Int>.new(ranges), given, wanted)
+    pick_farthest(trips, Ruler<Int>.new(ranges), given, wanted, leads)
   } else {
-    pick_farthest(trips, Ruler<Wide>.new(ranges), given, wanted)
+    pick_farthest(trips, Ruler<Wide>.new(ranges), given, wanted, leads)
   }
 }
 
-fn pick_farthest<L: Length>(trips: [Trip], ruler: Ruler<L>, given: [Int], wanted: Int) -> Picks {
-  require 1 <= given.size <= wanted <= trips.size
+fn pick_farthest<L: Length>(
+  trips: [Trip],
+  ruler: Ruler<L>,
+  given: [Int],
+  wanted: Int,
+  leads: Int,
+) -> Picks {
+  require 1 <= given.size <= wanted <= trips.size, 0 <= leads <= trips.size
   proved require are_positions(given, trips.size)
   proved require every a in trips {
     every b in trips { ruler.ranges.span(a, b) }
@@ -88,7 +94,13 @@ fn pick_farthest<L: Length>(trips: [Trip], ruler: Ruler<L>, given: [Int], wanted
       to_nearest_pick[at].value() == ruler.ranges.to_page(trips[at], order.map(each => trips[each]))
     }
 
-    next = if turn < given.size { given[turn] } else { farthest(to_nearest_pick, is_picked) }
+    next = if turn < given.size {
+      given[turn]
+    } else {
+      rivals = if is_picked[..leads].has(false) { leads } else { trips.size }
+      farthest(to_nearest_pick[..rivals], is_picked[..rivals])
+    }
+
     prove not is_picked[next]
     prove if turn >= given.size { is_farthest(next, order, trips, ruler.ranges) } by {
       prove every other in 0..trips.size { is_picked[other] or other >= skipped }

@@ -1,8 +1,8 @@
 import random
 import ./model { Sample, is_well_spaced, trip_of, trips_of }
 
-fn picks(trips: [Trip], given: [Int], wanted: Int) -> List<Int> {
-  is_picked = pick(trips, Ranges.of(trips), given, wanted).is_picked
+fn picks(trips: [Trip], given: [Int], wanted: Int, leads: Int = 0) -> List<Int> {
+  is_picked = pick(trips, Ranges.of(trips), given, wanted, leads).is_picked
   List.filled_by(trips.size, at => at).filter(at => is_picked[at])
 }
 
@@ -60,6 +60,13 @@ test "the given trips may be anywhere, in any order" {
   expect picks(trips, given, 3) == [0, 2, 3]
   expect picks(trips, given, 4) == [0, 1, 2, 3]
   expect picks(trips, [2], 2) == [0, 2]
+}
+
+test "the leads are picked first, and the others keep away from all of them" {
+  trips = [0, 1, 6, 10, 7, 3].map(price => trip_of(price, 0, 0, 0))
+  expect picks(trips, [0], 2, leads: 3) == [0, 2]
+  expect picks(trips, [0], 3, leads: 3) == [0, 1, 2]
+  expect picks(trips, [0], 5, leads: 3) == [0, 1, 2, 3, 5]
 }
 
 test "equal trips fill the page when there's nothing else" {
