@@ -97,6 +97,17 @@ pub fn plain_leads(trips: [Trip], margins: Margins) -> List<Int> {
   leads
 }
 
+// Returns the position of each trip's stand-in, among the trips as they came.
+pub fn plain_stand_ins(trips: [Trip], margins: Margins) -> List<Int> {
+  leads = plain_leads(trips, margins)
+  List.filled_by(trips.size, i => {
+    if leads.has(i) { return i }
+    as_good = leads.filter(lead => trips[lead] == trips[i] or plainly_beats(trips[lead], trips[i]))
+    near_enough = leads.filter(lead => plainly_stands_in(trips[lead], trips[i], margins))
+    (as_good + near_enough)[0]
+  })
+}
+
 // Returns the trips' positions in the order that NOTES.md asks for. After the kept places, it fills
 // the page one trip at a time, from the leads if any are left, or else from the best layer that has
 // any left.

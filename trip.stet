@@ -13,6 +13,13 @@ pub spec fn Trip.covers(self, other: Trip) -> Bool {
   @duration <= other.duration and @stops <= other.stops and @departure_gap <= other.departure_gap
 }
 
+pub fn Trip.equals_or_beats(self, other: Trip) -> Bool {
+  @price <= other.price
+    and @duration <= other.duration
+    and @stops <= other.stops
+    and @departure_gap <= other.departure_gap
+}
+
 // Sorts the cheapest first. A trip's key is less than the key of any trip that it beats.
 pub fn Trip.sort_key(self) -> (Int, Int, Int, Int) { (@price, @duration, @stops, @departure_gap) }
 
