@@ -4,11 +4,14 @@ must not panic
 
 import ./first_page
 import ./layering { Row }
+import ./leads
+import ./margins { Margins }
 import ./page_rules {
   has_as_many_best_as_fit, has_best_on_each_count, has_each_group_in_order,
   has_equal_trips_in_order, has_no_needless_repeat, has_right_page,
 }
 import ./rules { Table }
+import ./stand_ins
 import ./trip { Trip }
 
 // Says what's in each row, once the columns have been rearranged.
@@ -21,8 +24,17 @@ pub data Arrangement {
   shown: Int,
 }
 
+// Also says which trips are worth showing, and which of those each row belongs under.
+pub data ArrangementWithLeads {
+  arrangement: Arrangement,
+  // How many of the first rows are leads. There may be more or fewer than the page has.
+  leads: Int,
+  // The position of each row's stand-in, in the rearranged columns.
+  stand_ins: List<Int>,
+}
+
 // `negative_count` holds the first row that has one.
-pub type Problem = no_room_on_page | uneven_columns | negative_count(Int)
+pub type Problem = no_room_on_page | uneven_columns | negative_count(Int) | negative_margin
 
 // Rearranges the columns together, so that no trip is ahead of one that beats it, and the first
 // `page_size` rows are a varied page that begins with a cheapest trip. The page has the best on
@@ -89,6 +101,42 @@ export fn arrange(
   if page_size < 1 { fail :no_room_on_page }
   var rows = layering.into_layers(read_trips(prices, durations, stops, departure_gaps))
   first_page.bring_forward(edit rows, page_size)
+  write_answer(rows, page_size, edit prices, edit durations, edit stops, edit departure_gaps)
+}
+
+// Does as `arrange` does, but puts the leads first, and gives them the page's places before any
+// other row. A trip in layer 0 is a lead if it's the best on a count, or if no earlier lead by
+// price can stand in for it, within the margins.
+export fn arrange_with_margins(
+  edit prices: [Int],
+  edit durations: [Int],
+  edit stops: [Int],
+  edit departure_gaps: [Int],
+  page_size: Int,
+  margins: Margins,
+) -> ArrangementWithLeads fails Problem {
+  if page_size < 1 { fail :no_room_on_page }
+  trips = read_trips(prices, durations, stops, departure_gaps)
+  if margins.has_negative() { fail :negative_margin }
+
+  var rows = layering.into_layers(trips)
+  lead_count = leads.put_first(edit rows, margins)
+  first_page.bring_forward(edit rows, page_size, lead_count)
+  found = stand_ins.find(rows, lead_count, margins)
+  arrangement =
+    write_answer(rows, page_size, edit prices, edit durations, edit stops, edit departure_gaps)
+  ArrangementWithLeads { arrangement, leads: lead_count, stand_ins: found }
+}
+
+// This has to be a call's last step.
+fn write_answer(
+  rows: [Row],
+  page_size: Int,
+  edit prices: [Int],
+  edit durations: [Int],
+  edit stops: [Int],
+  edit departure_gaps: [Int],
+) -> Arrangement {
   proof page_rules.right_page_does_no_harm(rows, page_size)
   proof page_rules.right_page_has_the_best(rows, page_size)
 
@@ -109,7 +157,7 @@ export fn arrange(
   prove Table { prices, durations, stops, departure_gaps }.rows(
     arrangement.sources, arrangement.layers,
   ) == rows
-  proof rules.first_row_is_cheapest(rows, before.prices)
+  proof rules.first_row_is_cheapest(rows, old prices)
 
   arrangement
 }

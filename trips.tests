@@ -1,7 +1,7 @@
 import random
 import ./model {
-  Sample, counts, is_well_spaced, peeled_layers, plain_order, plainly_beats, plainly_kept, trip_of,
-  trips_of,
+  Few, Sample, counts, is_well_spaced, margins_of, peeled_layers, plain_leads, plain_order,
+  plain_stand_ins, plainly_beats, plainly_kept, plainly_stands_in, trip_of, trips_of,
 }
 
 type Columns { prices: List<Int>, durations: List<Int>, stops: List<Int>, gaps: List<Int> }
@@ -19,6 +19,10 @@ fn Columns.arranged(edit self, page_size: Int = 2) -> Arrangement {
   arrange(edit @prices, edit @durations, edit @stops, edit @gaps, page_size)
 }
 
+fn Columns.arranged_with(edit self, margins: Margins, page_size: Int = 2) -> ArrangementWithLeads {
+  arrange_with_margins(edit @prices, edit @durations, edit @stops, edit @gaps, page_size, margins)
+}
+
 type PageSize = Int where 1 <= it <= 12
 
 // Checks the whole answer against the plain version, and then the spec's rules by themselves.
@@ -27,7 +31,16 @@ fn expect_rules(before: [Trip], page_size: PageSize) -> List<Trip> {
   var columns = Columns.of(before)
   arrangement = columns.arranged(page_size)
   expect arrangement.sources == plain_order(before, page_size)
+  expect_common_rules(before, page_size, columns, arrangement)
+}
 
+// These rules hold with margins or without.
+fn expect_common_rules(
+  before: [Trip],
+  page_size: PageSize,
+  columns: Columns,
+  arrangement: Arrangement,
+) -> List<Trip> {
   after = arrangement.sources.map(source => before[source])
   expect arrangement.sources.sorted() == List.filled_by(before.size, i => i)
   expect columns == Columns.of(after)
@@ -53,7 +66,10 @@ fn answer(rows: [(Int, Int, Int, Int)], page_size: PageSize) -> Text {
   _ = expect_rules(trips, page_size)
 
   var columns = Columns.of(trips)
-  arrangement = columns.arranged(page_size)
+  sources_text(columns.arranged(page_size))
+}
+
+fn sources_text(arrangement: Arrangement) -> Text {
   var words = arrangement.sources.map(source => "{source}")
   words.insert(arrangement.shown, "|")
   words.join(" ")
@@ -164,6 +180,8 @@ test "the rules hold of trade-offs, which crowd a layer" (seed: u64, page_size: 
   })
 
   _ = expect_rules(trips, page_size)
+  margins = margins_of(rng.below(limit / 2) * unit, rng.below(2), rng.below(limit / 2) * unit)
+  _ = expect_rules_with(margins, trips, page_size)
 }
 
 const seven_unbeaten: List<(Int, Int, Int, Int)> = [
@@ -212,4 +230,140 @@ test "the fastest trip gets its place, however like the cheapest it is" {
 
 test "a later layer gets no kept places" {
   expect answer([(100, 60, 0, 0), (110, 70, 0, 30), (900, 900, 3, 20)], 2) == "0 2 | 1"
+}
+
+// Checks the whole answer against the plain version, and then the rules for margins by themselves.
+fn expect_rules_with(
+  margins: Margins,
+  before: [Trip],
+  page_size: PageSize,
+) -> ArrangementWithLeads {
+  var columns = Columns.of(before)
+  got = columns.arranged_with(margins, page_size)
+  sources = got.arrangement.sources
+  lead_sources = plain_leads(before, margins)
+  expect sources == plain_order(before, page_size, lead_sources)
+  expect sources[..got.leads].sorted() == lead_sources.sorted()
+
+  expected = plain_stand_ins(before, margins)
+  expect got.stand_ins.map(at => sources[at]) == sources.map(source => expected[source])
+
+  after = expect_common_rules(before, page_size, columns, got.arrangement)
+  for at, lead in got.stand_ins {
+    expect lead < got.leads and plainly_stands_in(after[lead], after[at], margins)
+  }
+
+  if got.arrangement.layers.count(layer => layer == 0) <= page_size {
+    var plain = Columns.of(before)
+    shown = got.arrangement.shown
+    expect sources[..shown].sorted() == plain.arranged(page_size).sources[..shown].sorted()
+  }
+
+  got
+}
+
+// Returns the sources with a bar where the page ends, the number of leads, and the stand-ins.
+fn answer_with(
+  sizes: (Int, Int, Int),
+  rows: [(Int, Int, Int, Int)],
+  page_size: PageSize,
+) -> (Text, Int, Text) {
+  trips = rows.map(row => trip_of(row.0, row.1, row.2, row.3))
+  got = expect_rules_with(margins_of(sizes.0, sizes.1, sizes.2), trips, page_size)
+  (sources_text(got.arrangement), got.leads, got.stand_ins.map(at => "{at}").join(" "))
+}
+
+test "with margins, every rule holds of trips that often tie" (
+  samples: List<Sample>,
+  sizes: (Few, Few, Few),
+  page_size: PageSize,
+) {
+  _ = expect_rules_with(margins_of(sizes.0, sizes.1, sizes.2), trips_of(samples), page_size)
+}
+
+test "the rules hold of counts and margins of any size" (
+  samples: List<(Count, Count, Count, Count)>,
+  sizes: (Count, Count, Count),
+  page_size: PageSize,
+) {
+  trips = samples.map(s => trip_of(s.0, s.1, s.2, s.3))
+  _ = expect_rules_with(margins_of(sizes.0, sizes.1, sizes.2), trips, page_size)
+}
+
+const nine_trips: List<(Int, Int, Int, Int)> = [
+  (200, 900, 2, 300),
+  (500, 420, 0, 200),
+  (300, 700, 1, 0),
+  (1100, 440, 0, 150),
+  (250, 760, 1, 400),
+  (300, 700, 1, 0),
+  (400, 560, 1, 100),
+  (1200, 450, 0, 160),
+  (310, 680, 1, 40),
+]
+
+test "a lead gets the place of a trip that costs far more for a small gain" {
+  expect answer(nine_trips, 5) == "0 4 2 1 3 | 5 8 6 7"
+  expect answer_with((30, 0, 60), nine_trips, 5) == ("0 4 2 6 1 | 5 8 3 7", 5, "0 1 2 3 4 2 2 4 4")
+}
+
+test "page two goes on with the leads that are left" {
+  expect answer_with((30, 0, 60), nine_trips, 4) == ("0 4 2 1 | 6 5 8 3 7", 5, "0 1 2 3 4 2 2 3 3")
+}
+
+test "once every lead has a place, the other rows follow them on the page" {
+  expect answer_with((30, 0, 60), nine_trips, 6) == ("0 4 2 6 1 3 | 5 8 7", 5, "0 1 2 3 4 4 2 2 4")
+  expect answer_with((30, 0, 60), nine_trips, 9) == ("0 4 2 6 1 5 8 3 7 |", 5, "0 1 2 3 4 2 2 4 4")
+}
+
+test "margins of 0 put a copy after all the different trips" {
+  expect answer_with((0, 0, 0), nine_trips, 5) == ("0 4 2 1 3 | 8 6 5 7", 7, "0 1 2 3 4 5 6 2 4")
+}
+
+test "a gain of just the margin is too small, and only a lead stands in" {
+  rows = [(100, 500, 1, 0), (200, 470, 1, 50), (300, 440, 1, 50), (900, 300, 0, 50)]
+  expect answer_with((29, 0, 0), rows, 3) == ("0 2 3 | 1", 4, "0 1 2 3")
+  expect answer_with((30, 0, 0), rows, 3) == ("0 2 3 | 1", 3, "0 1 2 0")
+  expect answer_with((60, 0, 0), rows, 3) == ("0 3 2 | 1", 2, "0 1 0 0")
+}
+
+test "the fastest trip is a lead, and keeps its own copies" {
+  rows = [(100, 500, 1, 0), (700, 495, 1, 0), (705, 495, 1, 0), (400, 498, 1, 0), (700, 495, 1, 0)]
+  expect answer_with((30, 0, 60), rows, 2) == ("0 1 | 3 4 2", 2, "0 1 0 1 1")
+}
+
+test "the largest margins are exact" {
+  most = Int.max_value()
+  rows = [(100, most, 2, most), (200, most - 1, 1, 5), (300, 1, 0, 0)]
+  expect answer_with((most, most, most), rows, 2) == ("0 2 | 1", 2, "0 1 0")
+  expect answer_with((most, 0, most), rows, 2) == ("0 2 | 1", 3, "0 1 2")
+}
+
+fn nine_columns() -> Columns {
+  Columns.of(nine_trips.map(row => trip_of(row.0, row.1, row.2, row.3)))
+}
+
+test "a negative margin is refused even with no trips, and nothing moves" {
+  margins = each(margins_of(30, -1, 60), margins_of(-1, 0, 0), margins_of(0, 0, Int.min_value()))
+  before = each(nine_columns(), Columns.of([]))
+  var columns = copy before
+  expect columns.arranged_with(margins) fails :negative_margin
+  expect columns == before
+}
+
+test "every other refusal comes before a negative margin" {
+  margins = margins_of(30, each(-1, 0), 60)
+  var columns = nine_columns()
+  columns.stops[6] = -1
+  before = columns
+  expect columns.arranged_with(margins) fails :negative_count(6)
+  expect columns == before
+
+  columns.gaps.push(0)
+  expect columns.arranged_with(margins) fails :uneven_columns
+  expect columns.arranged_with(margins, 0) fails :no_room_on_page
+}
+
+test "with margins, a search that found nothing has an empty page and no leads" {
+  expect answer_with((30, 0, 60), [], 5) == ("|", 0, "")
 }
