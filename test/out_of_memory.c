@@ -18,12 +18,14 @@ typedef enum { scattered, repeated, one_layer, a_layer_each, huge_counts, shape_
 
 static Shape shape;
 static int size, page_size;
+static const trips_Margins *margins;  // NULL for a call without margins.
 static int64_t before[4][most_rows], columns[4][most_rows];
 static int allocations_left, blocks_held, requests_seen;
 
 static void expect(bool holds, const char *rule) {
   if (holds) return;
-  fprintf(stderr, "with %d rows of shape %d and a page of %d: %s\n", size, shape, page_size, rule);
+  fprintf(stderr, "with %d rows of shape %d, a page of %d and %s: %s\n", size, shape, page_size,
+          margins ? "margins" : "no margins", rule);
   exit(1);
 }
 
@@ -58,10 +60,23 @@ static bool has_moved(void) {
 
 static trips_MutableIntSlice column(int at) { return (trips_MutableIntSlice){columns[at], size}; }
 
-static bool arranges(trips_Heap *heap, trips_ArrangementOrProblem *result) {
+// Returns true if the call returned. A heap frees the result, so this only does if there's none.
+static bool arranges(trips_Heap *heap) {
   for (int at = 0; at < 4; at++) memcpy(columns[at], before[at], size * sizeof(int64_t));
-  return trips_RETURNED
-    == trips_try_arrange(heap, column(0), column(1), column(2), column(3), page_size, result);
+
+  if (margins) {
+    trips_ArrangementWithLeadsOrProblem result;
+    bool returned = trips_RETURNED == trips_try_arrange_with_margins(
+      heap, column(0), column(1), column(2), column(3), page_size, margins, &result);
+    if (returned && !heap) trips_drop_ArrangementWithLeads(&result.ok);
+    return returned;
+  }
+
+  trips_ArrangementOrProblem result;
+  bool returned = trips_RETURNED
+    == trips_try_arrange(heap, column(0), column(1), column(2), column(3), page_size, &result);
+  if (returned && !heap) trips_drop_Arrangement(&result.ok);
+  return returned;
 }
 
 static void *allocate_block(void *context, size_t bytes) {
@@ -80,8 +95,7 @@ static bool arranges_within(int allocations) {
   allocations_left = allocations;
 
   trips_Heap heap = {.allocate = allocate_block, .release = release_block};
-  trips_ArrangementOrProblem result;
-  bool returned = arranges(&heap, &result);
+  bool returned = arranges(&heap);
   trips_free_heap(&heap);
 
   expect(has_moved() == returned, "the columns must move if the call returns, and only then");
@@ -119,18 +133,24 @@ static void *watch_resize(void *block, size_t bytes) {
 static void watch_each_request(void) {
   requests_seen = 0;
 
-  trips_ArrangementOrProblem result;
-  expect(arranges(NULL, &result) && has_moved(), "a call with enough memory must move the columns");
+  expect(arranges(NULL) && has_moved(), "a call with enough memory must move the columns");
   expect(requests_seen > 0, "the test must see the call's requests");
-  trips_drop_Arrangement(&result.ok);
 }
 
 static void test_search(int rows, int page) {
   size = rows;
   page_size = page;
   make_rows();
-  fail_each_allocation();
-  watch_each_request();
+
+  // Wide margins leave few leads. Narrow ones leave many, which is slow in the largest search.
+  int64_t unit = shape == huge_counts ? 1LL << 40 : 1;
+  const trips_Margins wide = {.duration = rows / 4 * unit, .stops = unit}, narrow = {0};
+  const trips_Margins *choices[] = {NULL, &wide, &narrow};
+  for (int choice = 0; choice < (rows < most_rows ? 3 : 2); choice++) {
+    margins = choices[choice];
+    fail_each_allocation();
+    watch_each_request();
+  }
 }
 
 int main(void) {

@@ -60,6 +60,9 @@ func TestNoCallLeaks(t *testing.T) {
 			if _, err := Arrange(c.columns, c.pageSize); !errors.Is(err, c.want) {
 				t.Fatalf("%s: got %v, want %v", c.name, err, c.want)
 			}
+			if _, err := ArrangeWithMargins(c.columns, c.pageSize, usualMargins); !errors.Is(err, c.want) {
+				t.Fatalf("%s, with margins: got %v, want %v", c.name, err, c.want)
+			}
 		})
 		if leaked >= leastLeak {
 			t.Errorf("%s: each call leaks about %d bytes", c.name, leaked)

@@ -42,11 +42,33 @@ type Arrangement struct {
 	Shown int
 }
 
+// Margins say what difference is too small to pay for, in the columns' units. One trip can stand in
+// for another if it costs no more, and on each other count is worse by no more than the margin.
+type Margins struct {
+	Duration     int64
+	Stops        int64
+	DepartureGap int64
+}
+
+// ArrangementWithLeads also says which trips are worth showing, and which of those each row belongs
+// under.
+type ArrangementWithLeads struct {
+	Arrangement
+	// Leads is how many of the first rows are leads. There may be more or fewer than the page has.
+	Leads int
+	// StandIns is the position of each row's stand-in, in the rearranged columns. A lead's is
+	// itself. Another row's is the first lead by price that equals or beats it, or if there is none,
+	// the first lead by price that can stand in for it.
+	StandIns []int
+}
+
 var (
 	// ErrNoRoomOnPage means that the page size is less than 1.
 	ErrNoRoomOnPage = errors.New("trips: the page size must be at least 1")
 	// ErrUnevenColumns means that the columns are not all the same length.
 	ErrUnevenColumns = errors.New("trips: the columns differ in length")
+	// ErrNegativeMargin means that a margin is less than 0, and nothing else is wrong.
+	ErrNegativeMargin = errors.New("trips: a margin is negative")
 	// ErrStopped means that the library gave up on the call, as it does if columns overlap or
 	// memory runs out. It is wrapped in an error that gives the reason.
 	ErrStopped = errors.New("trips: the call was stopped")
@@ -67,6 +89,59 @@ func (e NegativeCountError) Error() string {
 //
 // Any number of goroutines may call it at once, each with columns of its own.
 func Arrange(columns Columns, pageSize int) (Arrangement, error) {
+	return withHeap(func(heap *C.trips_Heap) (Arrangement, error) {
+		var result C.trips_ArrangementOrProblem
+		status := C.trips_try_arrange(heap, lend(columns.Prices), lend(columns.Durations),
+			lend(columns.Stops), lend(columns.DepartureGaps), C.int64_t(pageSize), &result)
+		if status != C.trips_RETURNED {
+			return Arrangement{}, whyStopped()
+		}
+
+		// cgo shows a C union as bytes, in the field anon0.
+		if result.kind == C.trips_ArrangementOrProblem_failed {
+			return Arrangement{}, toError((*C.trips_Problem)(unsafe.Pointer(&result.anon0)))
+		}
+
+		return toArrangement((*C.trips_Arrangement)(unsafe.Pointer(&result.anon0))), nil
+	})
+}
+
+// ArrangeWithMargins does as Arrange does, but puts the leads first, and gives them the page's
+// places before any other row. A trip in layer 0 is a lead if it is the best on a count, or if no
+// earlier lead by price can stand in for it. Every trip has a lead that can stand in for it.
+//
+// Margins of 0 are not the same as none. They make one lead of each different trip in layer 0.
+func ArrangeWithMargins(
+	columns Columns, pageSize int, margins Margins,
+) (ArrangementWithLeads, error) {
+	return withHeap(func(heap *C.trips_Heap) (ArrangementWithLeads, error) {
+		given := C.trips_Margins{
+			duration:      C.int64_t(margins.Duration),
+			stops:         C.int64_t(margins.Stops),
+			departure_gap: C.int64_t(margins.DepartureGap),
+		}
+
+		var result C.trips_ArrangementWithLeadsOrProblem
+		status := C.trips_try_arrange_with_margins(heap, lend(columns.Prices), lend(columns.Durations),
+			lend(columns.Stops), lend(columns.DepartureGaps), C.int64_t(pageSize), &given, &result)
+		if status != C.trips_RETURNED {
+			return ArrangementWithLeads{}, whyStopped()
+		}
+		if result.kind == C.trips_ArrangementWithLeadsOrProblem_failed {
+			return ArrangementWithLeads{}, toError((*C.trips_Problem)(unsafe.Pointer(&result.anon0)))
+		}
+
+		arranged := (*C.trips_ArrangementWithLeads)(unsafe.Pointer(&result.anon0))
+		return ArrangementWithLeads{
+			Arrangement: toArrangement(&arranged.arrangement),
+			Leads:       int(arranged.leads),
+			StandIns:    toInts(arranged.stand_ins),
+		}, nil
+	})
+}
+
+// withHeap gives one call of the library a heap, which lasts until the call's result is copied.
+func withHeap[Result any](call func(*C.trips_Heap) (Result, error)) (Result, error) {
 	// The reason that a call stopped is kept by the thread, so stay on one.
 	runtime.LockOSThread()
 	defer runtime.UnlockOSThread()
@@ -75,34 +150,30 @@ func Arrange(columns Columns, pageSize int) (Arrangement, error) {
 	// frees the result's lists too.
 	heap := (*C.trips_Heap)(C.calloc(1, C.sizeof_trips_Heap))
 	if heap == nil {
-		return Arrangement{}, fmt.Errorf("%w: out of memory", ErrStopped)
+		var none Result
+		return none, fmt.Errorf("%w: out of memory", ErrStopped)
 	}
 	defer C.free(unsafe.Pointer(heap))
 	defer C.trips_free_heap(heap)
 
-	var result C.trips_ArrangementOrProblem
-	status := C.trips_try_arrange(heap, lend(columns.Prices), lend(columns.Durations),
-		lend(columns.Stops), lend(columns.DepartureGaps), C.int64_t(pageSize), &result)
-	if status != C.trips_RETURNED {
-		return Arrangement{}, fmt.Errorf("%w: %s", ErrStopped, C.GoString(C.trips_stopped()))
-	}
+	return call(heap)
+}
 
-	// cgo shows a C union as bytes, in the field anon0.
-	if result.kind == C.trips_ArrangementOrProblem_failed {
-		return Arrangement{}, toError((*C.trips_Problem)(unsafe.Pointer(&result.anon0)))
-	}
-
-	arranged := (*C.trips_Arrangement)(unsafe.Pointer(&result.anon0))
-	return Arrangement{
-		Sources: toInts(arranged.sources),
-		Layers:  toInts(arranged.layers),
-		Shown:   int(arranged.shown),
-	}, nil
+func whyStopped() error {
+	return fmt.Errorf("%w: %s", ErrStopped, C.GoString(C.trips_stopped()))
 }
 
 func lend(column []int64) C.trips_MutableIntSlice {
 	data := (*C.int64_t)(unsafe.SliceData(column))
 	return C.trips_MutableIntSlice{data: data, size: C.size_t(len(column))}
+}
+
+func toArrangement(arranged *C.trips_Arrangement) Arrangement {
+	return Arrangement{
+		Sources: toInts(arranged.sources),
+		Layers:  toInts(arranged.layers),
+		Shown:   int(arranged.shown),
+	}
 }
 
 func toInts(list C.trips_IntList) []int {
@@ -121,6 +192,8 @@ func toError(problem *C.trips_Problem) error {
 		return ErrUnevenColumns
 	case C.trips_Problem_negative_count:
 		return NegativeCountError{Row: int(*(*C.int64_t)(unsafe.Pointer(&problem.anon0)))}
+	case C.trips_Problem_negative_margin:
+		return ErrNegativeMargin
 	}
 	panic(fmt.Sprintf("trips: the library has a problem of unknown kind %d", problem.kind))
 }

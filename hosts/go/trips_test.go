@@ -54,6 +54,11 @@ func brokenRule(before []row, pageSize int) error {
 	if err != nil {
 		return err
 	}
+	return brokenCommonRule(before, pageSize, columns, got)
+}
+
+// brokenCommonRule checks the rules that hold with margins or without.
+func brokenCommonRule(before []row, pageSize int, columns Columns, got Arrangement) error {
 	if len(got.Sources) != len(before) || len(got.Layers) != len(before) {
 		return errors.New("the number of rows changed")
 	}
@@ -196,6 +201,13 @@ func TestRefusalsChangeNothing(t *testing.T) {
 		if _, err := Arrange(c.columns, c.pageSize); !errors.Is(err, c.want) {
 			t.Errorf("got %v, want %v", err, c.want)
 		}
+
+		// Each of these comes before a negative margin.
+		for _, margins := range []Margins{usualMargins, {Stops: -1}} {
+			if _, err := ArrangeWithMargins(c.columns, c.pageSize, margins); !errors.Is(err, c.want) {
+				t.Errorf("with margins %v: got %v, want %v", margins, err, c.want)
+			}
+		}
 		if after := fmt.Sprint(c.columns); after != before {
 			t.Errorf("%s became %s", before, after)
 		}
@@ -216,6 +228,10 @@ func TestManyGoroutinesAtOnce(t *testing.T) {
 			defer group.Done()
 			for round := range int64(20) {
 				if err := brokenRule(search(300, 100*worker+round), 1+3*int(round)); err != nil {
+					t.Error(err)
+				}
+				margins := Margins{Duration: 5 * worker, DepartureGap: 5 * round}
+				if err := brokenRuleWith(margins, search(100, round), 1+int(worker)); err != nil {
 					t.Error(err)
 				}
 
