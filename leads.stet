@@ -1,10 +1,10 @@
 // Finds the leads, which are the trips that are worth showing when small gains don't matter.
 
 import ./first_page { move_to_front }
+import ./frontier { Frontier }
 import ./kept
 import ./layering { Row }
 import ./margins { Margins }
-import ./trip { Trip }
 
 // Takes rows as `into_layers` leaves them, moves the leads to the front, and returns how many there
 // are. Both they and the rest of layer 0 stay in order.
@@ -18,11 +18,12 @@ pub fn put_first(edit rows: [Row], margins: Margins) -> Int {
 
 fn mark_leads(unbeaten: [Row], margins: Margins) -> List<Bool> {
   best = kept.best_on_each_count(unbeaten)
-  var is_lead = List.filled(unbeaten.size, false), leads = List<Trip>()
+  var is_lead = List.filled(unbeaten.size, false), leads = Frontier.new()
   for at, row in unbeaten {
-    if best.has(at) or not leads.any(lead => margins.allow(lead, row.trip)) {
+    // No earlier lead costs more, so only the other counts matter.
+    if best.has(at) or not leads.covers(margins.worst_stand_in(row.trip)) {
       is_lead[at] = true
-      leads.push(row.trip)
+      leads.add(row.trip)
     }
   }
 

@@ -7,13 +7,13 @@ pub data Margins { duration: Int, stops: Int, departure_gap: Int }
 
 pub fn Margins.has_negative(self) -> Bool { @duration < 0 or @stops < 0 or @departure_gap < 0 }
 
-// True if `trip` can stand in for `other`. A count plus its margin could overflow, and the
-// difference of two counts can't.
-pub fn Margins.allow(self, trip: Trip, other: Trip) -> Bool {
-  proved require not trip.has_negative_count(), not other.has_negative_count()
-
-  trip.price <= other.price
-    and trip.duration - other.duration <= @duration
-    and trip.stops - other.stops <= @stops
-    and trip.departure_gap - other.departure_gap <= @departure_gap
+// Returns the worst trip that could stand in for this one. A sum that's too large stops at the
+// largest count, which loses nothing, since no trip is worse than that.
+pub fn Margins.worst_stand_in(self, trip: Trip) -> Trip {
+  Trip {
+    price: trip.price,
+    duration: trip.duration.saturating_add(@duration),
+    stops: trip.stops.saturating_add(@stops),
+    departure_gap: trip.departure_gap.saturating_add(@departure_gap),
+  }
 }

@@ -21,7 +21,8 @@ pub fn find(rows: [Row], lead_count: Int, margins: Margins) -> List<Int> {
 // Returns the index of the first lead that equals or beats the trip, or else of the first that can
 // stand in for it.
 fn choose(leads: [Lead], trip: Trip, margins: Margins) -> Int {
-  first = leads.find_where(lead => margins.allow(lead.trip, trip)) else never
+  worst = margins.worst_stand_in(trip)
+  first = leads.find_where(lead => lead.trip.equals_or_beats(worst)) else never
 
   // A lead that equals or beats the trip can stand in for it too, so it can't be an earlier one.
   for at in first..leads.size {

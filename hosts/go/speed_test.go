@@ -1,8 +1,10 @@
 package trips
 
 import (
+	"errors"
 	"fmt"
 	"testing"
+	"time"
 )
 
 // Each shape of input is the hardest for some part of the library, apart from the first.
@@ -60,6 +62,80 @@ func BenchmarkArrange(b *testing.B) {
 						b.Fatal(err)
 					}
 				}
+			})
+		}
+	}
+}
+
+// Each of these has a few dozen leads. In the last three, nearly every row needs the last of them.
+var shapesWithMargins = []struct {
+	name string
+	make func(size int64) ([]row, Margins)
+}{
+	{"search", func(size int64) ([]row, Margins) {
+		return search(int(size), 1), Margins{Duration: 15, DepartureGap: 30}
+	}},
+	{"price-against-duration", func(size int64) ([]row, Margins) {
+		rows := rowsOf(int(size), func(i int64) row { return row{i, size - i, 0, 0} })
+		return rows, Margins{Duration: size / 48}
+	}},
+	{"copies", func(size int64) ([]row, Margins) {
+		return afterLeads(size, func(int64) row { return row{47, 0, 0, size} }), Margins{}
+	}},
+	{"a-layer-each", func(size int64) ([]row, Margins) {
+		return afterLeads(size, func(i int64) row { return row{i, i, 0, size} }), Margins{}
+	}},
+	{"small-gains", func(size int64) ([]row, Margins) {
+		rows := afterLeads(size, func(i int64) row { return row{i, 0, 0, size - i} })
+		return rows, Margins{DepartureGap: size}
+	}},
+}
+
+// afterLeads begins with 48 trips that each gain far more than a margin on the one before.
+func afterLeads(size int64, at func(i int64) row) []row {
+	return rowsOf(int(size), func(i int64) row {
+		if i < 48 {
+			return row{i, 0, 0, size + 2*size*(47-i)}
+		}
+		return at(i)
+	})
+}
+
+func TestThousandsOfTripsOfEachShapeWithMargins(t *testing.T) {
+	for _, shape := range shapesWithMargins {
+		rows, margins := shape.make(2000)
+		for _, pageSize := range []int{20, 1999} {
+			if err := brokenRuleWith(margins, rows, pageSize); err != nil {
+				t.Errorf("%s, with a page of %d: %v", shape.name, pageSize, err)
+			}
+		}
+	}
+}
+
+// Calls with and without margins take turns, so that a busy machine slows them alike.
+func BenchmarkMargins(b *testing.B) {
+	for _, shape := range shapesWithMargins {
+		for _, size := range []int64{1000, 10_000, 100_000} {
+			b.Run(fmt.Sprintf("%s/%d", shape.name, size), func(b *testing.B) {
+				rows, margins := shape.make(size)
+				var without, with time.Duration
+				for range b.N {
+					columns := columnsOf(rows...)
+					start := time.Now()
+					_, plainErr := Arrange(columns, 20)
+					without += time.Since(start)
+
+					columns = columnsOf(rows...)
+					start = time.Now()
+					got, err := ArrangeWithMargins(columns, 20, margins)
+					with += time.Since(start)
+					if err := errors.Join(plainErr, err); err != nil {
+						b.Fatal(err)
+					}
+					b.ReportMetric(float64(got.Leads), "leads")
+				}
+				b.ReportMetric(float64(with)/float64(b.N), "ns/op")
+				b.ReportMetric(float64(with)/float64(without), "times-as-long")
 			})
 		}
 	}
