@@ -14,6 +14,9 @@ while it has room, it keeps a place for the best on each count: the cheapest tri
 one with the fewest stops and the one that's nearest the preferred time, in that order. A tie goes
 to the cheaper, so if there's a nonstop, a page of three or more has the cheapest one.
 
+Left to itself, such a page loves extremes, and will offer a far dearer trip that saves five
+minutes. [Margins](#margins) say what gain is too small to pay for. The demo uses them.
+
 ## Build it, and try the demo
 You need Go 1.22 or later, and a C compiler for cgo. On Linux, the tests need glibc 2.33 or later.
 ```sh
@@ -24,15 +27,16 @@ go run ./cmd/demo
 ```
 ```text
 8 of 5000 itineraries, for a departure near 09:00
-flight    price  duration  stops  departs  layer
-ST0020   260.41    16h00m      2    13:25      0
-ST1779   265.34    11h20m      2    22:30      0
-ST4665   276.05    12h05m      2    09:00      0
-ST1955   452.66    14h00m      1    09:50      0
-ST1342   458.63     9h40m      1    15:50      0
-ST2379   640.21     7h30m      0    21:25      0
-ST0301   642.11     7h00m      0    07:05      0
-ST3048  1194.10     7h10m      0    09:00      0
+leads: 23
+flight    price  duration  stops  departs  layer  stands in for
+ST0020   260.41    16h00m      2    13:25      0            404
+ST1779   265.34    11h20m      2    22:30      0              1
+ST4665   276.05    12h05m      2    09:00      0            128
+ST1653   343.40    10h20m      2    05:00      0             28
+ST1955   452.66    14h00m      1    09:50      0             80
+ST1342   458.63     9h40m      1    15:50      0             60
+ST2379   640.21     7h30m      0    21:25      0             40
+ST0301   642.11     7h00m      0    07:05      0            648
 ```
 
 ## Call it
@@ -74,10 +78,48 @@ func main() {
 `Arrange` returns an error, and moves nothing, if the page size is under 1, a count is negative, or
 the columns differ in length or overlap. Goroutines may call it at once, each with its own columns.
 
+## Margins
+Call `trips.ArrangeWithMargins(columns, 5, trips.Margins{Duration: 30, Stops: 0, DepartureGap: 60})`
+to say that it isn't worth paying more to save 30 minutes, or to leave an hour nearer the preferred
+time. One trip then *can stand in for* another if it costs no more, and on each other count is worse
+by no more than the margin.
+
+Going through layer 0 by price, a trip is a *lead* if it's the best on a count, or if no earlier
+lead can stand in for it. A traveler who sees only the leads misses no lower price, and nothing
+that's better by more than a margin. The leads are the first rows, and get the page's places before
+any other row does. If they don't all fit, page two goes on with them. If there's room to spare,
+other trips fill it, so to show only the leads, stop at `Leads` rows.
+
+The answer is an `Arrangement` with two more fields. `Leads` says how many leads there are, and
+`StandIns` gives the row of the lead to list each row under. That's the first lead by price that
+equals or beats it, or if there's none, the first that can stand in for it. The call above arranges
+nine trips like this, with `Leads` and `Shown` both 5:
+
+| Row | Price | Duration | Stops | Gap | Stand-in | Why |
+|-:|-:|-:|-:|-:|-:|-|
+| 0 | 200 | 900 | 2 | 300 | 0 | A lead, and the cheapest |
+| 1 | 250 | 760 | 1 | 400 | 1 | A lead |
+| 2 | 300 | 700 | 1 | 0 | 2 | A lead, and the nearest departure |
+| 3 | 400 | 560 | 1 | 100 | 3 | A lead |
+| 4 | 500 | 420 | 0 | 200 | 4 | A lead, and the fastest |
+| 5 | 300 | 700 | 1 | 0 | 2 | A copy of row 2 |
+| 6 | 310 | 680 | 1 | 40 | 2 | Only 20 minutes faster than row 2 |
+| 7 | 1100 | 440 | 0 | 150 | 4 | Only 50 minutes nearer than row 4 |
+| 8 | 1200 | 450 | 0 | 160 | 4 | In layer 1, and only 40 minutes nearer than row 4 |
+
+Without margins, the trip for 1100 would be on the page in place of the one for 400.
+
+Margins don't change the layers or how many rows the page has, and the page size doesn't change the
+leads or which trip stands in for which. Margins of 0 aren't the same as none: they make one lead of
+each different trip in layer 0. A negative margin gives `ErrNegativeMargin` and moves nothing,
+unless one of `Arrange`'s errors applies first.
+
+## Speed
 A page of 20 takes about 0.15 ms from 1,000 trips, 2 ms from 10,000 and 25 ms from 100,000, with
 scratch memory in proportion to the number of trips. To time it yourself, run `go test -bench .` in
-hosts/go, since some machines take twice as long. There's no limit on size, and these are the slower
-cases that we know of:
+hosts/go, since some machines take twice as long. With margins and a few dozen leads, a usual search
+takes about 1.2 times as long, and the worst shapes that we know of take up to twice as long.
+There's no limit on size, and these are the slower cases that we know of:
 - A page costs its size times that of the layer it's picked from: 0.1 s for 5,000 from 10,000, and
   several seconds for 25,000 from 50,000. The picking takes about five times as long if the four
   counts' ranges multiply to 2^61 or more.
@@ -85,6 +127,12 @@ cases that we know of:
   for 100,000.
 - A huge layer in which duration trades against departure gap, as in the trips (i, n - i, 0, i),
   takes 3 ms for 10,000, 0.1 s for 100,000 and about 5 s for a million.
+- With margins, the stand-ins cost up to the number of leads times the number of other rows. If half
+  of the trips are leads, that's 15 ms for 10,000 and 2 s for 100,000. The two cases above can also
+  take twice as long.
+- If the trips come already sorted and all in one layer, and the page has under about five rows or
+  all of them, a call without margins has little to do. Margins then take up to five times as long,
+  though that's still under 20 ms for 100,000 trips and 48 leads.
 
 ## What's proved, and what's tested
 Proved for every input, of `arrange` in trips.stet:

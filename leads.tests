@@ -1,8 +1,8 @@
 import ./layering
 import ./model { Few, Sample, margins_of, plain_leads, trip_of, trips_of }
-import ./trip
+import ./trip { Trip }
 
-fn leads_of(trips: [trip.Trip], margins: Margins) -> List<Int> {
+fn leads_of(trips: [Trip], margins: Margins) -> List<Int> {
   var rows = layering.into_layers(trips)
   leads = put_first(edit rows, margins)
   rows[..leads].map(row => row.source)

@@ -15,6 +15,9 @@ import (
 
 const preferredDeparture = 9 * 60
 
+// It isn't worth paying more to save half an hour, or to leave an hour nearer the preferred time.
+var margins = trips.Margins{Duration: 30, Stops: 0, DepartureGap: 60}
+
 // An itinerary is the service's own record, of which the library only sees four numbers.
 type itinerary struct {
 	flight                         string
@@ -48,19 +51,26 @@ func printFirstPage(to io.Writer, found []itinerary, pageSize int) error {
 		columns.DepartureGaps = append(columns.DepartureGaps, gap)
 	}
 
-	arranged, err := trips.Arrange(columns, pageSize)
+	arranged, err := trips.ArrangeWithMargins(columns, pageSize, margins)
 	if err != nil {
 		return err
 	}
 
+	// A service could list these under their lead.
+	standsInFor := make([]int, len(found))
+	for _, lead := range arranged.StandIns[arranged.Leads:] {
+		standsInFor[lead]++
+	}
+
 	out := bufio.NewWriter(to)
 	fmt.Fprintf(out, "%d of %d itineraries, for a departure near 09:00\n", arranged.Shown, len(found))
-	fmt.Fprintln(out, "flight    price  duration  stops  departs  layer")
+	fmt.Fprintf(out, "leads: %d\n", arranged.Leads)
+	fmt.Fprintln(out, "flight    price  duration  stops  departs  layer  stands in for")
 	for row, source := range arranged.Sources[:arranged.Shown] {
 		it := found[source]
-		fmt.Fprintf(out, "%s  %4d.%02d  %4dh%02dm  %5d    %02d:%02d  %5d\n", it.flight,
+		fmt.Fprintf(out, "%s  %4d.%02d  %4dh%02dm  %5d    %02d:%02d  %5d  %13d\n", it.flight,
 			it.cents/100, it.cents%100, it.minutes/60, it.minutes%60, it.stops,
-			it.departs/60, it.departs%60, arranged.Layers[row])
+			it.departs/60, it.departs%60, arranged.Layers[row], standsInFor[row])
 	}
 	return out.Flush()
 }
