@@ -2,26 +2,37 @@
 
 import ./distance { Ranges }
 import ./kept
-import ./layering { Row, has_each_layer_in_order, is_layered }
+import ./layering { Row, is_layered }
 import ./page_rules {
-  explains_page, has_each_group_in_order, has_right_page, is_best_left, not_kept, rank,
+  explains_page, has_each_group_in_order, has_right_page, is_best_left, is_best_on, not_kept, rank,
 }
 import ./spacing { Picks, are_positions, is_farthest }
+import ./trip { Trip }
 
 part proofs/first_page
+
+// True if the rows are as `into_layers` leaves them, but for any `leads` of layer 0 that have moved
+// to the front. If there are any, they include the best on each count.
+pub spec fn has_leads_in_front(rows: [Row], leads: Int) -> Bool {
+  0 <= leads <= rows.size
+    and has_each_group_in_order(rows, 0, leads)
+    and every at in 0..leads { rows[at].layer == 0 }
+    and (leads == 0 or every at in leads..rows.size { rank(rows[at], rows) == not_kept })
+}
 
 // Takes rows as `into_layers` leaves them, but with any `leads` in front. The page gets whole
 // layers while they fit, and then well-spaced members of the layer that doesn't, which move to the
 // front of that layer. If that's layer 0, the best on each count get their places first, and then
 // the other leads. Reordering one layer can't put a trip ahead of one that beats it.
 pub fn bring_forward(edit rows: [Row], page_size: Int, leads: Int = 0) {
-  proved require page_size >= 1, is_layered(rows), has_each_layer_in_order(rows)
+  proved require page_size >= 1, is_layered(rows), has_leads_in_front(rows, leads)
   proved require rows.all_distinct(row => row.source)
   proved require every row in rows { not row.trip.has_negative_count() }
   claim is_permutation(rows, old rows)
   claim is_layered(rows)
-  claim has_each_group_in_order(rows, page_size)
-  claim has_right_page(rows, page_size)
+  claim every at, row in rows { (old rows)[..leads].has(row) == (at < leads) }
+  claim has_each_group_in_order(rows, page_size, leads)
+  claim has_right_page(rows, page_size, leads)
 
   if rows.size <= page_size { return }
   split_layer = rows[page_size].layer
@@ -46,12 +57,12 @@ pub fn bring_forward(edit rows: [Row], page_size: Int, leads: Int = 0) {
   // Later layers are left out, so that a hopeless trip can't change the scale of a count.
   trips = rows[..end].map(row => row.trip)
   ranges = Ranges.of(trips)
-  prove is_right_start(given, rows, page_size, end, ranges) by {
+  prove is_right_start(given, rows, page_size, end, leads, ranges) by {
     if split_layer == 0 {
-      kept_rows_start_right(all_given, rows, page_size, end, ranges)
+      kept_rows_start_right(all_given, rows, page_size, end, leads, contenders, ranges)
       prove given == all_given[..min(all_given.size, page_size)]
     } else {
-      earlier_layers_start_right(given, rows, page_size, end, ranges)
+      earlier_layers_start_right(given, rows, page_size, end, leads, ranges)
     }
   }
 
@@ -63,12 +74,24 @@ pub fn bring_forward(edit rows: [Row], page_size: Int, leads: Int = 0) {
     prove every at in 0..start { is_picked[at] }
   }
 
+  proof leads_are_picked_first(given, trips, ranges, leads, picks)
   move_to_front(edit rows[start..end], is_picked[start..end])
 
   proof layers_survive_moves_within_one(old rows, rows)
   prove every at in 0..end { rows[..page_size].has((old rows)[at]) == is_picked[at] }
   prove every at in end..rows.size { rows[at] == (old rows)[at] }
-  proof picks_explain_page(old rows, rows, given, start, page_size, end, ranges, picks)
+  prove keeps_order_within(rows, old rows, start, page_size, end)
+  proof leads_survive_the_move(old rows, rows, start, page_size, end, leads, is_picked)
+  proof picks_explain_page(old rows, rows, given, start, page_size, end, leads, ranges, picks)
+}
+
+// True if wherever these two are in the list, the first is ahead of the second.
+pub spec fn is_ahead(first: Row, second: Row, rows: [Row]) -> Bool {
+  every i in 0..rows.size {
+    every j in 0..rows.size {
+      if rows[i] == first and rows[j] == second { i < j }
+    }
+  }
 }
 
 // Puts the picked rows of a layer ahead of the others, and keeps each group in order.
@@ -77,10 +100,6 @@ pub fn move_to_front(edit rows: [Row], is_picked: [Bool]) {
 
   require is_picked.size == rows.size
   proved require rows.all_distinct(row => row.source)
-  proved require every j in 0..rows.size {
-    every i in 0..j { rows[i].precedes(rows[j]) }
-  }
-
   claim is_permutation(rows, old rows)
   claim every to in 0..rows.size {
     every from in 0..rows.size {
@@ -90,7 +109,7 @@ pub fn move_to_front(edit rows: [Row], is_picked: [Bool]) {
 
   claim every j in 0..rows.size {
     every i in 0..j {
-      if j < picked or i >= picked { rows[i].precedes(rows[j]) }
+      if j < picked or i >= picked { is_ahead(rows[i], rows[j], old rows) }
     }
   }
 

@@ -34,7 +34,7 @@ fn first_lowest(rows: [Row], count: fn(Trip) -> Int) -> Int {
   rows.find_min_by(row => count(row.trip)) else never
 }
 
-spec fn is_in_order(rows: [Row]) -> Bool {
+pub spec fn is_in_order(rows: [Row]) -> Bool {
   every j in 0..rows.size {
     every i in 0..j { rows[i].precedes(rows[j]) }
   }

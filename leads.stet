@@ -1,30 +1,85 @@
 // Finds the leads, which are the trips that are worth showing when small gains don't matter.
 
-import ./first_page { move_to_front }
+import ./first_page { has_leads_in_front, move_to_front }
 import ./frontier { Frontier }
-import ./kept
-import ./layering { Row }
+import ./kept { is_in_order }
+import ./layering { Row, has_each_layer_in_order, is_layered }
+import ./lead_rules { has_right_leads }
 import ./margins { Margins }
+import ./page_rules { not_kept, rank }
+import ./trip { Trip }
+
+part proofs/leads
 
 // Takes rows as `into_layers` leaves them, moves the leads to the front, and returns how many there
 // are. Both they and the rest of layer 0 stay in order.
 pub fn put_first(edit rows: [Row], margins: Margins) -> Int {
+  proved require is_layered(rows), has_each_layer_in_order(rows), not margins.has_negative()
+  proved require rows.all_distinct(row => row.source)
+  claim is_permutation(rows, old rows) and is_layered(rows)
+  claim has_right_leads(rows, result, margins) and has_leads_in_front(rows, result)
+
   if rows.is_empty() { return 0 }
   end = rows.partition_point(row => row.layer == 0)
   is_lead = mark_leads(rows[..end], margins)
   move_to_front(edit rows[..end], is_lead)
-  is_lead.count(each => each)
+  leads = is_lead.count(each => each)
+
+  prove every at in end..rows.size { rows[at] == (old rows)[at] }
+  prove is_permutation(rows, old rows)
+  prove is_lead[0] and rows[0] == (old rows)[0]
+  proof first_page.layers_survive_moves_within_one(old rows, rows)
+  proof marked_rows_are_the_leads(old rows, rows, is_lead, leads, margins)
+  proof marked_rows_keep_their_order(old rows, rows, is_lead, leads)
+  leads
+}
+
+// True if the rule gives these marks to the first rows of layer 0.
+spec fn are_right_marks(is_lead: [Bool], unbeaten: [Row], margins: Margins) -> Bool {
+  require is_lead.size <= unbeaten.size
+
+  every at in 0..is_lead.size {
+    is_needless = any earlier in 0..at {
+      is_lead[earlier] and margins.allow(unbeaten[earlier].trip, unbeaten[at].trip)
+    }
+
+    is_lead[at] == (rank(unbeaten[at], unbeaten) < not_kept or not is_needless)
+  }
 }
 
 fn mark_leads(unbeaten: [Row], margins: Margins) -> List<Bool> {
+  proved require unbeaten.size > 0, is_in_order(unbeaten), not margins.has_negative()
+  proved require every a in unbeaten {
+    every b in unbeaten { not a.trip.beats(b.trip) }
+  }
+
+  claim result.size == unbeaten.size and are_right_marks(result, unbeaten, margins)
+
   best = kept.best_on_each_count(unbeaten)
-  var is_lead = List.filled(unbeaten.size, false), leads = Frontier.new()
+  var is_lead = List<Bool>(), leads = Frontier.new()
   for at, row in unbeaten {
-    // No earlier lead costs more, so only the other counts matter.
-    if best.has(at) or not leads.covers(margins.worst_stand_in(row.trip)) {
-      is_lead[at] = true
-      leads.add(row.trip)
+    invariant is_lead.size == at and are_right_marks(is_lead, unbeaten, margins)
+    invariant every other: Trip {
+      leads.reaches(other) == any i in 0..at { is_lead[i] and unbeaten[i].trip.covers(other) }
     }
+
+    // No earlier lead costs more, so only the other counts matter.
+    worst = margins.worst_stand_in(row.trip)
+    prove every i in 0..at {
+      unbeaten[i].trip.covers(worst) == margins.allow(unbeaten[i].trip, row.trip)
+    }
+
+    is_needed = best.has(at) or not leads.covers(worst)
+    prove if is_needed { not leads.reaches(row.trip) } by {
+      prove every i in 0..at {
+        if unbeaten[i].trip == row.trip { rank(row, unbeaten) == not_kept }
+      } by {
+        page_rules.later_copy_is_not_kept(unbeaten[i], row, unbeaten)
+      }
+    }
+
+    if is_needed { leads.add(row.trip) }
+    is_lead.push(is_needed)
   }
 
   is_lead

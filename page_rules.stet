@@ -1,15 +1,19 @@
-// Says which trips make the first page, and in what order. Only claims use these.
+// Says which trips make the first page, and in what order. Only claims use these. The first `leads`
+// rows are the leads, and a call without margins has none.
 
 import ./distance { Ranges }
 import ./layering { Row, is_layered }
 
 part proofs/page_rules
 
-// True if each layer is in order, both on a page of this size and after it.
-pub spec fn has_each_group_in_order(rows: [Row], page_size: Int) -> Bool {
+// True if each layer is in order, but for starting again where the page ends, and where the leads
+// do.
+pub spec fn has_each_group_in_order(rows: [Row], page_size: Int, leads: Int) -> Bool {
   every j in 0..rows.size {
     every i in 0..j {
-      if rows[i].layer == rows[j].layer and (j < page_size or i >= page_size) {
+      if rows[i].layer == rows[j].layer
+          and (j < page_size or i >= page_size)
+          and (j < leads or i >= leads) {
         rows[i].precedes(rows[j])
       }
     }
@@ -49,17 +53,23 @@ pub spec fn rank(row: Row, rows: [Row]) -> Int {
 }
 
 // True if the page is what comes of picking the best row that's left, again and again.
-pub spec fn has_right_page(rows: [Row], page_size: Int) -> Bool {
-  require page_size >= 1
+pub spec fn has_right_page(rows: [Row], page_size: Int, leads: Int) -> Bool {
+  require page_size >= 1, 0 <= leads <= rows.size
 
   rows.size <= page_size or any ranges: Ranges {
-    any picks: List<Row> { explains_page(rows, page_size, ranges, picks) }
+    any picks: List<Row> { explains_page(rows, page_size, rows[..leads], ranges, picks) }
   }
 }
 
 // `picks` has the page's rows, in the order that they were picked. The ranges are those of the
 // layers up to the one that doesn't fit.
-pub spec fn explains_page(rows: [Row], page_size: Int, ranges: Ranges, picks: [Row]) -> Bool {
+pub spec fn explains_page(
+  rows: [Row],
+  page_size: Int,
+  leads: [Row],
+  ranges: Ranges,
+  picks: [Row],
+) -> Bool {
   require 1 <= page_size < rows.size
 
   split_layer = rows[page_size].layer
@@ -67,31 +77,45 @@ pub spec fn explains_page(rows: [Row], page_size: Int, ranges: Ranges, picks: [R
     and picks.size == page_size
     and every pick in picks { rows[..page_size].has(pick) }
     and every row in rows[..page_size] { picks.has(row) }
-    and every turn, pick in picks { is_best_left(pick, picks[..turn], rows, split_layer, ranges) }
+    and every turn, pick in picks {
+      is_best_left(pick, picks[..turn], rows, leads, split_layer, ranges)
+    }
 }
 
-// An earlier layer always wins. In the layer that doesn't fit, the best on a count does, then the
-// row that's farthest from the page, and then the one that comes first by price.
+// An earlier layer always wins. In the layer that doesn't fit, the best on a count does, then a
+// lead, then the row that's farthest from the page, and then the one that comes first by price.
 pub spec fn is_best_left(
   pick: Row,
   page: [Row],
   rows: [Row],
+  leads: [Row],
   split_layer: Int,
   ranges: Ranges,
 ) -> Bool {
   shown = page.map(row => row.trip)
   every other in rows {
-    lead = ranges.to_page(pick.trip, shown) - ranges.to_page(other.trip, shown)
+    farther_by = ranges.to_page(pick.trip, shown) - ranges.to_page(other.trip, shown)
     if other == pick or page.has(other) {
       true
     } else if pick.layer != other.layer {
       pick.layer < other.layer
     } else if pick.layer == split_layer and rank(pick, rows) != rank(other, rows) {
       rank(pick, rows) < rank(other, rows)
-    } else if pick.layer == split_layer and lead != 0 {
-      lead > 0
+    } else if leads.has(pick) != leads.has(other) {
+      leads.has(pick)
+    } else if pick.layer == split_layer and farther_by != 0 {
+      farther_by > 0
     } else {
       pick.precedes(other)
+    }
+  }
+}
+
+// True if no lead is a later copy of another row.
+pub spec fn are_first_copies(leads: [Row], rows: [Row]) -> Bool {
+  every lead in leads {
+    every other in rows {
+      if other.trip == lead.trip { lead.source <= other.source }
     }
   }
 }

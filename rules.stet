@@ -1,6 +1,8 @@
 // The words that `arrange` makes its promises in. Only claims use them.
 
 import ./layering { Row, is_layered }
+import ./lead_rules { has_a_lead_for_each }
+import ./margins { Margins }
 import ./trip { Trip }
 
 // The caller's four columns.
@@ -70,6 +72,19 @@ pub spec fn Table.has_no_trip_ahead_of_a_better(self) -> Bool {
   }
 }
 
+// This is the traveler's view too. Whichever trip they don't see, one of the first `leads` rows
+// costs no more, and loses no more than the margin on any other count.
+pub spec fn Table.hides_nothing_behind(self, leads: Int, margins: Margins) -> Bool {
+  0 <= leads <= @prices.size and every at in 0..@prices.size {
+    any lead in 0..leads {
+      @prices[lead] <= @prices[at]
+        and @durations[lead] - @durations[at] <= margins.duration
+        and @stops[lead] - @stops[at] <= margins.stops
+        and @departure_gaps[lead] - @departure_gaps[at] <= margins.departure_gap
+    }
+  }
+}
+
 pub proof fn layers_carry_over(rows: [Row], table: Table, layers: [Int]) {
   require is_layered(rows), layers.size == rows.size
   require table.prices.size == rows.size,
@@ -78,6 +93,24 @@ pub proof fn layers_carry_over(rows: [Row], table: Table, layers: [Int]) {
     table.departure_gaps.size == rows.size
   require every at, row in rows { table.trip(at) == row.trip and layers[at] == row.layer }
   claim table.has_layers(layers)
+}
+
+pub proof fn sources_carry_over(rows: [Row], before: Table, after: Table, sources: [Int]) {
+  require before.is_even(), after.is_even(), before.prices.size == after.prices.size == rows.size
+  require rows.all_distinct(row => row.source), sources == rows.map(row => row.source)
+  require every row in rows {
+    0 <= row.source < rows.size and row.trip == before.trip(row.source)
+  }
+
+  require every at, row in rows { after.trip(at) == row.trip }
+  claim after.is_reordering_of(before, sources)
+}
+
+pub proof fn leads_carry_over(rows: [Row], table: Table, leads: Int, margins: Margins) {
+  require table.is_even(), table.prices.size == rows.size
+  require every at, row in rows { table.trip(at) == row.trip }
+  require 0 <= leads <= rows.size, has_a_lead_for_each(rows, leads, margins)
+  claim table.hides_nothing_behind(leads, margins)
 }
 
 pub proof fn first_row_is_cheapest(rows: [Row], prices: [Int]) {

@@ -23,14 +23,26 @@ pub spec fn are_positions(positions: [Int], size: Int) -> Bool {
   positions.all_distinct(at => at) and every at in positions { 0 <= at < size }
 }
 
-// True if `next` is the earliest of the trips that are farthest from those picked before it.
-pub spec fn is_farthest(next: Int, before: [Int], trips: [Trip], ranges: Ranges) -> Bool {
+// True if `next` is the earliest of the trips that are farthest from those picked before it. One of
+// the first `leads` trips wins against any of the others.
+pub spec fn is_farthest(
+  next: Int,
+  before: [Int],
+  trips: [Trip],
+  ranges: Ranges,
+  leads: Int,
+) -> Bool {
   require 0 <= next < trips.size, every at in before { 0 <= at < trips.size }
 
   page = before.map(at => trips[at])
   not before.has(next) and every other in 0..trips.size {
-    lead = ranges.to_page(trips[next], page) - ranges.to_page(trips[other], page)
-    before.has(other) or lead > 0 or (lead == 0 and next <= other)
+    farther_by = ranges.to_page(trips[next], page) - ranges.to_page(trips[other], page)
+    before.has(other)
+      or if (next < leads) != (other < leads) {
+        next < leads
+      } else {
+        farther_by > 0 or (farther_by == 0 and next <= other)
+      }
   }
 }
 
@@ -42,7 +54,7 @@ pub fn pick(trips: [Trip], ranges: Ranges, given: [Int], wanted: Int, leads: Int
   proved require are_positions(given, trips.size), ranges.are_those_of(trips)
   claim result.are_complete(trips.size, given, wanted)
   claim every turn in given.size..wanted {
-    is_farthest(result.order[turn], result.order[..turn], trips, ranges)
+    is_farthest(result.order[turn], result.order[..turn], trips, ranges, leads)
   }
 
   if ranges.fit_an_int() {
@@ -67,7 +79,7 @@ fn pick_farthest<L: Length>(
 
   claim result.are_complete(trips.size, given, wanted)
   claim every turn in given.size..wanted {
-    is_farthest(result.order[turn], result.order[..turn], trips, ruler.ranges)
+    is_farthest(result.order[turn], result.order[..turn], trips, ruler.ranges, leads)
   }
 
   // Whole layers may be given, and it would take quadratic time to keep their distances.
@@ -86,7 +98,7 @@ fn pick_farthest<L: Length>(
 
     // Each of the others was the farthest in its turn.
     invariant every each in given.size..turn {
-      is_farthest(order[each], order[..each], trips, ruler.ranges)
+      is_farthest(order[each], order[..each], trips, ruler.ranges, leads)
     }
 
     // The distances are up to date.
@@ -96,17 +108,20 @@ fn pick_farthest<L: Length>(
 
     next = if turn < given.size {
       given[turn]
+    } else if is_picked[..leads].has(false) {
+      farthest(to_nearest_pick[..leads], is_picked[..leads])
     } else {
-      rivals = if is_picked[..leads].has(false) { leads } else { trips.size }
-      farthest(to_nearest_pick[..rivals], is_picked[..rivals])
+      farthest(to_nearest_pick, is_picked)
     }
 
     prove not is_picked[next]
-    prove if turn >= given.size { is_farthest(next, order, trips, ruler.ranges) } by {
+    prove if turn >= given.size { is_farthest(next, order, trips, ruler.ranges, leads) } by {
       prove every other in 0..trips.size { is_picked[other] or other >= skipped }
-      prove every other in skipped..trips.size {
-        lead = to_nearest_pick[next].value() - to_nearest_pick[other].value()
-        order.has(other) or lead > 0 or (lead == 0 and next <= other)
+      spec rivals = if next < leads { leads } else { trips.size }
+      prove (next < leads) == is_picked[..leads].has(false)
+      prove every other in skipped..rivals {
+        farther_by = to_nearest_pick[next].value() - to_nearest_pick[other].value()
+        order.has(other) or farther_by > 0 or (farther_by == 0 and next <= other)
       }
     }
 
@@ -160,8 +175,8 @@ fn farthest<L: Length>(distances: [L], is_picked: [Bool]) -> Int {
   proved require distances.size == is_picked.size, is_picked.has(false)
   claim 0 <= result < is_picked.size and not is_picked[result]
   claim every at, each in distances {
-    lead = distances[result].value() - each.value()
-    is_picked[at] or lead > 0 or (lead == 0 and result <= at)
+    farther_by = distances[result].value() - each.value()
+    is_picked[at] or farther_by > 0 or (farther_by == 0 and result <= at)
   }
 
   var best = is_picked.find(false) else never

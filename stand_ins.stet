@@ -1,6 +1,8 @@
 // Gives each row the lead that the service can list it under.
 
 import ./layering { Row }
+import ./lead_rules { has_a_lead_for_each, has_right_stand_ins, is_first_choice }
+import ./page_rules { are_first_copies }
 import ./margins { Margins }
 import ./trip { Trip }
 
@@ -9,9 +11,24 @@ type Lead { trip: Trip, position: Int }
 // Takes the rows in their final order, which begins with the leads. Returns the position of each
 // row's stand-in.
 pub fn find(rows: [Row], lead_count: Int, margins: Margins) -> List<Int> {
+  proved require 0 <= lead_count <= rows.size, not margins.has_negative()
+  proved require has_a_lead_for_each(rows, lead_count, margins),
+    are_first_copies(rows[..lead_count], rows)
+  claim has_right_stand_ins(rows, lead_count, margins, result)
+
   // The leads on the page come first, but the page mustn't affect the choice.
   var leads = List.filled_by(lead_count, at => Lead { trip: rows[at].trip, position: at })
   leads.sort_by(lead => lead.trip.sort_key())
+  prove every lead in leads {
+    0 <= lead.position < lead_count and lead.trip == rows[lead.position].trip
+  }
+
+  prove every at in 0..lead_count { leads.has(Lead { trip: rows[at].trip, position: at }) }
+  prove every j in 0..leads.size {
+    every i in 0..=j {
+      not rows[leads[j].position].precedes(rows[leads[i].position])
+    }
+  }
 
   List.filled_by(rows.size, at => {
     if at < lead_count { at } else { leads[choose(leads, rows[at].trip, margins)].position }
@@ -21,6 +38,16 @@ pub fn find(rows: [Row], lead_count: Int, margins: Margins) -> List<Int> {
 // Returns the index of the first lead that equals or beats the trip, or else of the first that can
 // stand in for it.
 fn choose(leads: [Lead], trip: Trip, margins: Margins) -> Int {
+  proved require not margins.has_negative(), any lead in leads { margins.allow(lead.trip, trip) }
+  claim 0 <= result < leads.size and margins.allow(leads[result].trip, trip)
+  claim if leads[result].trip.equals_or_beats(trip) {
+    every at in 0..result { not leads[at].trip.equals_or_beats(trip) }
+  } else {
+    every at, lead in leads {
+      not lead.trip.equals_or_beats(trip) and (at >= result or not margins.allow(lead.trip, trip))
+    }
+  }
+
   worst = margins.worst_stand_in(trip)
   first = leads.find_where(lead => lead.trip.equals_or_beats(worst)) else never
 

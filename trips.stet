@@ -3,7 +3,8 @@
 must not panic
 
 import ./first_page
-import ./layering { Row }
+import ./layering { Row, is_layered }
+import ./lead_rules { has_right_leads, has_right_stand_ins }
 import ./leads
 import ./margins { Margins }
 import ./page_rules {
@@ -89,7 +90,7 @@ export fn arrange(
   // counts, both on the page and after it.
   claim if succeeds {
     after = Table { prices, durations, stops, departure_gaps }.rows(result.sources, result.layers)
-    has_right_page(after, page_size) and has_each_group_in_order(after, page_size)
+    has_right_page(after, page_size, 0) and has_each_group_in_order(after, page_size, 0)
   }
 
   // Equal trips stay in the order that they came, and don't crowd a different one off the page.
@@ -101,6 +102,9 @@ export fn arrange(
   if page_size < 1 { fail :no_room_on_page }
   var rows = layering.into_layers(read_trips(prices, durations, stops, departure_gaps))
   first_page.bring_forward(edit rows, page_size)
+  proof page_rules.right_page_does_no_harm(rows, page_size, 0)
+  proof page_rules.right_page_has_the_best(rows, page_size, 0)
+  proof rules.first_row_is_cheapest(rows, before.prices)
   write_answer(rows, page_size, edit prices, edit durations, edit stops, edit departure_gaps)
 }
 
@@ -115,16 +119,98 @@ export fn arrange_with_margins(
   page_size: Int,
   margins: Margins,
 ) -> ArrangementWithLeads fails Problem {
+  spec before = old Table { prices, durations, stops, departure_gaps }
+  spec has_bad_margin = min(margins.duration, min(margins.stops, margins.departure_gap)) < 0
+
+  claim never panics
+  claim terminates
+
+  // Only bad input is refused, and then nothing moves.
+  claim succeeds == (page_size >= 1 and before.is_valid() and not has_bad_margin)
+  claim if fails { Table { prices, durations, stops, departure_gaps } == before }
+
+  // A refusal names the first thing that's wrong, and a margin comes last.
+  claim (fails :no_room_on_page) == (page_size < 1)
+  claim (fails :uneven_columns) == (page_size >= 1 and not before.is_even())
+  claim (fails :negative_margin) == (page_size >= 1 and before.is_valid() and has_bad_margin)
+  claim if fails :negative_count(row) {
+    0 <= row < prices.size
+      and before.is_negative_at(row)
+      and every at in 0..row { not before.is_negative_at(at) }
+  }
+
+  // The columns move together into their layers, and the page is full and begins with a cheapest
+  // trip.
+  claim if succeeds {
+    after = Table { prices, durations, stops, departure_gaps }
+    after.is_reordering_of(before, result.arrangement.sources)
+      and after.has_layers(result.arrangement.layers)
+      and after.has_no_trip_ahead_of_a_better()
+      and result.arrangement.shown == min(page_size, prices.size)
+      and every price in before.prices { prices[0] <= price }
+  }
+
+  // The first rows are the leads, and each row has the right one as its stand-in.
+  claim if succeeds {
+    after = Table { prices, durations, stops, departure_gaps }.rows(
+      result.arrangement.sources, result.arrangement.layers,
+    )
+    has_right_leads(after, result.leads, margins)
+      and has_right_stand_ins(after, result.leads, margins, result.stand_ins)
+  }
+
+  // A traveler who sees only the leads misses nothing that matters.
+  claim if succeeds {
+    Table { prices, durations, stops, departure_gaps }.hides_nothing_behind(result.leads, margins)
+  }
+
+  // The page keeps its places, and gives the others to the leads first, and farthest first.
+  claim if succeeds {
+    after = Table { prices, durations, stops, departure_gaps }.rows(
+      result.arrangement.sources, result.arrangement.layers,
+    )
+    has_best_on_each_count(after, page_size)
+      and has_as_many_best_as_fit(after, page_size)
+      and has_right_page(after, page_size, result.leads)
+      and has_each_group_in_order(after, page_size, result.leads)
+      and has_equal_trips_in_order(after)
+      and has_no_needless_repeat(after, page_size)
+  }
+
   if page_size < 1 { fail :no_room_on_page }
   trips = read_trips(prices, durations, stops, departure_gaps)
   if margins.has_negative() { fail :negative_margin }
 
   var rows = layering.into_layers(trips)
   lead_count = leads.put_first(edit rows, margins)
+  spec with_leads_first = rows
   first_page.bring_forward(edit rows, page_size, lead_count)
+  proof lead_rules.leads_stay_right(with_leads_first, rows, lead_count, margins)
+  proof lead_rules.right_leads_do_no_harm(rows, lead_count, margins)
+  proof page_rules.right_page_does_no_harm(rows, page_size, lead_count)
+  proof page_rules.right_page_has_the_best(rows, page_size, lead_count)
+  prove rows.all_distinct(row => row.source)
+  prove every row in rows {
+    0 <= row.source < rows.size and row.trip == before.trip(row.source)
+  }
+
+  proof rules.first_row_is_cheapest(rows, before.prices)
+
   found = stand_ins.find(rows, lead_count, margins)
   arrangement =
     write_answer(rows, page_size, edit prices, edit durations, edit stops, edit departure_gaps)
+  proof rules.sources_carry_over(
+    rows,
+    before,
+    Table { prices, durations, stops, departure_gaps },
+    arrangement.sources,
+  )
+  proof rules.leads_carry_over(
+    rows,
+    Table { prices, durations, stops, departure_gaps },
+    lead_count,
+    margins,
+  )
   ArrangementWithLeads { arrangement, leads: lead_count, stand_ins: found }
 }
 
@@ -137,8 +223,16 @@ fn write_answer(
   edit stops: [Int],
   edit departure_gaps: [Int],
 ) -> Arrangement {
-  proof page_rules.right_page_does_no_harm(rows, page_size)
-  proof page_rules.right_page_has_the_best(rows, page_size)
+  proved require is_layered(rows), prices.size == rows.size
+  proved require Table { prices, durations, stops, departure_gaps }.is_even()
+  claim result.sources == rows.map(row => row.source) and result.shown == min(page_size, rows.size)
+  claim every at, row in rows {
+    Table { prices, durations, stops, departure_gaps }.trip(at) == row.trip
+  }
+
+  claim Table { prices, durations, stops, departure_gaps }.has_layers(result.layers)
+  claim Table { prices, durations, stops, departure_gaps }.rows(result.sources, result.layers)
+    == rows
 
   // Nothing may allocate once the columns start to change, or running out of memory would fail a
   // call that had moved them. test/out_of_memory.c checks that.
@@ -154,10 +248,6 @@ fn write_answer(
     Table { prices, durations, stops, departure_gaps },
     arrangement.layers,
   )
-  prove Table { prices, durations, stops, departure_gaps }.rows(
-    arrangement.sources, arrangement.layers,
-  ) == rows
-  proof rules.first_row_is_cheapest(rows, old prices)
 
   arrangement
 }

@@ -10,20 +10,20 @@ proof fn trues_lead(flags: [Bool]) {
   claim every at, flag in flags { flag == (at < flags.count(each => each)) }
 }
 
-proof fn layers_survive_moves_within_one(before: [Row], after: [Row]) {
+pub proof fn layers_survive_moves_within_one(before: [Row], after: [Row]) {
   require is_layered(before), is_permutation(after, before), after.size == before.size > 0
   require after[0] == before[0], every at, row in after { row.layer == before[at].layer }
   claim is_layered(after)
 }
 
 // The rows up to `end` are the ones that had a chance, and those from `start` on had to compete.
-spec fn is_split_at(rows: [Row], start: Int, page_size: Int, end: Int) -> Bool {
+spec fn is_split_at(rows: [Row], start: Int, page_size: Int, end: Int, leads: Int) -> Bool {
   1 <= start <= page_size < end <= rows.size
+    and rows.all_distinct(row => row.source)
+    and 0 <= leads <= end
+    and has_leads_in_front(rows, leads)
     and every j in 0..rows.size {
-      every i in 0..j {
-        rows[i].layer < rows[j].layer
-          or (rows[i].layer == rows[j].layer and rows[i].precedes(rows[j]))
-      }
+      every i in 0..j { rows[i].layer <= rows[j].layer }
     }
     and every at, row in rows {
       (at < end) == (row.layer <= rows[page_size].layer)
@@ -37,13 +37,21 @@ spec fn is_right_start(
   rows: [Row],
   page_size: Int,
   end: Int,
+  leads: Int,
   ranges: Ranges,
 ) -> Bool {
-  require 0 <= page_size < end <= rows.size, are_positions(given, end)
+  require 0 <= page_size < end <= rows.size, 0 <= leads <= rows.size, are_positions(given, end)
 
   split_layer = rows[page_size].layer
   every turn, next in given {
-    is_best_left(rows[next], given[..turn].map(at => rows[at]), rows, split_layer, ranges)
+    is_best_left(
+      rows[next],
+      given[..turn].map(at => rows[at]),
+      rows,
+      rows[..leads],
+      split_layer,
+      ranges,
+    )
   }
     and (given.size == page_size or every at in 0..end {
       given.has(at) or (rows[at].layer == split_layer and rank(rows[at], rows) == not_kept)
@@ -55,45 +63,68 @@ proof fn earlier_layers_start_right(
   rows: [Row],
   page_size: Int,
   end: Int,
+  leads: Int,
   ranges: Ranges,
 ) {
-  require is_layered(rows), is_split_at(rows, given.size, page_size, end)
+  require is_layered(rows), is_split_at(rows, given.size, page_size, end, leads)
   require rows[page_size].layer > 0, every turn, at in given { at == turn }
-  claim are_positions(given, end) and is_right_start(given, rows, page_size, end, ranges)
+  claim are_positions(given, end) and is_right_start(given, rows, page_size, end, leads, ranges)
 
+  prove every at in 0..rows.size { rows[..leads].has(rows[at]) == (at < leads) }
   prove every turn in 0..given.size { given[..turn].map(at => rows[at]) == rows[..turn] }
 }
 
-proof fn kept_rows_start_right(best: [Int], rows: [Row], page_size: Int, end: Int, ranges: Ranges) {
-  require is_layered(rows), is_split_at(rows, 1, page_size, end), rows[page_size].layer == 0
-  require are_positions(best, end)
-  require every at in 0..end { best.has(at) == (rank(rows[at], rows[..end]) < not_kept) }
+proof fn kept_rows_start_right(
+  best: [Int],
+  rows: [Row],
+  page_size: Int,
+  end: Int,
+  leads: Int,
+  contenders: Int,
+  ranges: Ranges,
+) {
+  require is_layered(rows), is_split_at(rows, 1, page_size, end, leads), rows[page_size].layer == 0
+  require contenders == if leads > 0 { leads } else { end }, are_positions(best, contenders)
+  require every at in 0..contenders {
+    best.has(at) == (rank(rows[at], rows[..contenders]) < not_kept)
+  }
+
   require every j in 0..best.size {
     every i in 0..j {
-      rank(rows[best[i]], rows[..end]) < rank(rows[best[j]], rows[..end])
+      rank(rows[best[i]], rows[..contenders]) < rank(rows[best[j]], rows[..contenders])
     }
   }
 
-  claim is_right_start(best[..min(best.size, page_size)], rows, page_size, end, ranges)
+  claim is_right_start(best[..min(best.size, page_size)], rows, page_size, end, leads, ranges)
 
-  prove every at in 0..end { rank(rows[at], rows[..end]) == rank(rows[at], rows) } by {
-    later_layers_change_no_rank(rows[at], rows, end)
+  prove every at in contenders..rows.size { rank(rows[at], rows) == not_kept } by {
+    if leads == 0 { page_rules.beaten_row_is_not_kept(rows[at], rows) }
   }
+
+  prove every at in 0..contenders {
+    rank(rows[at], rows[..contenders]) == rank(rows[at], rows)
+  } by {
+    unkept_rows_change_no_rank(rows[at], rows, contenders)
+  }
+
+  prove every at in 0..rows.size { rows[..leads].has(rows[at]) == (at < leads) }
 }
 
-proof fn later_layers_change_no_rank(row: Row, rows: [Row], end: Int) {
-  require is_layered(rows), 0 <= end <= rows.size, rows[..end].has(row)
-  require every at, each in rows { (at < end) == (each.layer == 0) }
+pub proof fn unkept_rows_change_no_rank(row: Row, rows: [Row], end: Int) {
+  require rows.all_distinct(each => each.source), 0 <= end <= rows.size, rows[..end].has(row)
+  require every at in end..rows.size { rank(rows[at], rows) == not_kept }
   claim rank(row, rows[..end]) == rank(row, rows)
 
-  prove every at in end..rows.size {
-    any best in rows[..end] { best.trip.beats(rows[at].trip) }
+  prove every count in 0..4 {
+    is_best_on(count, row, rows[..end]) == is_best_on(count, row, rows)
   } by {
-    layer_0_beats(rows[at], rows)
+    page_rules.some_row_is_best(count, rows)
+    prove every at in end..rows.size { not is_best_on(count, rows[at], rows) }
+    prove any best in rows[..end] { is_best_on(count, best, rows) }
   }
 }
 
-proof fn layer_0_beats(row: Row, rows: [Row]) {
+pub proof fn layer_0_beats(row: Row, rows: [Row]) {
   require is_layered(rows), rows.has(row), row.layer > 0
   decreases row.layer
   claim any best in rows { best.layer == 0 and best.trip.beats(row.trip) }
@@ -104,6 +135,96 @@ proof fn layer_0_beats(row: Row, rows: [Row]) {
   }
 }
 
+proof fn leads_are_picked_first(
+  given: [Int],
+  trips: [Trip],
+  ranges: Ranges,
+  leads: Int,
+  picks: Picks,
+) {
+  require 0 <= leads <= trips.size, given.size <= picks.order.size
+  require picks.are_complete(trips.size, given, picks.order.size)
+  require (every at in given { at < leads }) or every at in 0..leads { given.has(at) }
+  require every turn in given.size..picks.order.size {
+    is_farthest(picks.order[turn], picks.order[..turn], trips, ranges, leads)
+  }
+
+  claim every lead in 0..leads {
+    every other in leads..trips.size { picks.is_picked[lead] or not picks.is_picked[other] }
+  }
+
+  prove every turn in 0..picks.order.size {
+    every lead in 0..leads { picks.order[turn] < leads or picks.order.has(lead) }
+  }
+}
+
+// True if the only rows that overtook others are those on the page, from `start` on.
+spec fn keeps_order_within(
+  after: [Row],
+  before: [Row],
+  start: Int,
+  page_size: Int,
+  end: Int,
+) -> Bool {
+  every j in 0..after.size {
+    every i in 0..j {
+      (start <= i < page_size <= j < end) or is_ahead(after[i], after[j], before)
+    }
+  }
+}
+
+proof fn leads_survive_the_move(
+  before: [Row],
+  after: [Row],
+  start: Int,
+  page_size: Int,
+  end: Int,
+  leads: Int,
+  is_picked: [Bool],
+) {
+  require is_split_at(before, start, page_size, end, leads), is_picked.size == end
+  require is_permutation(after, before), after.size == before.size
+  require keeps_order_within(after, before, start, page_size, end)
+  require every at in 0..end { after[..page_size].has(before[at]) == is_picked[at] }
+  require every at in end..after.size { after[at] == before[at] }
+  require every lead in 0..leads {
+    every other in leads..end { is_picked[lead] or not is_picked[other] }
+  }
+
+  claim every at, row in after { before[..leads].has(row) == (at < leads) }
+  claim every row in before { after[..leads].has(row) == before[..leads].has(row) }
+  claim has_each_group_in_order(after, page_size, leads)
+
+  prove after.all_distinct(row => row.source)
+  prove every at in 0..before.size { before[..leads].has(before[at]) == (at < leads) }
+  prove every j in 0..after.size {
+    every i in 0..j {
+      before[..leads].has(after[i]) or not before[..leads].has(after[j])
+    }
+  }
+
+  front_stays(before, after, leads)
+}
+
+proof fn front_stays(before: [Row], after: [Row], size: Int) {
+  require is_permutation(after, before), 0 <= size <= before.size
+  require before.all_distinct(row => row.source)
+  require every j in 0..after.size {
+    every i in 0..j {
+      before[..size].has(after[i]) or not before[..size].has(after[j])
+    }
+  }
+
+  claim every at, row in after { before[..size].has(row) == (at < size) }
+
+  front = before[..size]
+  prove before[..size].count(row => front.has(row)) == size
+  prove before[size..].count(row => front.has(row)) == 0
+  prove before.count(row => front.has(row)) == size
+  permutation_map(after, before, row => front.has(row))
+  trues_lead(after.map(row => front.has(row)))
+}
+
 proof fn picks_explain_page(
   before: [Row],
   after: [Row],
@@ -111,24 +232,32 @@ proof fn picks_explain_page(
   start: Int,
   page_size: Int,
   end: Int,
+  leads: Int,
   ranges: Ranges,
   picks: Picks,
 ) {
-  require is_split_at(before, start, page_size, end)
+  require is_split_at(before, start, page_size, end, leads)
   require is_permutation(after, before),
     after.size == before.size,
     after[page_size].layer == before[page_size].layer
   require ranges.are_those_of(before[..end].map(row => row.trip))
   require given.size <= page_size, are_positions(given, end)
-  require is_right_start(given, before, page_size, end, ranges)
+  require is_right_start(given, before, page_size, end, leads, ranges)
   require picks.are_complete(end, given, page_size)
   require every turn in given.size..page_size {
-    is_farthest(picks.order[turn], picks.order[..turn], before[..end].map(row => row.trip), ranges)
+    is_farthest(
+      picks.order[turn],
+      picks.order[..turn],
+      before[..end].map(row => row.trip),
+      ranges,
+      leads,
+    )
   }
 
   require every at in 0..end { after[..page_size].has(before[at]) == picks.is_picked[at] }
   require every row in after[..page_size] { row.layer <= before[page_size].layer }
-  claim has_right_page(after, page_size)
+  require every row in before { after[..leads].has(row) == before[..leads].has(row) }
+  claim has_right_page(after, page_size, leads)
 
   split_layer = before[page_size].layer
   page = picks.order.map(at => before[at])
@@ -141,7 +270,7 @@ proof fn picks_explain_page(
   }
 
   prove every turn, pick in page {
-    is_best_left(pick, page[..turn], after, split_layer, ranges)
+    is_best_left(pick, page[..turn], after, after[..leads], split_layer, ranges)
   } by {
     prove page[..turn] == picks.order[..turn].map(at => before[at])
     if turn < given.size {
@@ -153,16 +282,17 @@ proof fn picks_explain_page(
         start,
         page_size,
         end,
+        leads,
         ranges,
         picks.order[turn],
         picks.order[..turn],
       )
     }
 
-    prove is_best_left(pick, page[..turn], before, split_layer, ranges)
+    prove is_best_left(pick, page[..turn], before, before[..leads], split_layer, ranges)
   }
 
-  prove explains_page(after, page_size, ranges, page)
+  prove explains_page(after, page_size, after[..leads], ranges, page)
 }
 
 proof fn same_rows_have_same_ranges(a: [Row], b: [Row], ranges: Ranges) {
@@ -176,20 +306,29 @@ proof fn farthest_row_is_best(
   start: Int,
   page_size: Int,
   end: Int,
+  leads: Int,
   ranges: Ranges,
   next: Int,
   order: [Int],
 ) {
-  require is_split_at(rows, start, page_size, end)
+  require is_split_at(rows, start, page_size, end, leads)
   require 0 <= next < end, every at in order { 0 <= at < end }
   require every at in 0..end {
     order.has(at) or (rows[at].layer == rows[page_size].layer and rank(rows[at], rows) == not_kept)
   }
 
-  require is_farthest(next, order, rows[..end].map(row => row.trip), ranges)
-  claim is_best_left(rows[next], order.map(at => rows[at]), rows, rows[page_size].layer, ranges)
+  require is_farthest(next, order, rows[..end].map(row => row.trip), ranges, leads)
+  claim is_best_left(
+    rows[next],
+    order.map(at => rows[at]),
+    rows,
+    rows[..leads],
+    rows[page_size].layer,
+    ranges,
+  )
 
   trips = rows[..end].map(row => row.trip)
   page = order.map(at => rows[at])
+  prove every at in 0..rows.size { rows[..leads].has(rows[at]) == (at < leads) }
   prove page.map(row => row.trip) == order.map(at => trips[at])
 }

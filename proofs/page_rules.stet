@@ -2,21 +2,25 @@
 
 part of page_rules
 
-pub proof fn right_page_does_no_harm(rows: [Row], page_size: Int) {
-  require page_size >= 1, is_layered(rows), rows.all_distinct(row => row.source)
-  require has_right_page(rows, page_size), has_each_group_in_order(rows, page_size)
+pub proof fn right_page_does_no_harm(rows: [Row], page_size: Int, leads: Int) {
+  require page_size >= 1,
+    0 <= leads <= rows.size,
+    is_layered(rows),
+    rows.all_distinct(row => row.source)
+  require has_right_page(rows, page_size, leads), has_each_group_in_order(rows, page_size, leads)
+  require are_first_copies(rows[..leads], rows)
   claim has_equal_trips_in_order(rows) and has_no_needless_repeat(rows, page_size)
 
   if rows.size > page_size {
     prove every ranges: Ranges {
       every picks: List<Row> {
-        if explains_page(rows, page_size, ranges, picks) {
+        if explains_page(rows, page_size, rows[..leads], ranges, picks) {
           has_equal_trips_in_order(rows) and has_no_needless_repeat(rows, page_size)
         }
       }
     } by {
-      picks_keep_equal_trips_in_order(rows, page_size, ranges, picks)
-      picks_make_no_needless_repeat(rows, page_size, ranges, picks)
+      picks_keep_equal_trips_in_order(rows, page_size, leads, ranges, picks)
+      picks_make_no_needless_repeat(rows, page_size, rows[..leads], ranges, picks)
     }
   }
 }
@@ -24,6 +28,7 @@ pub proof fn right_page_does_no_harm(rows: [Row], page_size: Int) {
 proof fn picks_keep_equal_trips_in_order(
   rows: [Row],
   page_size: Int,
+  leads: Int,
   ranges: Ranges,
   picks: [Row],
 ) {
@@ -34,7 +39,9 @@ proof fn picks_keep_equal_trips_in_order(
     }
   }
 
-  require explains_page(rows, page_size, ranges, picks), has_each_group_in_order(rows, page_size)
+  require 0 <= leads <= rows.size, are_first_copies(rows[..leads], rows)
+  require explains_page(rows, page_size, rows[..leads], ranges, picks)
+  require has_each_group_in_order(rows, page_size, leads)
   claim has_equal_trips_in_order(rows)
 
   prove every j in page_size..rows.size { not picks.has(rows[j]) }
@@ -51,7 +58,13 @@ proof fn picks_keep_equal_trips_in_order(
   }
 }
 
-proof fn picks_make_no_needless_repeat(rows: [Row], page_size: Int, ranges: Ranges, picks: [Row]) {
+proof fn picks_make_no_needless_repeat(
+  rows: [Row],
+  page_size: Int,
+  leads: [Row],
+  ranges: Ranges,
+  picks: [Row],
+) {
   require 1 <= page_size < rows.size, rows.all_distinct(row => row.source)
   require rows.sorted((a, b) => a.layer < b.layer)
   require every a in rows {
@@ -60,7 +73,7 @@ proof fn picks_make_no_needless_repeat(rows: [Row], page_size: Int, ranges: Rang
     }
   }
 
-  require explains_page(rows, page_size, ranges, picks)
+  require explains_page(rows, page_size, leads, ranges, picks), are_first_copies(leads, rows)
   claim has_no_needless_repeat(rows, page_size)
 
   prove every at in page_size..rows.size { not picks.has(rows[at]) }
@@ -74,8 +87,9 @@ proof fn picks_make_no_needless_repeat(rows: [Row], page_size: Int, ranges: Rang
     }
   } by {
     shown = picks[..turn].map(row => row.trip)
-    prove is_best_left(pick, picks[..turn], rows, rows[page_size].layer, ranges)
+    prove is_best_left(pick, picks[..turn], rows, leads, rows[page_size].layer, ranges)
     later_copy_is_not_kept(first, pick, rows)
+    prove not leads.has(pick)
     prove picks[..turn].has(first)
     ranges.zero_means_shown(pick.trip, shown)
     ranges.zero_means_shown(rows[at].trip, shown)
@@ -83,13 +97,13 @@ proof fn picks_make_no_needless_repeat(rows: [Row], page_size: Int, ranges: Rang
   }
 }
 
-proof fn later_copy_is_not_kept(first: Row, later: Row, rows: [Row]) {
+pub proof fn later_copy_is_not_kept(first: Row, later: Row, rows: [Row]) {
   claim if rows.has(first) and first.trip == later.trip and first.source < later.source {
     rank(later, rows) == not_kept
   }
 }
 
-proof fn beaten_row_is_not_kept(row: Row, rows: [Row]) {
+pub proof fn beaten_row_is_not_kept(row: Row, rows: [Row]) {
   require is_layered(rows), rows.has(row), row.layer > 0
   claim rank(row, rows) == not_kept
 }
@@ -99,20 +113,23 @@ pub proof fn same_rows_give_same_rank(row: Row, a: [Row], b: [Row]) {
   claim rank(row, a) == rank(row, b)
 }
 
-pub proof fn right_page_has_the_best(rows: [Row], page_size: Int) {
-  require page_size >= 1, is_layered(rows), rows.all_distinct(row => row.source)
-  require has_right_page(rows, page_size)
+pub proof fn right_page_has_the_best(rows: [Row], page_size: Int, leads: Int) {
+  require page_size >= 1,
+    0 <= leads <= rows.size,
+    is_layered(rows),
+    rows.all_distinct(row => row.source)
+  require has_right_page(rows, page_size, leads)
   claim has_best_on_each_count(rows, page_size) and has_as_many_best_as_fit(rows, page_size)
 
   if rows.size > page_size {
     prove every ranges: Ranges {
       every picks: List<Row> {
-        if explains_page(rows, page_size, ranges, picks) {
+        if explains_page(rows, page_size, rows[..leads], ranges, picks) {
           has_as_many_best_as_fit(rows, page_size)
         }
       }
     } by {
-      picks_have_as_many_best_as_fit(rows, page_size, ranges, picks)
+      picks_have_as_many_best_as_fit(rows, page_size, rows[..leads], ranges, picks)
     }
   }
 
@@ -126,9 +143,15 @@ pub proof fn right_page_has_the_best(rows: [Row], page_size: Int) {
   }
 }
 
-proof fn picks_have_as_many_best_as_fit(rows: [Row], page_size: Int, ranges: Ranges, picks: [Row]) {
+proof fn picks_have_as_many_best_as_fit(
+  rows: [Row],
+  page_size: Int,
+  leads: [Row],
+  ranges: Ranges,
+  picks: [Row],
+) {
   require 1 <= page_size < rows.size, is_layered(rows), rows.all_distinct(row => row.source)
-  require explains_page(rows, page_size, ranges, picks)
+  require explains_page(rows, page_size, leads, ranges, picks)
   claim has_as_many_best_as_fit(rows, page_size)
 
   prove every at in page_size..rows.size { not picks.has(rows[at]) }
@@ -139,13 +162,13 @@ proof fn picks_have_as_many_best_as_fit(rows: [Row], page_size: Int, ranges: Ran
   } by {
     if rows[at].layer > 0 { beaten_row_is_not_kept(rows[at], rows) }
     prove rows[page_size].layer == 0
-    prove is_best_left(picks[turn], picks[..turn], rows, 0, ranges)
+    prove is_best_left(picks[turn], picks[..turn], rows, leads, 0, ranges)
     prove not picks[..turn].has(rows[at])
     prove rank(picks[turn], rows) != rank(rows[at], rows)
   }
 }
 
-proof fn some_row_is_best(count: Int, rows: [Row]) {
+pub proof fn some_row_is_best(count: Int, rows: [Row]) {
   require rows.size > 0, rows.all_distinct(row => row.source)
   claim any row in rows { is_best_on(count, row, rows) }
 

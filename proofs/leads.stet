@@ -1,0 +1,74 @@
+// Carries what's known of the marks over to the rows, once those have moved.
+
+part of leads
+
+// True if the marked rows of layer 0 have moved to the front, and the later layers have stayed.
+spec fn are_moved(before: [Row], after: [Row], is_lead: [Bool], leads: Int) -> Bool {
+  after.size == before.size
+    and 0 <= leads <= is_lead.size <= before.size
+    and is_permutation(after, before)
+    and before.all_distinct(row => row.source)
+    and every at, row in before { (at < is_lead.size) == (row.layer == 0) }
+    and every at in is_lead.size..after.size { after[at] == before[at] }
+    and every to in 0..after.size {
+      every from in 0..before.size {
+        if after[to] == before[from] { (to < leads) == (from < is_lead.size and is_lead[from]) }
+      }
+    }
+}
+
+proof fn marked_rows_are_the_leads(
+  before: [Row],
+  after: [Row],
+  is_lead: [Bool],
+  leads: Int,
+  margins: Margins,
+) {
+  require are_moved(before, after, is_lead, leads), is_layered(before)
+  require is_in_order(before[..is_lead.size]),
+    are_right_marks(is_lead, before[..is_lead.size], margins)
+  claim has_right_leads(after, leads, margins)
+  claim every at in leads..after.size { rank(after[at], after) == not_kept }
+
+  end = is_lead.size
+  prove every row in before { rank(row, before) == rank(row, after) } by {
+    page_rules.same_rows_give_same_rank(row, before, after)
+  }
+
+  prove every at in end..before.size { rank(before[at], before) == not_kept } by {
+    page_rules.beaten_row_is_not_kept(before[at], before)
+  }
+
+  prove every at in 0..end { rank(before[at], before[..end]) == rank(before[at], before) } by {
+    first_page.unkept_rows_change_no_rank(before[at], before, end)
+  }
+
+  prove every at in 0..end { after[..leads].has(before[at]) == is_lead[at] }
+  prove every lead in after[..leads] {
+    any at in 0..end { before[at] == lead and is_lead[at] }
+  }
+
+  prove every at in 0..end {
+    (any lead in after[..leads] {
+      lead.precedes(before[at]) and margins.allow(lead.trip, before[at].trip)
+    })
+      == any earlier in 0..at {
+        is_lead[earlier] and margins.allow(before[earlier].trip, before[at].trip)
+      }
+  }
+}
+
+proof fn marked_rows_keep_their_order(before: [Row], after: [Row], is_lead: [Bool], leads: Int) {
+  require are_moved(before, after, is_lead, leads), has_each_layer_in_order(before)
+  require every j in 0..is_lead.size {
+    every i in 0..j {
+      if j < leads or i >= leads {
+        first_page.is_ahead(after[i], after[j], before[..is_lead.size])
+      }
+    }
+  }
+
+  claim page_rules.has_each_group_in_order(after, 0, leads)
+
+  prove every at in 0..is_lead.size { before[..is_lead.size].has(after[at]) }
+}
