@@ -80,7 +80,7 @@ pub fn bring_forward(edit rows: [Row], page_size: Int, leads: Int = 0) {
   proof layers_survive_moves_within_one(old rows, rows)
   prove every at in 0..end { rows[..page_size].has((old rows)[at]) == is_picked[at] }
   prove every at in end..rows.size { rows[at] == (old rows)[at] }
-  prove keeps_order_within(rows, old rows, start, page_size, end)
+  proof order_survives_the_move(old rows, rows, start, page_size, end)
   proof leads_survive_the_move(old rows, rows, start, page_size, end, leads, is_picked)
   proof picks_explain_page(old rows, rows, given, start, page_size, end, leads, ranges, picks)
 }
@@ -124,7 +124,6 @@ pub fn move_to_front(edit rows: [Row], is_picked: [Bool]) {
 
   prove rows.map(row => picked_sources.has(row.source)) == is_picked
   rows.sort_by_int(row => if picked_sources.has(row.source) { 0 } else { 1 })
-  proof permutation_map(rows, old rows, row => picked_sources.has(row.source))
   proof trues_lead(rows.map(row => picked_sources.has(row.source)))
   prove every at in 0..rows.size { picked_sources.has(rows[at].source) == (at < picked) }
 }

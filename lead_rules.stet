@@ -1,10 +1,10 @@
 // Says which rows are leads, and which lead stands in for each row. Only claims use these. The
 // first `leads` rows are the leads.
 
+import ./first_page
 import ./layering { Row, is_layered }
 import ./margins { Margins }
 import ./page_rules { are_first_copies, not_kept, rank }
-import ./first_page
 
 part proofs/lead_rules
 

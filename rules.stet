@@ -95,17 +95,6 @@ pub proof fn layers_carry_over(rows: [Row], table: Table, layers: [Int]) {
   claim table.has_layers(layers)
 }
 
-pub proof fn sources_carry_over(rows: [Row], before: Table, after: Table, sources: [Int]) {
-  require before.is_even(), after.is_even(), before.prices.size == after.prices.size == rows.size
-  require rows.all_distinct(row => row.source), sources == rows.map(row => row.source)
-  require every row in rows {
-    0 <= row.source < rows.size and row.trip == before.trip(row.source)
-  }
-
-  require every at, row in rows { after.trip(at) == row.trip }
-  claim after.is_reordering_of(before, sources)
-}
-
 pub proof fn leads_carry_over(rows: [Row], table: Table, leads: Int, margins: Margins) {
   require table.is_even(), table.prices.size == rows.size
   require every at, row in rows { table.trip(at) == row.trip }

@@ -89,7 +89,6 @@ fn pick_farthest<L: Length>(
   var to_nearest_pick = trips.map(trip => ruler.distance(trip, trips[given[0]]))
   is_picked[given[0]] = true
   spec var order: [Int] = [given[0]]
-  prove order.map(each => trips[each]) == [trips[given[0]]]
   for turn in 1..wanted {
     // `order` lists the picks so far, beginning with those that are given.
     invariant order.size == turn and is_picked.count(each => each) == turn

@@ -1,9 +1,9 @@
 // Gives each row the lead that the service can list it under.
 
 import ./layering { Row }
-import ./lead_rules { has_a_lead_for_each, has_right_stand_ins, is_first_choice }
-import ./page_rules { are_first_copies }
+import ./lead_rules { has_a_lead_for_each, has_right_stand_ins }
 import ./margins { Margins }
+import ./page_rules { are_first_copies }
 import ./trip { Trip }
 
 type Lead { trip: Trip, position: Int }
@@ -24,11 +24,6 @@ pub fn find(rows: [Row], lead_count: Int, margins: Margins) -> List<Int> {
   }
 
   prove every at in 0..lead_count { leads.has(Lead { trip: rows[at].trip, position: at }) }
-  prove every j in 0..leads.size {
-    every i in 0..=j {
-      not rows[leads[j].position].precedes(rows[leads[i].position])
-    }
-  }
 
   List.filled_by(rows.size, at => {
     if at < lead_count { at } else { leads[choose(leads, rows[at].trip, margins)].position }

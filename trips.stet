@@ -189,7 +189,6 @@ export fn arrange_with_margins(
   proof lead_rules.right_leads_do_no_harm(rows, lead_count, margins)
   proof page_rules.right_page_does_no_harm(rows, page_size, lead_count)
   proof page_rules.right_page_has_the_best(rows, page_size, lead_count)
-  prove rows.all_distinct(row => row.source)
   prove every row in rows {
     0 <= row.source < rows.size and row.trip == before.trip(row.source)
   }
@@ -199,12 +198,6 @@ export fn arrange_with_margins(
   found = stand_ins.find(rows, lead_count, margins)
   arrangement =
     write_answer(rows, page_size, edit prices, edit durations, edit stops, edit departure_gaps)
-  proof rules.sources_carry_over(
-    rows,
-    before,
-    Table { prices, durations, stops, departure_gaps },
-    arrangement.sources,
-  )
   proof rules.leads_carry_over(
     rows,
     Table { prices, durations, stops, departure_gaps },
@@ -243,6 +236,8 @@ fn write_answer(
   }
 
   write_rows(rows, edit prices, edit durations, edit stops, edit departure_gaps)
+
+  // What's known of the rows now holds of the columns.
   proof rules.layers_carry_over(
     rows,
     Table { prices, durations, stops, departure_gaps },

@@ -70,7 +70,6 @@ proof fn earlier_layers_start_right(
   require rows[page_size].layer > 0, every turn, at in given { at == turn }
   claim are_positions(given, end) and is_right_start(given, rows, page_size, end, leads, ranges)
 
-  prove every at in 0..rows.size { rows[..leads].has(rows[at]) == (at < leads) }
   prove every turn in 0..given.size { given[..turn].map(at => rows[at]) == rows[..turn] }
 }
 
@@ -97,9 +96,7 @@ proof fn kept_rows_start_right(
 
   claim is_right_start(best[..min(best.size, page_size)], rows, page_size, end, leads, ranges)
 
-  prove every at in contenders..rows.size { rank(rows[at], rows) == not_kept } by {
-    if leads == 0 { page_rules.beaten_row_is_not_kept(rows[at], rows) }
-  }
+  prove every at in contenders..rows.size { rank(rows[at], rows) == not_kept }
 
   prove every at in 0..contenders {
     rank(rows[at], rows[..contenders]) == rank(rows[at], rows)
@@ -119,8 +116,6 @@ pub proof fn unkept_rows_change_no_rank(row: Row, rows: [Row], end: Int) {
     is_best_on(count, row, rows[..end]) == is_best_on(count, row, rows)
   } by {
     page_rules.some_row_is_best(count, rows)
-    prove every at in end..rows.size { not is_best_on(count, rows[at], rows) }
-    prove any best in rows[..end] { is_best_on(count, best, rows) }
   }
 }
 
@@ -152,10 +147,6 @@ proof fn leads_are_picked_first(
   claim every lead in 0..leads {
     every other in leads..trips.size { picks.is_picked[lead] or not picks.is_picked[other] }
   }
-
-  prove every turn in 0..picks.order.size {
-    every lead in 0..leads { picks.order[turn] < leads or picks.order.has(lead) }
-  }
 }
 
 // True if the only rows that overtook others are those on the page, from `start` on.
@@ -171,6 +162,28 @@ spec fn keeps_order_within(
       (start <= i < page_size <= j < end) or is_ahead(after[i], after[j], before)
     }
   }
+}
+
+proof fn order_survives_the_move(
+  before: [Row],
+  after: [Row],
+  start: Int,
+  page_size: Int,
+  end: Int,
+) {
+  require 0 <= start <= page_size <= end <= before.size == after.size
+  require before.all_distinct(row => row.source),
+    is_permutation(after[start..end], before[start..end])
+  require every at, row in after { start <= at < end or row == before[at] }
+  require every j in start..end {
+    every i in start..j {
+      if j < page_size or i >= page_size { is_ahead(after[i], after[j], before[start..end]) }
+    }
+  }
+
+  claim keeps_order_within(after, before, start, page_size, end)
+
+  prove every at in start..end { before[start..end].has(after[at]) }
 }
 
 proof fn leads_survive_the_move(
@@ -196,12 +209,6 @@ proof fn leads_survive_the_move(
   claim has_each_group_in_order(after, page_size, leads)
 
   prove after.all_distinct(row => row.source)
-  prove every at in 0..before.size { before[..leads].has(before[at]) == (at < leads) }
-  prove every j in 0..after.size {
-    every i in 0..j {
-      before[..leads].has(after[i]) or not before[..leads].has(after[j])
-    }
-  }
 
   front_stays(before, after, leads)
 }
@@ -218,10 +225,7 @@ proof fn front_stays(before: [Row], after: [Row], size: Int) {
   claim every at, row in after { before[..size].has(row) == (at < size) }
 
   front = before[..size]
-  prove before[..size].count(row => front.has(row)) == size
   prove before[size..].count(row => front.has(row)) == 0
-  prove before.count(row => front.has(row)) == size
-  permutation_map(after, before, row => front.has(row))
   trues_lead(after.map(row => front.has(row)))
 }
 
@@ -329,6 +333,5 @@ proof fn farthest_row_is_best(
 
   trips = rows[..end].map(row => row.trip)
   page = order.map(at => rows[at])
-  prove every at in 0..rows.size { rows[..leads].has(rows[at]) == (at < leads) }
   prove page.map(row => row.trip) == order.map(at => trips[at])
 }

@@ -8,14 +8,6 @@ pub proof fn right_leads_do_no_harm(rows: [Row], leads: Int, margins: Margins) {
   claim are_first_copies(rows[..leads], rows)
 
   prove every row in rows {
-    if row.layer == 0 {
-      any lead in rows[..leads] {
-        (lead == row or lead.precedes(row)) and margins.allow(lead.trip, row.trip)
-      }
-    }
-  }
-
-  prove every row in rows {
     any lead in rows[..leads] { margins.allow(lead.trip, row.trip) }
   } by {
     if row.layer > 0 { first_page.layer_0_beats(row, rows) }
@@ -27,7 +19,6 @@ pub proof fn right_leads_do_no_harm(rows: [Row], leads: Int, margins: Margins) {
     }
   } by {
     page_rules.later_copy_is_not_kept(other, rows[at], rows)
-    prove other.layer == 0
   }
 }
 
@@ -37,11 +28,5 @@ pub proof fn leads_stay_right(before: [Row], after: [Row], leads: Int, margins: 
   require every at, row in after { before[..leads].has(row) == (at < leads) }
   claim has_right_leads(after, leads, margins)
 
-  prove every row in before { rank(row, before) == rank(row, after) } by {
-    page_rules.same_rows_give_same_rank(row, before, after)
-  }
-
-  prove every row in before[..leads] { after[..leads].has(row) }
-  prove every row in after[..leads] { before[..leads].has(row) }
-  prove every at, row in before { before[..leads].has(row) == (at < leads) }
+  prove every row in before { rank(row, before) == rank(row, after) }
 }

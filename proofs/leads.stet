@@ -35,26 +35,14 @@ proof fn marked_rows_are_the_leads(
     page_rules.same_rows_give_same_rank(row, before, after)
   }
 
-  prove every at in end..before.size { rank(before[at], before) == not_kept } by {
-    page_rules.beaten_row_is_not_kept(before[at], before)
-  }
+  prove every at in end..before.size { rank(before[at], before) == not_kept }
 
   prove every at in 0..end { rank(before[at], before[..end]) == rank(before[at], before) } by {
     first_page.unkept_rows_change_no_rank(before[at], before, end)
   }
 
-  prove every at in 0..end { after[..leads].has(before[at]) == is_lead[at] }
   prove every lead in after[..leads] {
     any at in 0..end { before[at] == lead and is_lead[at] }
-  }
-
-  prove every at in 0..end {
-    (any lead in after[..leads] {
-      lead.precedes(before[at]) and margins.allow(lead.trip, before[at].trip)
-    })
-      == any earlier in 0..at {
-        is_lead[earlier] and margins.allow(before[earlier].trip, before[at].trip)
-      }
   }
 }
 
@@ -69,6 +57,4 @@ proof fn marked_rows_keep_their_order(before: [Row], after: [Row], is_lead: [Boo
   }
 
   claim page_rules.has_each_group_in_order(after, 0, leads)
-
-  prove every at in 0..is_lead.size { before[..is_lead.size].has(after[at]) }
 }
