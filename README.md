@@ -156,23 +156,37 @@ Proved for every input, of `arrange` in trips.stet:
   The error names the first of those that applies, and the first row with a negative count.
 - It always ends, and never panics, though it can run out of memory.
 
-rules.stet and page_rules.stet define the words of those claims. The proofs stop at the Stet
-function. They don't cover the C and Go around it, its speed, or a call that runs out of memory.
+The same is proved of `arrange_with_margins`, with these additions and changes:
+- The first rows are exactly the leads, by the rule above, and the answer says how many there are.
+- Every trip has a lead that can stand in for it, however large the counts and margins.
+- Each row's stand-in is the one that the rule above gives.
+- After the kept places, the farthest lead is picked while there's any left, and only then the
+  farthest of the other rows.
+- Layer 0 is in four groups, each in that same order: the leads on the page, the other rows on it,
+  the leads after it, and the rest.
+- It also refuses a negative margin, if nothing else is wrong.
+
+rules.stet, page_rules.stet and lead_rules.stet define the words of those claims. The proofs stop at
+the Stet functions. They don't cover the C and Go around them, their speed, or a call that runs out
+of memory.
 
 Checked on every call: that the columns don't overlap, even in part.
 
 Only tested:
 - That the whole answer matches a plain version of NOTES.md's rules, which has its own arithmetic.
 - That the order of the input makes no difference to the columns.
-- That no trip which is left out of the page's last layer is farther from the page than a pick from
-  that layer is from the rest of it. A kept place doesn't count as a pick.
-- That running out of memory moves nothing and leaks nothing. On some 12,000 searches, a test in C
-  fails each allocation in turn, and sees that nothing, however small, is allocated once a column
-  has moved. The compiler does check that nothing is allocated while the columns are being written.
+- That the page size changes no lead or stand-in, and that margins don't change which rows are on a
+  page that has room for layer 0. Both follow from proved rules, but no claim compares two calls.
+- That without margins, no trip which is left out of the page's last layer is farther from the page
+  than a pick from that layer is from the rest of it. A kept place doesn't count as a pick.
+- That running out of memory moves nothing and leaks nothing. On some 12,000 searches, with margins
+  and without, a test in C fails each allocation in turn, and sees that nothing, however small, is
+  allocated once a column has moved. The compiler does check that nothing is allocated while the
+  columns are being written.
 - The Go package, including overlapping columns, calls from many goroutines at once and, on Linux,
   leaks. Its tests also run under cgo's pointer checks and the race detector, which sees only the Go
   side of a call.
-- That the example above works from a module of its own, vendored or not.
+- That the Go program above works from a module of its own, vendored or not.
 
 `stet prove --thorough` checks the proofs, and `stet test --thorough --scripts` runs all the tests.
 NOTES.md has the finer rules.

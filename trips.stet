@@ -60,6 +60,7 @@ export fn arrange(
   // A refusal names the first thing that's wrong.
   claim (fails :no_room_on_page) == (page_size < 1)
   claim (fails :uneven_columns) == (page_size >= 1 and not before.is_even())
+  claim never (fails :negative_margin)
   claim if fails :negative_count(row) {
     0 <= row < prices.size
       and before.is_negative_at(row)
