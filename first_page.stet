@@ -95,7 +95,7 @@ pub spec fn is_ahead(first: Row, second: Row, rows: [Row]) -> Bool {
 }
 
 // Puts the picked rows of a layer ahead of the others, and keeps each group in order.
-pub fn move_to_front(edit rows: [Row], is_picked: [Bool]) {
+pub inline fn move_to_front(edit rows: [Row], is_picked: [Bool]) {
   spec picked = is_picked.count(each => each)
 
   require is_picked.size == rows.size

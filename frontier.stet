@@ -25,8 +25,9 @@ pub fn Frontier.covers(self, trip: Trip) -> Bool {
 
 // A new step moves those after it, so a long run of steps that each go in front would take
 // quadratic time. One that would move too many starts another staircase instead. Each staircase
-// costs `covers` a search, so the limit grows with their number.
-pub fn Frontier.add(edit self, trip: Trip, moves_per_staircase: u16 = 256) {
+// costs `covers` a search, so the limit grows with their number. Without `inline`,
+// the layering is a few percent slower.
+pub inline fn Frontier.add(edit self, trip: Trip, moves_per_staircase: u16 = 256) {
   proved require not @reaches(trip)
   claim every other: Trip {
     @reaches(other) == ((old self).reaches(other) or trip.covers(other))
