@@ -1,7 +1,10 @@
 # Notes
 
 ## Open questions
-None.
+- Is "about twice as long" meant to cover trips that come already sorted and all in one layer, with
+  a page of under about five rows or of all of them? A call without margins does so little there
+  that one with them takes up to five times as long, though less time than a usual search does. We
+  took it as a slow case for README.md to list.
 
 ## Rules that must always hold
 One trip *beats* another if it's at least as good on every count and better on one. Lower is better.
