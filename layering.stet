@@ -7,6 +7,12 @@ import ./trip { Trip }
 // A trip, with the position that it came from and the layer that it belongs to.
 pub data Row { trip: Trip, source: Int, layer: Int }
 
+// The saved trip counts as the first in the input, so its row has this source until the answer is
+// written. A field of its own would make every row larger, and every call slower.
+pub const saved_source = -1
+
+pub fn Row.is_saved(self) -> Bool { @source == saved_source }
+
 // The order within a layer. It's spelled out, so that it doesn't rely on `sort_key`.
 pub spec fn Row.precedes(self, other: Row) -> Bool {
   (a, b) = (@trip, other.trip)
@@ -49,13 +55,19 @@ pub spec fn is_layered(rows: [Row]) -> Bool {
 }
 
 // Returns a row for each trip, in order of layer. In a layer, the rows are in order of `sort_key`,
-// and equal trips keep the order that they came in.
-pub fn into_layers(trips: [Trip]) -> List<Row> {
+// and equal trips keep the order that they came in, but with the `saved` one first.
+pub fn into_layers(trips: [Trip], saved: Int? = none) -> List<Row> {
+  proved require if saved is some(at) { 0 <= at < trips.size }
   claim has_each_once(result, trips)
   claim is_layered(result)
   claim has_each_layer_in_order(result)
 
   var rows = List.filled_by(trips.size, source => Row { trip: trips[source], source, layer: 0 })
+  if saved is some(at) {
+    _ = rows.remove(at)
+    rows.insert(0, Row { trip: trips[at], source: saved_source, layer: 0 })
+  }
+
   rows.sort_by(row => row.trip.sort_key())
   prove every j in 0..rows.size {
     every i in 0..j { rows[i].precedes(rows[j]) }

@@ -1,5 +1,5 @@
 import random
-import ./model { Sample, peeled_layers, trip_of, trips_of }
+import ./model { Sample, by_price, peeled_layers, trip_of, trips_of }
 
 fn places(trips: [Trip]) -> List<(Int, Int)> {
   into_layers(trips).map(row => (row.source, row.layer))
@@ -28,6 +28,24 @@ test "being better on any one count is enough" {
 test "equal trips share a layer, in the order that they came" {
   twin = trip_of(5, 5, 5, 5)
   expect places([twin, trip_of(1, 1, 1, 1), twin, twin]) == [(1, 0), (0, 1), (2, 1), (3, 1)]
+}
+
+test "the saved trip is the first of its equals, and passes no other trip" {
+  twin = trip_of(5, 5, 5, 5)
+  rows = into_layers([twin, trip_of(4, 6, 5, 5), twin, twin, twin], 3)
+  expect rows.map(row => row.source) == [1, saved_source, 0, 2, 4]
+}
+
+test "whichever trip is saved, the order is that of the plain version" (samples: List<Sample>) {
+  trips = trips_of(samples)
+  layers = peeled_layers(trips)
+  for saved in 0..trips.size {
+    expected = by_price(trips, saved).sorted_by(i => layers[i]).map(i => {
+      Row { trip: trips[i], source: if i == saved { saved_source } else { i }, layer: layers[i] }
+    })
+
+    expect into_layers(trips, saved) == expected
+  }
 }
 
 test "a trip is still beaten after the one that beats it is covered by a dearer one" {

@@ -28,6 +28,11 @@ pub fn plainly_beats(a: Trip, b: Trip) -> Bool {
   [0, 1, 2, 3].all(k => ours[k] <= theirs[k]) and [0, 1, 2, 3].any(k => ours[k] < theirs[k])
 }
 
+// Orders the trips' positions by price. Of equal trips, the saved one counts as the first.
+pub fn by_price(trips: [Trip], saved: Int?) -> List<Int> {
+  List.filled_by(trips.size, i => i).sorted_by(i => (counts(trips[i]), saved != i, i))
+}
+
 // Returns each trip's layer, by peeling off the unbeaten trips until none are left.
 pub fn peeled_layers(trips: [Trip]) -> List<Int> {
   var layers = List.filled(trips.size, 0), left = List.filled_by(trips.size, i => i)
