@@ -22,8 +22,8 @@ pub spec fn has_leads_in_front(rows: [Row], leads: Int) -> Bool {
 
 // Takes rows as `into_layers` leaves them, but with any `leads` in front. The page gets whole
 // layers while they fit, and then well-spaced members of the layer that doesn't, which move to the
-// front of that layer. If that's layer 0, the best on each count get their places first, and then
-// the other leads. Reordering one layer can't put a trip ahead of one that beats it.
+// front of that layer. Its places go first to the best on each count, then to the saved trip, and
+// then to the other leads. Reordering one layer can't put a trip ahead of one that beats it.
 pub fn bring_forward(edit rows: [Row], page_size: Int, leads: Int = 0) {
   proved require page_size >= 1, is_layered(rows), has_leads_in_front(rows, leads)
   proved require rows.all_distinct(row => row.source)
@@ -50,6 +50,9 @@ pub fn bring_forward(edit rows: [Row], page_size: Int, leads: Int = 0) {
   } else {
     List.filled_by(start, at => at)
   }
+
+  // A saved trip of a later layer gets no place, since it could pass a trip that beats it.
+  if rows[..end].find_where(row => row.is_saved()) is some(at) { given.push_unique(at) }
 
   spec all_given = given
   given.truncate(page_size)

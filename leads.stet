@@ -69,7 +69,7 @@ fn mark_leads(unbeaten: [Row], margins: Margins) -> List<Bool> {
       unbeaten[i].trip.covers(worst) == margins.allow(unbeaten[i].trip, row.trip)
     }
 
-    is_needed = best.has(at) or not leads.covers(worst)
+    is_needed = best.has(at) or row.is_saved() or not leads.covers(worst)
     prove if is_needed { not leads.reaches(row.trip) } by {
       prove every i in 0..at {
         if unbeaten[i].trip == row.trip { rank(row, unbeaten) == not_kept }

@@ -1,9 +1,9 @@
-import ./layering
+import ./layering { saved_source }
 import ./model { Few, Sample, margins_of, plain_leads, trip_of, trips_of }
 import ./trip { Trip }
 
-fn leads_of(trips: [Trip], margins: Margins) -> List<Int> {
-  var rows = layering.into_layers(trips)
+fn leads_of(trips: [Trip], margins: Margins, saved: Int? = none) -> List<Int> {
+  var rows = layering.into_layers(trips, saved)
   leads = put_first(edit rows, margins)
   rows[..leads].map(row => row.source)
 }
@@ -26,6 +26,16 @@ test "a gain makes a lead only if it's more than that count's margin" {
 test "small gains add up, since only a lead stands in" {
   trips = List.filled_by(8, at => trip_of(at, 100 - 10 * at, 0, 0))
   expect leads_of(trips, margins_of(25, 0, 0)) == [0, 3, 6, 7]
+}
+
+test "the saved trip is a lead, and the gains after it are measured from it" {
+  trips = List.filled_by(8, at => trip_of(at, 100 - 10 * at, 0, 0))
+  expect leads_of(trips, margins_of(25, 0, 0), saved: 1) == [0, saved_source, 4, 7]
+}
+
+test "a saved trip that's beaten isn't a lead" {
+  trips = [trip_of(1, 9, 0, 0), trip_of(2, 9, 0, 0), trip_of(9, 1, 0, 0)]
+  expect leads_of(trips, margins_of(0, 0, 0), saved: 1) == [0, 2]
 }
 
 test "margins of 0 make one lead of each different trip in layer 0" {

@@ -8,6 +8,9 @@ import ./trip { Trip }
 pub type Few = Int where 0 <= it <= 3
 pub type Sample = (Few, Few, Few, Few)
 
+// Short enough for a test to try saving each of them.
+pub type ShortSearch = List<Sample> where it.size <= 16
+
 pub fn trip_of(price: Int, duration: Int, stops: Int, departure_gap: Int) -> Trip {
   Trip { price, duration, stops, departure_gap }
 }
@@ -71,11 +74,10 @@ fn distance_to_page(trip: Trip, page: [Trip], ranges: [Int]) -> Integer {
 }
 
 // Returns the positions of the best on each count, of the whole search, for as many as fit.
-pub fn plainly_kept(trips: [Trip], page_size: Int) -> List<Int> {
+pub fn plainly_kept(trips: [Trip], page_size: Int, saved: Int? = none) -> List<Int> {
   var page = List<Int>()
   for k in 0..4 {
-    ranked =
-      List.filled_by(trips.size, i => i).sorted_by(i => (counts(trips[i])[k], counts(trips[i]), i))
+    ranked = by_price(trips, saved).sorted_by(i => counts(trips[i])[k])
     if ranked.first() is some(best) and not page.has(best) and page.size < page_size {
       page.push(best)
     }
@@ -90,21 +92,21 @@ pub fn plainly_stands_in(a: Trip, b: Trip, margins: Margins) -> Bool {
 }
 
 // Returns the positions of the leads, by price.
-pub fn plain_leads(trips: [Trip], margins: Margins) -> List<Int> {
+pub fn plain_leads(trips: [Trip], margins: Margins, saved: Int? = none) -> List<Int> {
   layers = peeled_layers(trips)
-  best = plainly_kept(trips, 4)
+  best = plainly_kept(trips, 4, saved)
   var leads = List<Int>()
-  for i in List.filled_by(trips.size, i => i).sorted_by(i => (counts(trips[i]), i)) {
+  for i in by_price(trips, saved) {
     has_stand_in = leads.any(lead => plainly_stands_in(trips[lead], trips[i], margins))
-    if layers[i] == 0 and (best.has(i) or not has_stand_in) { leads.push(i) }
+    if layers[i] == 0 and (best.has(i) or saved == i or not has_stand_in) { leads.push(i) }
   }
 
   leads
 }
 
 // Returns the position of each trip's stand-in, among the trips as they came.
-pub fn plain_stand_ins(trips: [Trip], margins: Margins) -> List<Int> {
-  leads = plain_leads(trips, margins)
+pub fn plain_stand_ins(trips: [Trip], margins: Margins, saved: Int? = none) -> List<Int> {
+  leads = plain_leads(trips, margins, saved)
   List.filled_by(trips.size, i => {
     if leads.has(i) { return i }
     as_good = leads.filter(lead => trips[lead] == trips[i] or plainly_beats(trips[lead], trips[i]))
@@ -115,17 +117,23 @@ pub fn plain_stand_ins(trips: [Trip], margins: Margins) -> List<Int> {
 
 // Returns the trips' positions in the order that NOTES.md asks for. After the kept places, it fills
 // the page one trip at a time, from the leads if any are left, or else from the best layer that has
-// any left.
-pub fn plain_order(trips: [Trip], page_size: Int, leads: [Int] = []) -> List<Int> {
+// any left. The saved trip takes the first place that's open once its layer's turn has come.
+pub fn plain_order(
+  trips: [Trip],
+  page_size: Int,
+  leads: [Int] = [],
+  saved: Int? = none,
+) -> List<Int> {
   layers = peeled_layers(trips)
-  order = List.filled_by(trips.size, i => i).sorted_by(i => (layers[i], counts(trips[i]), i))
-  var page = plainly_kept(trips, page_size)
+  order = by_price(trips, saved).sorted_by(i => layers[i])
+  var page = plainly_kept(trips, page_size, saved)
   var left = order.filter(i => not page.has(i))
   while page.size < page_size and not left.is_empty() {
     layer = layers[left[0]]
     ranges = ranges_of(order.filter(i => layers[i] <= layer).map(i => trips[i]))
     shown = page.map(i => trips[i])
-    var rivals = left.filter(i => leads.has(i))
+    var rivals = left.filter(i => saved == i and layers[i] == layer)
+    if rivals.is_empty() { rivals = left.filter(i => leads.has(i)) }
     if rivals.is_empty() { rivals = left.filter(i => layers[i] == layer) }
     var best = rivals[0]
     for i in rivals {
