@@ -34,8 +34,17 @@ pub data ArrangementWithLeads {
   stand_ins: List<Int>,
 }
 
+// Also says where the saved trip is in the rearranged columns, if the call named one.
+pub data ArrangementWithSaved { arrangement: Arrangement, saved: Int? }
+pub data ArrangementWithLeadsAndSaved { with_leads: ArrangementWithLeads, saved: Int? }
+
 // `negative_count` holds the first row that has one.
-pub type Problem = no_room_on_page | uneven_columns | negative_count(Int) | negative_margin
+pub type Problem =
+  | no_room_on_page
+  | uneven_columns
+  | negative_count(Int)
+  | negative_margin
+  | saved_not_in_input
 
 // Rearranges the columns together, so that no trip is ahead of one that beats it, and the first
 // `page_size` rows are a varied page that begins with a cheapest trip. The page has the best on
@@ -100,13 +109,14 @@ export fn arrange(
     has_equal_trips_in_order(after) and has_no_needless_repeat(after, page_size)
   }
 
-  if page_size < 1 { fail :no_room_on_page }
-  var rows = layering.into_layers(read_trips(prices, durations, stops, departure_gaps))
-  first_page.bring_forward(edit rows, page_size)
-  proof page_rules.right_page_does_no_harm(rows, page_size, 0)
-  proof page_rules.right_page_has_the_best(rows, page_size, 0)
-  proof rules.first_row_is_cheapest(rows, before.prices)
-  write_answer(rows, page_size, edit prices, edit durations, edit stops, edit departure_gaps)
+  arrange_with_saved(
+    edit prices,
+    edit durations,
+    edit stops,
+    edit departure_gaps,
+    page_size,
+    none,
+  ).arrangement
 }
 
 // Does as `arrange` does, but puts the leads first, and gives them the page's places before any
@@ -178,11 +188,61 @@ export fn arrange_with_margins(
       and has_no_needless_repeat(after, page_size)
   }
 
+  arrange_with_margins_and_saved(
+    edit prices,
+    edit durations,
+    edit stops,
+    edit departure_gaps,
+    page_size,
+    margins,
+    none,
+  ).with_leads
+}
+
+// Does as `arrange` does, but keeps a place for the trip at the position `saved`, after those for
+// the best on each count. That trip counts as the first of its equals. If it's beaten, it only has
+// a place if the page reaches its layer.
+export fn arrange_with_saved(
+  edit prices: [Int],
+  edit durations: [Int],
+  edit stops: [Int],
+  edit departure_gaps: [Int],
+  page_size: Int,
+  saved: Int?,
+) -> ArrangementWithSaved fails Problem {
+  spec before = old Table { prices, durations, stops, departure_gaps }
+
+  if page_size < 1 { fail :no_room_on_page }
+  trips = read_trips(prices, durations, stops, departure_gaps)
+  check_saved(saved, trips)
+
+  var rows = layering.into_layers(trips, saved)
+  first_page.bring_forward(edit rows, page_size)
+  proof page_rules.right_page_does_no_harm(rows, page_size, 0)
+  proof page_rules.right_page_has_the_best(rows, page_size, 0)
+  proof rules.first_row_is_cheapest(rows, before.prices)
+  write_answer(rows, page_size, saved, edit prices, edit durations, edit stops, edit departure_gaps)
+}
+
+// Does as `arrange_with_margins` does, and treats the saved trip as `arrange_with_saved` does. It's
+// also a lead, unless it's beaten.
+export fn arrange_with_margins_and_saved(
+  edit prices: [Int],
+  edit durations: [Int],
+  edit stops: [Int],
+  edit departure_gaps: [Int],
+  page_size: Int,
+  margins: Margins,
+  saved: Int?,
+) -> ArrangementWithLeadsAndSaved fails Problem {
+  spec before = old Table { prices, durations, stops, departure_gaps }
+
   if page_size < 1 { fail :no_room_on_page }
   trips = read_trips(prices, durations, stops, departure_gaps)
   if margins.has_negative() { fail :negative_margin }
+  check_saved(saved, trips)
 
-  var rows = layering.into_layers(trips)
+  var rows = layering.into_layers(trips, saved)
   lead_count = leads.put_first(edit rows, margins)
   spec with_leads_first = rows
   first_page.bring_forward(edit rows, page_size, lead_count)
@@ -197,43 +257,63 @@ export fn arrange_with_margins(
   proof rules.first_row_is_cheapest(rows, before.prices)
 
   found = stand_ins.find(rows, lead_count, margins)
-  arrangement =
-    write_answer(rows, page_size, edit prices, edit durations, edit stops, edit departure_gaps)
+  ArrangementWithSaved { arrangement, saved: position } = write_answer(
+    rows,
+    page_size,
+    saved,
+    edit prices,
+    edit durations,
+    edit stops,
+    edit departure_gaps,
+  )
   proof rules.leads_carry_over(
     rows,
     Table { prices, durations, stops, departure_gaps },
     lead_count,
     margins,
   )
-  ArrangementWithLeads { arrangement, leads: lead_count, stand_ins: found }
+  ArrangementWithLeadsAndSaved {
+    with_leads: ArrangementWithLeads { arrangement, leads: lead_count, stand_ins: found },
+    saved: position,
+  }
 }
 
 // This has to be a call's last step.
 fn write_answer(
   rows: [Row],
   page_size: Int,
+  saved: Int?,
   edit prices: [Int],
   edit durations: [Int],
   edit stops: [Int],
   edit departure_gaps: [Int],
-) -> Arrangement {
+) -> ArrangementWithSaved {
   proved require is_layered(rows), prices.size == rows.size
   proved require Table { prices, durations, stops, departure_gaps }.is_even()
-  claim result.sources == rows.map(row => row.source) and result.shown == min(page_size, rows.size)
+  claim result.arrangement.sources == rows.map(row => row.source)
+    and result.arrangement.shown == min(page_size, rows.size)
   claim every at, row in rows {
     Table { prices, durations, stops, departure_gaps }.trip(at) == row.trip
   }
 
-  claim Table { prices, durations, stops, departure_gaps }.has_layers(result.layers)
-  claim Table { prices, durations, stops, departure_gaps }.rows(result.sources, result.layers)
-    == rows
+  claim Table { prices, durations, stops, departure_gaps }.has_layers(result.arrangement.layers)
+  claim Table { prices, durations, stops, departure_gaps }.rows(
+    result.arrangement.sources, result.arrangement.layers,
+  ) == rows
 
   // Nothing may allocate once the columns start to change, or running out of memory would fail a
   // call that had moved them. test/out_of_memory.c checks that.
-  arrangement = Arrangement {
+  var arrangement = Arrangement {
     sources: rows.map(row => row.source),
     layers: rows.map(row => row.layer),
     shown: min(page_size, rows.size),
+  }
+
+  var position: Int? = none
+  if saved is some(source) {
+    at = rows.find_where(row => row.is_saved()) else never
+    arrangement.sources[at] = source
+    position = at
   }
 
   write_rows(rows, edit prices, edit durations, edit stops, edit departure_gaps)
@@ -245,7 +325,11 @@ fn write_answer(
     arrangement.layers,
   )
 
-  arrangement
+  ArrangementWithSaved { arrangement, saved: position }
+}
+
+fn check_saved(saved: Int?, trips: [Trip]) {
+  if saved is some(at) and not (0 <= at < trips.size) { fail Problem.saved_not_in_input }
 }
 
 fn read_trips(prices: [Int], durations: [Int], stops: [Int], departure_gaps: [Int]) -> List<Trip> {

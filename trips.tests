@@ -1,7 +1,7 @@
 import random
 import ./model {
-  Few, Sample, counts, is_well_spaced, margins_of, peeled_layers, plain_leads, plain_order,
-  plain_stand_ins, plainly_beats, plainly_kept, plainly_stands_in, trip_of, trips_of,
+  Few, Sample, ShortSearch, counts, is_well_spaced, margins_of, peeled_layers, plain_leads,
+  plain_order, plain_stand_ins, plainly_beats, plainly_kept, plainly_stands_in, trip_of, trips_of,
 }
 
 type Columns { prices: List<Int>, durations: List<Int>, stops: List<Int>, gaps: List<Int> }
@@ -21,6 +21,27 @@ fn Columns.arranged(edit self, page_size: Int = 2) -> Arrangement {
 
 fn Columns.arranged_with(edit self, margins: Margins, page_size: Int = 2) -> ArrangementWithLeads {
   arrange_with_margins(edit @prices, edit @durations, edit @stops, edit @gaps, page_size, margins)
+}
+
+fn Columns.arranged_saving(edit self, saved: Int, page_size: Int = 2) -> ArrangementWithSaved {
+  arrange_with_saved(edit @prices, edit @durations, edit @stops, edit @gaps, page_size, saved)
+}
+
+fn Columns.arranged_saving_with(
+  edit self,
+  margins: Margins,
+  saved: Int,
+  page_size: Int = 2,
+) -> ArrangementWithLeadsAndSaved {
+  arrange_with_margins_and_saved(
+    edit @prices,
+    edit @durations,
+    edit @stops,
+    edit @gaps,
+    page_size,
+    margins,
+    saved,
+  )
 }
 
 type PageSize = Int where 1 <= it <= 12
@@ -182,6 +203,10 @@ test "the rules hold of trade-offs, which crowd a layer" (seed: u64, page_size: 
   _ = expect_rules(trips, page_size)
   margins = margins_of(rng.below(limit / 2) * unit, rng.below(2), rng.below(limit / 2) * unit)
   _ = expect_rules_with(margins, trips, page_size)
+
+  saved = rng.below(trips.size)
+  _ = expect_rules_saving(saved, trips, page_size)
+  _ = expect_rules_saving_with(margins, saved, trips, page_size)
 }
 
 const seven_unbeaten: List<(Int, Int, Int, Int)> = [
@@ -240,26 +265,42 @@ fn expect_rules_with(
 ) -> ArrangementWithLeads {
   var columns = Columns.of(before)
   got = columns.arranged_with(margins, page_size)
+  expect_lead_rules(before, page_size, margins, none, columns, got)
+
+  if got.arrangement.layers.count(layer => layer == 0) <= page_size {
+    var plain = Columns.of(before)
+    expect page_of(got.arrangement) == page_of(plain.arranged(page_size))
+  }
+
+  got
+}
+
+// These rules hold with a saved trip or without.
+fn expect_lead_rules(
+  before: [Trip],
+  page_size: PageSize,
+  margins: Margins,
+  saved: Int?,
+  columns: Columns,
+  got: ArrangementWithLeads,
+) {
   sources = got.arrangement.sources
-  lead_sources = plain_leads(before, margins)
-  expect sources == plain_order(before, page_size, lead_sources)
+  lead_sources = plain_leads(before, margins, saved)
+  expect sources == plain_order(before, page_size, lead_sources, saved)
   expect sources[..got.leads].sorted() == lead_sources.sorted()
 
-  expected = plain_stand_ins(before, margins)
+  expected = plain_stand_ins(before, margins, saved)
   expect got.stand_ins.map(at => sources[at]) == sources.map(source => expected[source])
 
   after = expect_common_rules(before, page_size, columns, got.arrangement)
   for at, lead in got.stand_ins {
     expect lead < got.leads and plainly_stands_in(after[lead], after[at], margins)
   }
+}
 
-  if got.arrangement.layers.count(layer => layer == 0) <= page_size {
-    var plain = Columns.of(before)
-    shown = got.arrangement.shown
-    expect sources[..shown].sorted() == plain.arranged(page_size).sources[..shown].sorted()
-  }
-
-  got
+// Says which rows are on the page, whatever their order.
+fn page_of(arrangement: Arrangement) -> List<Int> {
+  arrangement.sources[..arrangement.shown].sorted()
 }
 
 // Returns the sources with a bar where the page ends, the number of leads, and the stand-ins.
@@ -366,4 +407,168 @@ test "every other refusal comes before a negative margin" {
 
 test "with margins, a search that found nothing has an empty page and no leads" {
   expect answer_with((30, 0, 60), [], 5) == ("|", 0, "")
+}
+
+// Checks the whole answer against the plain version, and then the rules by themselves.
+fn expect_rules_saving(saved: Int, before: [Trip], page_size: PageSize) -> ArrangementWithSaved {
+  var columns = Columns.of(before)
+  got = columns.arranged_saving(saved, page_size)
+  expect got.arrangement.sources == plain_order(before, page_size, saved: saved)
+  _ = expect_common_rules(before, page_size, columns, got.arrangement)
+  expect_saved_rules(before, page_size, saved, got)
+  got
+}
+
+fn expect_rules_saving_with(
+  margins: Margins,
+  saved: Int,
+  before: [Trip],
+  page_size: PageSize,
+) -> ArrangementWithLeadsAndSaved {
+  var columns = Columns.of(before)
+  got = columns.arranged_saving_with(margins, saved, page_size)
+  arrangement = got.with_leads.arrangement
+  expect_lead_rules(before, page_size, margins, saved, columns, got.with_leads)
+  expect_saved_rules(before, page_size, saved, ArrangementWithSaved {
+    arrangement,
+    saved: got.saved,
+  })
+
+  expect got.saved is some(at) and (at < got.with_leads.leads) == (arrangement.layers[at] == 0)
+  got
+}
+
+// These rules hold with margins or without.
+fn expect_saved_rules(before: [Trip], page_size: PageSize, saved: Int, got: ArrangementWithSaved) {
+  Arrangement { sources, layers, shown } = got.arrangement
+  position = got.saved else panic("the answer has no position")
+  expect sources[position] == saved
+  expect not sources[..position].any(source => before[source] == before[saved])
+
+  // The trips that have kept places when nothing is saved still do.
+  best = plainly_kept(before, page_size).map(source => before[source])
+  page = sources[..shown].map(source => before[source])
+  expect best.all(trip => page.has(trip))
+
+  if position >= shown {
+    for at, trip in page { expect best.has(trip) or layers[at] < layers[position] }
+  }
+}
+
+// Returns the sources with a bar where the page ends, and the saved trip's position.
+fn answer_saving(saved: Int, rows: [(Int, Int, Int, Int)], page_size: PageSize) -> (Text, Int?) {
+  got = expect_rules_saving(saved, rows.map(row => trip_of(row.0, row.1, row.2, row.3)), page_size)
+  (sources_text(got.arrangement), got.saved)
+}
+
+// Also returns the number of leads, and the stand-ins.
+fn answer_saving_with(
+  sizes: (Int, Int, Int),
+  saved: Int,
+  rows: [(Int, Int, Int, Int)],
+  page_size: PageSize,
+) -> (Text, Int?, Int, Text) {
+  trips = rows.map(row => trip_of(row.0, row.1, row.2, row.3))
+  got = expect_rules_saving_with(margins_of(sizes.0, sizes.1, sizes.2), saved, trips, page_size)
+  ArrangementWithLeads { arrangement, leads: count, stand_ins: found } = got.with_leads
+  (sources_text(arrangement), got.saved, count, found.map(at => "{at}").join(" "))
+}
+
+test "whichever trip is saved, every rule holds of trips that often tie" (
+  samples: ShortSearch,
+  sizes: (Few, Few, Few),
+  page_size: PageSize,
+) {
+  trips = trips_of(samples)
+  for saved in 0..trips.size {
+    _ = expect_rules_saving(saved, trips, page_size)
+    _ = expect_rules_saving_with(margins_of(sizes.0, sizes.1, sizes.2), saved, trips, page_size)
+  }
+}
+
+// Nothing beats any of these, and row 5 is a copy of row 2.
+const nine_unbeaten: List<(Int, Int, Int, Int)> = [
+  (200, 900, 2, 300),
+  (500, 420, 0, 200),
+  (300, 700, 1, 0),
+  (1100, 440, 0, 150),
+  (250, 760, 1, 400),
+  (300, 700, 1, 0),
+  (400, 560, 1, 100),
+  (520, 430, 0, 180),
+  (310, 680, 1, 40),
+]
+
+test "the saved trip has a place, and uses just one if it's the best on a count" {
+  expect answer(nine_unbeaten, 5) == "0 4 2 1 3 | 5 8 6 7"
+  expect answer_saving(8, nine_unbeaten, 5) == ("0 4 2 8 1 | 5 6 7 3", 3)
+  expect answer_saving(1, nine_unbeaten, 5) == ("0 4 2 1 3 | 5 8 6 7", 3)
+}
+
+test "the saved trip has no place if the best on each count fill the page" {
+  expect answer_saving(6, nine_unbeaten, 4) == ("0 2 6 1 | 4 5 8 7 3", 2)
+  expect answer_saving(6, nine_unbeaten, 3) == ("0 2 1 | 4 5 8 6 7 3", 6)
+}
+
+test "a saved copy counts as the first of its equals" {
+  expect answer_saving(5, nine_unbeaten, 4) == ("0 4 5 1 | 2 8 6 7 3", 2)
+  expect answer_saving_with((30, 0, 60), 5, nine_unbeaten, 4)
+    == ("0 4 5 1 | 6 2 8 7 3", 2, 5, "0 1 2 3 4 2 2 3 3")
+}
+
+test "the saved trip is a lead, whatever the page size" {
+  expect answer_saving_with((30, 0, 60), 7, nine_unbeaten, 5)
+    == ("0 4 2 1 7 | 6 5 8 3", 4, 6, "0 1 2 3 4 5 2 2 3")
+  expect answer_saving_with((30, 0, 60), 7, nine_unbeaten, 3)
+    == ("0 2 1 | 4 6 7 5 8 3", 5, 6, "0 1 2 3 4 5 1 1 2")
+}
+
+test "the other picks keep away from the saved trip" {
+  rows = [
+    (100, 900, 0, 0),
+    (500, 500, 0, 0),
+    (490, 510, 0, 0),
+    (900, 100, 0, 0),
+    (300, 700, 0, 0),
+    (700, 300, 0, 0),
+  ]
+  expect answer(rows, 4) == "0 4 1 3 | 2 5"
+  expect answer_saving(2, rows, 4) == ("0 2 5 3 | 4 1", 1)
+}
+
+test "the saved trip stands in for another" {
+  rows = [(100, 500, 1, 0), (200, 470, 1, 50), (300, 440, 1, 50), (900, 300, 0, 50)]
+  expect answer_with((30, 0, 0), rows, 3) == ("0 2 3 | 1", 3, "0 1 2 0")
+  expect answer_saving_with((30, 0, 0), 1, rows, 3) == ("0 1 3 | 2", 1, 3, "0 1 2 1")
+}
+
+// Row 1 beats row 7.
+test "a saved trip that's beaten waits for its layer, and isn't a lead" {
+  expect answer_saving(7, nine_trips, 5) == ("0 4 2 1 3 | 5 8 6 7", 8)
+  expect answer_saving_with((30, 0, 60), 7, nine_trips, 5)
+    == ("0 4 2 6 1 | 5 8 3 7", 8, 5, "0 1 2 3 4 2 2 4 4")
+}
+
+test "a saved position that isn't in the input is refused, and nothing moves" {
+  nine = Columns.of(nine_unbeaten.map(row => trip_of(row.0, row.1, row.2, row.3)))
+  (before, saved) = each((nine, 9), (nine, -1), (nine, Int.min_value()), (Columns.of([]), 0))
+  var columns = copy before
+  expect columns.arranged_saving(saved) fails :saved_not_in_input
+  expect columns.arranged_saving_with(margins_of(30, 0, 60), saved) fails :saved_not_in_input
+  expect columns.arranged_saving_with(margins_of(30, -1, 60), saved) fails :negative_margin
+  expect columns == before
+}
+
+test "every other refusal comes before a saved position that isn't in the input" {
+  margins = margins_of(30, 0, 60)
+  var columns = nine_columns()
+  columns.stops[6] = -1
+  expect columns.arranged_saving(9) fails :negative_count(6)
+  expect columns.arranged_saving_with(margins, 9) fails :negative_count(6)
+
+  columns.gaps.push(0)
+  expect columns.arranged_saving(9) fails :uneven_columns
+  expect columns.arranged_saving_with(margins, 9) fails :uneven_columns
+  expect columns.arranged_saving(9, 0) fails :no_room_on_page
+  expect columns.arranged_saving_with(margins, 9, 0) fails :no_room_on_page
 }
