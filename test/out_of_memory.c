@@ -19,13 +19,14 @@ typedef enum { scattered, repeated, one_layer, a_layer_each, huge_counts, shape_
 static Shape shape;
 static int size, page_size;
 static const trips_Margins *margins;  // NULL for a call without margins.
+static trips_IntOrNone saved;
 static int64_t before[4][most_rows], columns[4][most_rows];
 static int allocations_left, blocks_held, requests_seen;
 
 static void expect(bool holds, const char *rule) {
   if (holds) return;
-  fprintf(stderr, "with %d rows of shape %d, a page of %d and %s: %s\n", size, shape, page_size,
-          margins ? "margins" : "no margins", rule);
+  fprintf(stderr, "with %d rows of shape %d, a page of %d, %s and %s: %s\n", size, shape, page_size,
+          margins ? "margins" : "no margins", saved.is_some ? "a saved trip" : "none saved", rule);
   exit(1);
 }
 
@@ -63,6 +64,22 @@ static trips_MutableIntSlice column(int at) { return (trips_MutableIntSlice){col
 // Returns true if the call returned. A heap frees the result, so this only does if there's none.
 static bool arranges(trips_Heap *heap) {
   for (int at = 0; at < 4; at++) memcpy(columns[at], before[at], size * sizeof(int64_t));
+
+  if (margins && saved.is_some) {
+    trips_ArrangementWithLeadsAndSavedOrProblem result;
+    bool returned = trips_RETURNED == trips_try_arrange_with_margins_and_saved(
+      heap, column(0), column(1), column(2), column(3), page_size, margins, saved, &result);
+    if (returned && !heap) trips_drop_ArrangementWithLeadsAndSaved(&result.ok);
+    return returned;
+  }
+
+  if (saved.is_some) {
+    trips_ArrangementWithSavedOrProblem result;
+    bool returned = trips_RETURNED == trips_try_arrange_with_saved(
+      heap, column(0), column(1), column(2), column(3), page_size, saved, &result);
+    if (returned && !heap) trips_drop_ArrangementWithSaved(&result.ok);
+    return returned;
+  }
 
   if (margins) {
     trips_ArrangementWithLeadsOrProblem result;
@@ -148,8 +165,11 @@ static void test_search(int rows, int page) {
   const trips_Margins *choices[] = {NULL, &wide, &narrow};
   for (int choice = 0; choice < (rows < most_rows ? 3 : 2); choice++) {
     margins = choices[choice];
-    fail_each_allocation();
-    watch_each_request();
+    for (int is_saved = 0; is_saved < 2; is_saved++) {
+      saved = (trips_IntOrNone){.is_some = is_saved, .value = page * 7 % rows};
+      fail_each_allocation();
+      watch_each_request();
+    }
   }
 }
 

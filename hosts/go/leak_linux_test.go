@@ -63,6 +63,17 @@ func TestNoCallLeaks(t *testing.T) {
 			if _, err := ArrangeWithMargins(c.columns, c.pageSize, usualMargins); !errors.Is(err, c.want) {
 				t.Fatalf("%s, with margins: got %v, want %v", c.name, err, c.want)
 			}
+
+			// With no trips, these two are refused.
+			want := c.want
+			if len(c.columns.Prices) == 0 {
+				want = ErrSavedNotInInput
+			}
+			_, plainErr := ArrangeWithSaved(c.columns, c.pageSize, 7)
+			_, err := ArrangeWithMarginsAndSaved(c.columns, c.pageSize, usualMargins, 7)
+			if !errors.Is(plainErr, want) || !errors.Is(err, want) {
+				t.Fatalf("%s, with a saved trip: got %v and %v, want %v", c.name, plainErr, err, want)
+			}
 		})
 		if leaked >= leastLeak {
 			t.Errorf("%s: each call leaks about %d bytes", c.name, leaked)

@@ -28,6 +28,13 @@ func brokenRuleWith(margins Margins, before []row, pageSize int) error {
 	if err != nil {
 		return err
 	}
+	if err := brokenLeadRule(margins, before, got); err != nil {
+		return err
+	}
+	return brokenCommonRule(before, pageSize, noneSaved, columns, got.Arrangement)
+}
+
+func brokenLeadRule(margins Margins, before []row, got ArrangementWithLeads) error {
 	if len(got.StandIns) != len(before) {
 		return fmt.Errorf("there are %d stand-ins", len(got.StandIns))
 	}
@@ -37,7 +44,7 @@ func brokenRuleWith(margins Margins, before []row, pageSize int) error {
 			return fmt.Errorf("row %d has the stand-in %d, of %d leads", i, lead, got.Leads)
 		}
 	}
-	return brokenCommonRule(before, pageSize, columns, got.Arrangement)
+	return nil
 }
 
 func TestTheLeadsComeFirst(t *testing.T) {

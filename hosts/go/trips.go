@@ -62,13 +62,31 @@ type ArrangementWithLeads struct {
 	StandIns []int
 }
 
+// ArrangementWithSaved also says where the saved trip went.
+type ArrangementWithSaved struct {
+	Arrangement
+	// Saved is the saved trip's position in the rearranged columns. The trip is on the first page if
+	// this is less than Shown.
+	Saved int
+}
+
+// ArrangementWithLeadsAndSaved says which trips are leads, and where the saved trip went.
+type ArrangementWithLeadsAndSaved struct {
+	ArrangementWithLeads
+	// Saved is the saved trip's position in the rearranged columns. The trip is on the first page if
+	// this is less than Shown, and is a lead if this is less than Leads.
+	Saved int
+}
+
 var (
 	// ErrNoRoomOnPage means that the page size is less than 1.
 	ErrNoRoomOnPage = errors.New("trips: the page size must be at least 1")
 	// ErrUnevenColumns means that the columns are not all the same length.
 	ErrUnevenColumns = errors.New("trips: the columns differ in length")
-	// ErrNegativeMargin means that a margin is less than 0, and nothing else is wrong.
+	// ErrNegativeMargin means that a margin is less than 0, though the page size and columns are fine.
 	ErrNegativeMargin = errors.New("trips: a margin is negative")
+	// ErrSavedNotInInput means that no row has the saved trip's position, and nothing else is wrong.
+	ErrSavedNotInInput = errors.New("trips: the saved trip's position is not in the input")
 	// ErrStopped means that the library gave up on the call, as it does if columns overlap or
 	// memory runs out. It is wrapped in an error that gives the reason.
 	ErrStopped = errors.New("trips: the call was stopped")
@@ -115,12 +133,7 @@ func ArrangeWithMargins(
 	columns Columns, pageSize int, margins Margins,
 ) (ArrangementWithLeads, error) {
 	return withHeap(func(heap *C.trips_Heap) (ArrangementWithLeads, error) {
-		given := C.trips_Margins{
-			duration:      C.int64_t(margins.Duration),
-			stops:         C.int64_t(margins.Stops),
-			departure_gap: C.int64_t(margins.DepartureGap),
-		}
-
+		given := fromMargins(margins)
 		var result C.trips_ArrangementWithLeadsOrProblem
 		status := C.trips_try_arrange_with_margins(heap, lend(columns.Prices), lend(columns.Durations),
 			lend(columns.Stops), lend(columns.DepartureGaps), C.int64_t(pageSize), &given, &result)
@@ -132,10 +145,57 @@ func ArrangeWithMargins(
 		}
 
 		arranged := (*C.trips_ArrangementWithLeads)(unsafe.Pointer(&result.anon0))
-		return ArrangementWithLeads{
+		return toArrangementWithLeads(arranged), nil
+	})
+}
+
+// ArrangeWithSaved does as Arrange does, but keeps a place for the trip at the position saved,
+// after those for the best on each count. That trip counts as the first of any that equal it. If
+// another trip beats it, it only has a place if the page reaches its layer. A call succeeds whether
+// or not the trip has a place.
+func ArrangeWithSaved(columns Columns, pageSize int, saved int) (ArrangementWithSaved, error) {
+	return withHeap(func(heap *C.trips_Heap) (ArrangementWithSaved, error) {
+		var result C.trips_ArrangementWithSavedOrProblem
+		status := C.trips_try_arrange_with_saved(heap, lend(columns.Prices), lend(columns.Durations),
+			lend(columns.Stops), lend(columns.DepartureGaps), C.int64_t(pageSize), some(saved), &result)
+		if status != C.trips_RETURNED {
+			return ArrangementWithSaved{}, whyStopped()
+		}
+		if result.kind == C.trips_ArrangementWithSavedOrProblem_failed {
+			return ArrangementWithSaved{}, toError((*C.trips_Problem)(unsafe.Pointer(&result.anon0)))
+		}
+
+		arranged := (*C.trips_ArrangementWithSaved)(unsafe.Pointer(&result.anon0))
+		return ArrangementWithSaved{
 			Arrangement: toArrangement(&arranged.arrangement),
-			Leads:       int(arranged.leads),
-			StandIns:    toInts(arranged.stand_ins),
+			Saved:       int(arranged.saved.value),
+		}, nil
+	})
+}
+
+// ArrangeWithMarginsAndSaved does as ArrangeWithMargins does, and treats the saved trip as
+// ArrangeWithSaved does. That trip is also a lead, unless another trip beats it.
+func ArrangeWithMarginsAndSaved(
+	columns Columns, pageSize int, margins Margins, saved int,
+) (ArrangementWithLeadsAndSaved, error) {
+	return withHeap(func(heap *C.trips_Heap) (ArrangementWithLeadsAndSaved, error) {
+		given := fromMargins(margins)
+		var result C.trips_ArrangementWithLeadsAndSavedOrProblem
+		status := C.trips_try_arrange_with_margins_and_saved(heap, lend(columns.Prices),
+			lend(columns.Durations), lend(columns.Stops), lend(columns.DepartureGaps),
+			C.int64_t(pageSize), &given, some(saved), &result)
+		if status != C.trips_RETURNED {
+			return ArrangementWithLeadsAndSaved{}, whyStopped()
+		}
+		if result.kind == C.trips_ArrangementWithLeadsAndSavedOrProblem_failed {
+			problem := (*C.trips_Problem)(unsafe.Pointer(&result.anon0))
+			return ArrangementWithLeadsAndSaved{}, toError(problem)
+		}
+
+		arranged := (*C.trips_ArrangementWithLeadsAndSaved)(unsafe.Pointer(&result.anon0))
+		return ArrangementWithLeadsAndSaved{
+			ArrangementWithLeads: toArrangementWithLeads(&arranged.with_leads),
+			Saved:                int(arranged.saved.value),
 		}, nil
 	})
 }
@@ -168,11 +228,31 @@ func lend(column []int64) C.trips_MutableIntSlice {
 	return C.trips_MutableIntSlice{data: data, size: C.size_t(len(column))}
 }
 
+func fromMargins(margins Margins) C.trips_Margins {
+	return C.trips_Margins{
+		duration:      C.int64_t(margins.Duration),
+		stops:         C.int64_t(margins.Stops),
+		departure_gap: C.int64_t(margins.DepartureGap),
+	}
+}
+
+func some(position int) C.trips_IntOrNone {
+	return C.trips_IntOrNone{is_some: true, value: C.int64_t(position)}
+}
+
 func toArrangement(arranged *C.trips_Arrangement) Arrangement {
 	return Arrangement{
 		Sources: toInts(arranged.sources),
 		Layers:  toInts(arranged.layers),
 		Shown:   int(arranged.shown),
+	}
+}
+
+func toArrangementWithLeads(arranged *C.trips_ArrangementWithLeads) ArrangementWithLeads {
+	return ArrangementWithLeads{
+		Arrangement: toArrangement(&arranged.arrangement),
+		Leads:       int(arranged.leads),
+		StandIns:    toInts(arranged.stand_ins),
 	}
 }
 
@@ -194,6 +274,8 @@ func toError(problem *C.trips_Problem) error {
 		return NegativeCountError{Row: int(*(*C.int64_t)(unsafe.Pointer(&problem.anon0)))}
 	case C.trips_Problem_negative_margin:
 		return ErrNegativeMargin
+	case C.trips_Problem_saved_not_in_input:
+		return ErrSavedNotInInput
 	}
 	panic(fmt.Sprintf("trips: the library has a problem of unknown kind %d", problem.kind))
 }

@@ -54,11 +54,13 @@ func brokenRule(before []row, pageSize int) error {
 	if err != nil {
 		return err
 	}
-	return brokenCommonRule(before, pageSize, columns, got)
+	return brokenCommonRule(before, pageSize, noneSaved, columns, got)
 }
 
+const noneSaved = -1
+
 // brokenCommonRule checks the rules that hold with margins or without.
-func brokenCommonRule(before []row, pageSize int, columns Columns, got Arrangement) error {
+func brokenCommonRule(before []row, pageSize, saved int, columns Columns, got Arrangement) error {
 	if len(got.Sources) != len(before) || len(got.Layers) != len(before) {
 		return errors.New("the number of rows changed")
 	}
@@ -80,7 +82,11 @@ func brokenCommonRule(before []row, pageSize int, columns Columns, got Arrangeme
 		best := slices.MinFunc(before, func(a, b row) int {
 			return cmp.Or(cmp.Compare(a[count], b[count]), slices.Compare(a[:], b[:]))
 		})
-		if !slices.Contains(got.Sources[:got.Shown], slices.Index(before, best)) {
+		source := slices.Index(before, best)
+		if saved != noneSaved && before[saved] == best {
+			source = saved
+		}
+		if !slices.Contains(got.Sources[:got.Shown], source) {
 			return fmt.Errorf("the page lacks %v, which is the best on count %d", best, count)
 		}
 	}
@@ -208,6 +214,15 @@ func TestRefusalsChangeNothing(t *testing.T) {
 				t.Errorf("with margins %v: got %v, want %v", margins, err, c.want)
 			}
 		}
+
+		// And before a saved position that isn't in the input.
+		for _, saved := range []int{1, 2} {
+			_, plainErr := ArrangeWithSaved(c.columns, c.pageSize, saved)
+			_, err := ArrangeWithMarginsAndSaved(c.columns, c.pageSize, usualMargins, saved)
+			if !errors.Is(plainErr, c.want) || !errors.Is(err, c.want) {
+				t.Errorf("saving row %d: got %v and %v, want %v", saved, plainErr, err, c.want)
+			}
+		}
 		if after := fmt.Sprint(c.columns); after != before {
 			t.Errorf("%s became %s", before, after)
 		}
@@ -232,6 +247,9 @@ func TestManyGoroutinesAtOnce(t *testing.T) {
 				}
 				margins := Margins{Duration: 5 * worker, DepartureGap: 5 * round}
 				if err := brokenRuleWith(margins, search(100, round), 1+int(worker)); err != nil {
+					t.Error(err)
+				}
+				if err := brokenRuleSaving(int(5*round), search(100, worker), 1+int(worker)); err != nil {
 					t.Error(err)
 				}
 
