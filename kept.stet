@@ -19,7 +19,7 @@ pub fn best_on_each_count(unbeaten: [Row]) -> List<Int> {
   }
 
   var best = List<Int>()
-  best.push_unique(first_lowest(unbeaten, trip => trip.price))
+  best.push(0)  // The first row is the cheapest.
   best.push_unique(first_lowest(unbeaten, trip => trip.duration))
   best.push_unique(first_lowest(unbeaten, trip => trip.stops))
   best.push_unique(first_lowest(unbeaten, trip => trip.departure_gap))
