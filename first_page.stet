@@ -5,6 +5,7 @@ import ./kept
 import ./layering { Row, is_layered }
 import ./page_rules {
   explains_page, has_each_group_in_order, has_right_page, is_best_left, is_best_on, not_kept, rank,
+  saved_rank,
 }
 import ./spacing { Picks, are_positions, is_farthest }
 import ./trip { Trip }
@@ -12,12 +13,13 @@ import ./trip { Trip }
 part proofs/first_page
 
 // True if the rows are as `into_layers` leaves them, but for any `leads` of layer 0 that have moved
-// to the front. If there are any, they include the best on each count.
+// to the front. If there are any, they include each row of layer 0 that has a kept place.
 pub spec fn has_leads_in_front(rows: [Row], leads: Int) -> Bool {
   0 <= leads <= rows.size
     and has_each_group_in_order(rows, 0, leads)
     and every at in 0..leads { rows[at].layer == 0 }
-    and (leads == 0 or every at in leads..rows.size { rank(rows[at], rows) == not_kept })
+    and (leads == 0
+      or every at in leads..rows.size { rows[at].layer > 0 or rank(rows[at], rows) == not_kept })
 }
 
 // Takes rows as `into_layers` leaves them, but with any `leads` in front. The page gets whole
@@ -51,6 +53,8 @@ pub fn bring_forward(edit rows: [Row], page_size: Int, leads: Int = 0) {
     List.filled_by(start, at => at)
   }
 
+  spec best = given
+
   // A saved trip of a later layer gets no place, since it could pass a trip that beats it.
   if rows[..end].find_where(row => row.is_saved()) is some(at) { given.push_unique(at) }
 
@@ -62,11 +66,13 @@ pub fn bring_forward(edit rows: [Row], page_size: Int, leads: Int = 0) {
   ranges = Ranges.of(trips)
   prove is_right_start(given, rows, page_size, end, leads, ranges) by {
     if split_layer == 0 {
-      kept_rows_start_right(all_given, rows, page_size, end, leads, contenders, ranges)
-      prove given == all_given[..min(all_given.size, page_size)]
+      best_rows_keep_their_ranks(best, rows, page_size, end, leads, contenders)
+      kept_rows_start_right(all_given, rows, page_size, end, leads, ranges)
     } else {
-      earlier_layers_start_right(given, rows, page_size, end, leads, ranges)
+      earlier_layers_start_right(all_given, rows, start, page_size, end, leads, ranges)
     }
+
+    prove given == all_given[..min(all_given.size, page_size)]
   }
 
   picks = spacing.pick(trips, ranges, given, page_size, leads)

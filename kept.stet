@@ -1,7 +1,7 @@
 // Finds the rows that have a place kept for them, because travelers look for them.
 
 import ./layering { Row }
-import ./page_rules { not_kept, rank }
+import ./page_rules { rank, saved_rank }
 import ./spacing { are_positions }
 import ./trip { Trip }
 
@@ -11,7 +11,7 @@ import ./trip { Trip }
 pub fn best_on_each_count(unbeaten: [Row]) -> List<Int> {
   proved require unbeaten.size > 0, is_in_order(unbeaten)
   claim are_positions(result, unbeaten.size) and result.size > 0 and result[0] == 0
-  claim every at, row in unbeaten { result.has(at) == (rank(row, unbeaten) < not_kept) }
+  claim every at, row in unbeaten { result.has(at) == (rank(row, unbeaten) < saved_rank) }
   claim every j in 0..result.size {
     every i in 0..j {
       rank(unbeaten[result[i]], unbeaten) < rank(unbeaten[result[j]], unbeaten)

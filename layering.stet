@@ -5,11 +5,12 @@ import ./frontier { Frontier }
 import ./trip { Trip }
 
 // A trip, with the position that it came from and the layer that it belongs to.
-pub data Row { trip: Trip, source: Int, layer: Int }
+pub data Row { trip: Trip, source: Source, layer: Int }
 
 // The saved trip counts as the first in the input, so its row has this source until the answer is
 // written. A field of its own would make every row larger, and every call slower.
 pub const saved_source = -1
+pub type Source = Int where saved_source <= it
 
 pub fn Row.is_saved(self) -> Bool { @source == saved_source }
 
@@ -40,10 +41,16 @@ pub spec fn has_right_layers(rows: [Row]) -> Bool {
   }
 }
 
-// True if each trip has exactly one row.
-pub spec fn has_each_once(rows: [Row], trips: [Trip]) -> Bool {
+// The position that the row really had in the input.
+pub spec fn Row.true_source(self, saved: Int?) -> Int {
+  if saved is some(at) and @is_saved() { at } else { @source }
+}
+
+// True if each trip has exactly one row, and the saved trip's is marked.
+pub spec fn has_each_once(rows: [Row], trips: [Trip], saved: Int?) -> Bool {
   rows.size == trips.size and rows.all_distinct(row => row.source) and every row in rows {
-    0 <= row.source < trips.size and row.trip == trips[row.source]
+    source = row.true_source(saved)
+    0 <= source < trips.size and row.trip == trips[source] and saved != row.source
   }
 }
 
@@ -58,7 +65,7 @@ pub spec fn is_layered(rows: [Row]) -> Bool {
 // and equal trips keep the order that they came in, but with the `saved` one first.
 pub fn into_layers(trips: [Trip], saved: Int? = none) -> List<Row> {
   proved require if saved is some(at) { 0 <= at < trips.size }
-  claim has_each_once(result, trips)
+  claim has_each_once(result, trips, saved)
   claim is_layered(result)
   claim has_each_layer_in_order(result)
 
@@ -68,6 +75,11 @@ pub fn into_layers(trips: [Trip], saved: Int? = none) -> List<Row> {
     rows.insert(0, Row { trip: trips[at], source: saved_source, layer: 0 })
   }
 
+  prove every j in 0..rows.size {
+    every i in 0..j { rows[i].source < rows[j].source }
+  }
+
+  prove has_each_once(rows, trips, saved)
   rows.sort_by(row => row.trip.sort_key())
   prove every j in 0..rows.size {
     every i in 0..j { rows[i].precedes(rows[j]) }
@@ -84,7 +96,9 @@ pub fn into_layers(trips: [Trip], saved: Int? = none) -> List<Row> {
     every i in 0..j { rows[i].trip.price <= rows[j].trip.price }
   }
 
+  spec unsorted = rows
   rows.sort_by_int(row => row.layer)
+  proof same_rows_have_right_layers(unsorted, rows)
   prove every j in 0..rows.size {
     every i in 0..j {
       rows[i].layer < rows[j].layer or rows[i].trip.price <= rows[j].trip.price
@@ -92,6 +106,11 @@ pub fn into_layers(trips: [Trip], saved: Int? = none) -> List<Row> {
   }
 
   rows
+}
+
+proof fn same_rows_have_right_layers(a: [Row], b: [Row]) {
+  require has_right_layers(a), is_permutation(a, b)
+  claim has_right_layers(b)
 }
 
 // The rows are in order of `sort_key`, so whatever beats a trip has its layer before that trip

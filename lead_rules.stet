@@ -8,8 +8,8 @@ import ./page_rules { are_first_copies, not_kept, rank }
 
 part proofs/lead_rules
 
-// A row of layer 0 is a lead if it's the best on a count, or if no earlier lead can stand in for
-// it.
+// A row of layer 0 is a lead if it's the best on a count or the saved trip, or if no earlier lead
+// can stand in for it.
 pub spec fn has_right_leads(rows: [Row], leads: Int, margins: Margins) -> Bool {
   0 <= leads <= rows.size and every at, row in rows {
     is_needless = any lead in rows[..leads] {

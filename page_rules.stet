@@ -1,8 +1,9 @@
 // Says which trips make the first page, and in what order. Only claims use these. The first `leads`
-// rows are the leads, and a call without margins has none.
+// rows are the leads, and a call without margins has none. The saved trip's row has `saved_source`,
+// which puts it first among its equals.
 
 import ./distance { Ranges }
-import ./layering { Row, is_layered }
+import ./layering { Row, is_layered, saved_source }
 
 part proofs/page_rules
 
@@ -39,9 +40,11 @@ pub spec fn is_best_on(count: Int, row: Row, rows: [Row]) -> Bool {
   }
 }
 
-pub const not_kept = 4
+pub const saved_rank = 4
+pub const not_kept = 5
 
-// The first count that the row is best on. A lower rank gets its place first.
+// The first count that the row is best on, and after those comes the saved trip. A lower rank gets
+// its place first.
 pub spec fn rank(row: Row, rows: [Row]) -> Int {
   opaque
 
@@ -49,7 +52,7 @@ pub spec fn rank(row: Row, rows: [Row]) -> Int {
   if is_best_on(1, row, rows) { return 1 }
   if is_best_on(2, row, rows) { return 2 }
   if is_best_on(3, row, rows) { return 3 }
-  not_kept
+  if row.source == saved_source { saved_rank } else { not_kept }
 }
 
 // True if the page is what comes of picking the best row that's left, again and again.
@@ -82,8 +85,9 @@ pub spec fn explains_page(
     }
 }
 
-// An earlier layer always wins. In the layer that doesn't fit, the best on a count does, then a
-// lead, then the row that's farthest from the page, and then the one that comes first by price.
+// An earlier layer always wins. In the layer that doesn't fit, the best on a count does, then the
+// saved trip, then a lead, then the row that's farthest from the page, and then the one that comes
+// first by price.
 pub spec fn is_best_left(
   pick: Row,
   page: [Row],
@@ -120,7 +124,7 @@ pub spec fn are_first_copies(leads: [Row], rows: [Row]) -> Bool {
   }
 }
 
-// The last four rules are the traveler's view, so they don't rely on what a distance is.
+// The last five rules are the traveler's view, so they don't rely on what a distance is.
 
 // A page of one has the best on price, a page of two has the best on duration too, and so on.
 pub spec fn has_best_on_each_count(rows: [Row], page_size: Int) -> Bool {
@@ -143,6 +147,15 @@ pub spec fn has_as_many_best_as_fit(rows: [Row], page_size: Int) -> Bool {
         }
       }
     }
+  }
+}
+
+// If the saved trip is left out, then every place went to the best on a count or an earlier layer.
+pub spec fn has_place_for(position: Int, rows: [Row], page_size: Int) -> Bool {
+  require page_size >= 1, 0 <= position < rows.size
+
+  position < page_size or every shown in rows[..page_size] {
+    shown.layer < rows[position].layer or any count in 0..4 { is_best_on(count, shown, rows) }
   }
 }
 

@@ -1,6 +1,6 @@
 // The words that `arrange` makes its promises in. Only claims use them.
 
-import ./layering { Row, is_layered }
+import ./layering { Row, has_each_once, is_layered, saved_source }
 import ./lead_rules { has_a_lead_for_each }
 import ./margins { Margins }
 import ./trip { Trip }
@@ -17,9 +17,18 @@ pub spec fn Table.trip(self, at: Int) -> Trip {
   }
 }
 
-pub spec fn Table.rows(self, sources: [Int], layers: [Int]) -> [Row] {
-  range_list(0, @prices.size)
-    .map(at => Row { trip: @trip(at), source: sources[at], layer: layers[at] })
+// The row that came from the position `saved` counts as the first in the input.
+pub spec fn Table.rows(self, sources: [Int], layers: [Int], saved: Int?) -> [Row] {
+  require @is_even(),
+    sources.size == layers.size == @prices.size,
+    every source in sources { source >= 0 }
+  claim result.size == @prices.size
+
+  range_list(0, @prices.size).map(at => Row {
+    trip: @trip(at),
+    source: if saved == sources[at] { saved_source } else { sources[at] },
+    layer: layers[at],
+  })
 }
 
 pub spec fn Table.is_even(self) -> Bool {
@@ -44,6 +53,11 @@ pub spec fn Table.is_reordering_of(self, before: Table, sources: [Int]) -> Bool 
     and every at, source in sources {
       0 <= source < sources.size and @trip(at) == before.trip(source)
     }
+}
+
+// There's a position just if a trip was saved, and the row there came from that trip's.
+pub spec fn is_new_position(position: Int?, saved: Int?, sources: [Int]) -> Bool {
+  if position is some(at) { 0 <= at < sources.size and saved == sources[at] } else { saved is none }
 }
 
 // The layers are in order, and each trip is in the first one after all that beat it.
@@ -102,14 +116,22 @@ pub proof fn leads_carry_over(rows: [Row], table: Table, leads: Int, margins: Ma
   claim table.hides_nothing_behind(leads, margins)
 }
 
-pub proof fn first_row_is_cheapest(rows: [Row], prices: [Int]) {
-  require is_layered(rows), rows.all_distinct(row => row.source), prices.size == rows.size
-  require every row in rows {
-    0 <= row.source < prices.size and row.trip.price == prices[row.source]
+pub proof fn no_row_is_lost(rows: [Row], trips: [Trip], saved: Int?) {
+  require is_layered(rows), has_each_once(rows, trips, saved)
+  claim rows.all_distinct(row => row.true_source(saved))
+  claim if saved is some(at) and 0 <= at < trips.size {
+    any row in rows { row.is_saved() }
   }
 
-  claim every price in prices { rows[0].trip.price <= price }
+  claim every trip in trips { rows[0].trip.price <= trip.price }
 
   // Each of the old rows is among the new ones.
-  pigeonhole_in_range(rows, row => row.source, 0, rows.size)
+  pigeonhole_in_range(rows, row => row.true_source(saved), 0, rows.size)
+  prove every at, trip in trips {
+    any row in rows { row.true_source(saved) == at and row.trip == trip }
+  }
+
+  if saved is some(at) and 0 <= at < trips.size {
+    prove any row in rows { row.true_source(saved) == at and row.trip == trips[at] }
+  }
 }

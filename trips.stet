@@ -3,15 +3,15 @@
 must not panic
 
 import ./first_page
-import ./layering { Row, is_layered }
+import ./layering { Row, has_each_once, is_layered }
 import ./lead_rules { has_right_leads, has_right_stand_ins }
 import ./leads
 import ./margins { Margins }
 import ./page_rules {
   has_as_many_best_as_fit, has_best_on_each_count, has_each_group_in_order,
-  has_equal_trips_in_order, has_no_needless_repeat, has_right_page,
+  has_equal_trips_in_order, has_no_needless_repeat, has_place_for, has_right_page,
 }
-import ./rules { Table }
+import ./rules { Table, is_new_position }
 import ./stand_ins
 import ./trip { Trip }
 
@@ -70,6 +70,7 @@ export fn arrange(
   claim (fails :no_room_on_page) == (page_size < 1)
   claim (fails :uneven_columns) == (page_size >= 1 and not before.is_even())
   claim never (fails :negative_margin)
+  claim never (fails :saved_not_in_input)
   claim if fails :negative_count(row) {
     0 <= row < prices.size
       and before.is_negative_at(row)
@@ -92,20 +93,23 @@ export fn arrange(
 
   // The page has the best on each count, or as many of them as fit.
   claim if succeeds {
-    after = Table { prices, durations, stops, departure_gaps }.rows(result.sources, result.layers)
+    after =
+      Table { prices, durations, stops, departure_gaps }.rows(result.sources, result.layers, none)
     has_best_on_each_count(after, page_size) and has_as_many_best_as_fit(after, page_size)
   }
 
   // Its other places are picked farthest first. Each layer is in order of price and then the other
   // counts, both on the page and after it.
   claim if succeeds {
-    after = Table { prices, durations, stops, departure_gaps }.rows(result.sources, result.layers)
+    after =
+      Table { prices, durations, stops, departure_gaps }.rows(result.sources, result.layers, none)
     has_right_page(after, page_size, 0) and has_each_group_in_order(after, page_size, 0)
   }
 
   // Equal trips stay in the order that they came, and don't crowd a different one off the page.
   claim if succeeds {
-    after = Table { prices, durations, stops, departure_gaps }.rows(result.sources, result.layers)
+    after =
+      Table { prices, durations, stops, departure_gaps }.rows(result.sources, result.layers, none)
     has_equal_trips_in_order(after) and has_no_needless_repeat(after, page_size)
   }
 
@@ -144,6 +148,7 @@ export fn arrange_with_margins(
   claim (fails :no_room_on_page) == (page_size < 1)
   claim (fails :uneven_columns) == (page_size >= 1 and not before.is_even())
   claim (fails :negative_margin) == (page_size >= 1 and before.is_valid() and has_bad_margin)
+  claim never (fails :saved_not_in_input)
   claim if fails :negative_count(row) {
     0 <= row < prices.size
       and before.is_negative_at(row)
@@ -164,7 +169,7 @@ export fn arrange_with_margins(
   // The first rows are the leads, and each row has the right one as its stand-in.
   claim if succeeds {
     after = Table { prices, durations, stops, departure_gaps }.rows(
-      result.arrangement.sources, result.arrangement.layers,
+      result.arrangement.sources, result.arrangement.layers, none,
     )
     has_right_leads(after, result.leads, margins)
       and has_right_stand_ins(after, result.leads, margins, result.stand_ins)
@@ -178,7 +183,7 @@ export fn arrange_with_margins(
   // The page keeps its places, and gives the others to the leads first, and farthest first.
   claim if succeeds {
     after = Table { prices, durations, stops, departure_gaps }.rows(
-      result.arrangement.sources, result.arrangement.layers,
+      result.arrangement.sources, result.arrangement.layers, none,
     )
     has_best_on_each_count(after, page_size)
       and has_as_many_best_as_fit(after, page_size)
@@ -211,6 +216,55 @@ export fn arrange_with_saved(
   saved: Int?,
 ) -> ArrangementWithSaved fails Problem {
   spec before = old Table { prices, durations, stops, departure_gaps }
+  spec has_bad_position = saved is some(at) and (at < 0 or at >= before.prices.size)
+
+  claim never panics
+  claim terminates
+
+  // Only bad input is refused, and then nothing moves.
+  claim succeeds == (page_size >= 1 and before.is_valid() and not has_bad_position)
+  claim if fails { Table { prices, durations, stops, departure_gaps } == before }
+
+  // A refusal names the first thing that's wrong, and the position comes last.
+  claim (fails :no_room_on_page) == (page_size < 1)
+  claim (fails :uneven_columns) == (page_size >= 1 and not before.is_even())
+  claim never (fails :negative_margin)
+  claim (fails :saved_not_in_input) == (page_size >= 1 and before.is_valid() and has_bad_position)
+  claim if fails :negative_count(row) {
+    0 <= row < prices.size
+      and before.is_negative_at(row)
+      and every at in 0..row { not before.is_negative_at(at) }
+  }
+
+  // The columns move together into their layers, and the page is full and begins with a cheapest
+  // trip.
+  claim if succeeds {
+    after = Table { prices, durations, stops, departure_gaps }
+    after.is_reordering_of(before, result.arrangement.sources)
+      and after.has_layers(result.arrangement.layers)
+      and after.has_no_trip_ahead_of_a_better()
+      and result.arrangement.shown == min(page_size, prices.size)
+      and every price in before.prices { prices[0] <= price }
+  }
+
+  // The position is that of the very row that was named.
+  claim if succeeds {
+    is_new_position(result.saved, saved, result.arrangement.sources)
+  }
+
+  // The page keeps its places, with the saved trip's last, and gives the others farthest first.
+  claim if succeeds {
+    after = Table { prices, durations, stops, departure_gaps }.rows(
+      result.arrangement.sources, result.arrangement.layers, saved,
+    )
+    has_best_on_each_count(after, page_size)
+      and has_as_many_best_as_fit(after, page_size)
+      and (if result.saved is some(at) { has_place_for(at, after, page_size) })
+      and has_right_page(after, page_size, 0)
+      and has_each_group_in_order(after, page_size, 0)
+      and has_equal_trips_in_order(after)
+      and has_no_needless_repeat(after, page_size)
+  }
 
   if page_size < 1 { fail :no_room_on_page }
   trips = read_trips(prices, durations, stops, departure_gaps)
@@ -220,7 +274,9 @@ export fn arrange_with_saved(
   first_page.bring_forward(edit rows, page_size)
   proof page_rules.right_page_does_no_harm(rows, page_size, 0)
   proof page_rules.right_page_has_the_best(rows, page_size, 0)
-  proof rules.first_row_is_cheapest(rows, before.prices)
+  proof page_rules.right_page_has_the_saved(rows, page_size, 0)
+  prove has_each_once(rows, trips, saved)
+  proof rules.no_row_is_lost(rows, trips, saved)
   write_answer(rows, page_size, saved, edit prices, edit durations, edit stops, edit departure_gaps)
 }
 
@@ -236,6 +292,73 @@ export fn arrange_with_margins_and_saved(
   saved: Int?,
 ) -> ArrangementWithLeadsAndSaved fails Problem {
   spec before = old Table { prices, durations, stops, departure_gaps }
+  spec has_bad_margin = min(margins.duration, min(margins.stops, margins.departure_gap)) < 0
+  spec has_bad_position = saved is some(at) and (at < 0 or at >= before.prices.size)
+  spec is_valid = page_size >= 1 and before.is_valid()
+
+  claim never panics
+  claim terminates
+
+  // Only bad input is refused, and then nothing moves.
+  claim succeeds == (is_valid and not has_bad_margin and not has_bad_position)
+  claim if fails { Table { prices, durations, stops, departure_gaps } == before }
+
+  // A refusal names the first thing that's wrong, and the position comes last.
+  claim (fails :no_room_on_page) == (page_size < 1)
+  claim (fails :uneven_columns) == (page_size >= 1 and not before.is_even())
+  claim (fails :negative_margin) == (is_valid and has_bad_margin)
+  claim (fails :saved_not_in_input) == (is_valid and not has_bad_margin and has_bad_position)
+  claim if fails :negative_count(row) {
+    0 <= row < prices.size
+      and before.is_negative_at(row)
+      and every at in 0..row { not before.is_negative_at(at) }
+  }
+
+  // The columns move together into their layers, and the page is full and begins with a cheapest
+  // trip. A traveler who sees only the leads misses nothing that matters.
+  claim if succeeds {
+    after = Table { prices, durations, stops, departure_gaps }
+    got = result.with_leads
+    after.is_reordering_of(before, got.arrangement.sources)
+      and after.has_layers(got.arrangement.layers)
+      and after.has_no_trip_ahead_of_a_better()
+      and got.arrangement.shown == min(page_size, prices.size)
+      and after.hides_nothing_behind(got.leads, margins)
+      and every price in before.prices { prices[0] <= price }
+  }
+
+  // The position is that of the very row that was named, which is a lead unless it's beaten.
+  claim if succeeds {
+    got = result.with_leads
+    is_new_position(result.saved, saved, got.arrangement.sources)
+      and if result.saved is some(at) { (at < got.leads) == (got.arrangement.layers[at] == 0) }
+  }
+
+  // The first rows are the leads, and each row has the right one as its stand-in.
+  claim if succeeds {
+    got = result.with_leads
+    after = Table { prices, durations, stops, departure_gaps }.rows(
+      got.arrangement.sources, got.arrangement.layers, saved,
+    )
+    has_right_leads(after, got.leads, margins)
+      and has_right_stand_ins(after, got.leads, margins, got.stand_ins)
+  }
+
+  // The page keeps its places, with the saved trip's last. It gives the others to the leads first,
+  // and farthest first.
+  claim if succeeds {
+    got = result.with_leads
+    after = Table { prices, durations, stops, departure_gaps }.rows(
+      got.arrangement.sources, got.arrangement.layers, saved,
+    )
+    has_best_on_each_count(after, page_size)
+      and has_as_many_best_as_fit(after, page_size)
+      and (if result.saved is some(at) { has_place_for(at, after, page_size) })
+      and has_right_page(after, page_size, got.leads)
+      and has_each_group_in_order(after, page_size, got.leads)
+      and has_equal_trips_in_order(after)
+      and has_no_needless_repeat(after, page_size)
+  }
 
   if page_size < 1 { fail :no_room_on_page }
   trips = read_trips(prices, durations, stops, departure_gaps)
@@ -250,11 +373,13 @@ export fn arrange_with_margins_and_saved(
   proof lead_rules.right_leads_do_no_harm(rows, lead_count, margins)
   proof page_rules.right_page_does_no_harm(rows, page_size, lead_count)
   proof page_rules.right_page_has_the_best(rows, page_size, lead_count)
-  prove every row in rows {
-    0 <= row.source < rows.size and row.trip == before.trip(row.source)
-  }
+  proof page_rules.right_page_has_the_saved(rows, page_size, lead_count)
+  prove has_each_once(rows, trips, saved)
+  proof rules.no_row_is_lost(rows, trips, saved)
 
-  proof rules.first_row_is_cheapest(rows, before.prices)
+  prove every at, row in rows {
+    if row.is_saved() { (at < lead_count) == (row.layer == 0) }
+  }
 
   found = stand_ins.find(rows, lead_count, margins)
   ArrangementWithSaved { arrangement, saved: position } = write_answer(
@@ -290,7 +415,13 @@ fn write_answer(
 ) -> ArrangementWithSaved {
   proved require is_layered(rows), prices.size == rows.size
   proved require Table { prices, durations, stops, departure_gaps }.is_even()
-  claim result.arrangement.sources == rows.map(row => row.source)
+  proved require rows.all_distinct(row => row.source), every row in rows { saved != row.source }
+  proved require saved is none or any row in rows { row.is_saved() }
+  claim is_new_position(result.saved, saved, result.arrangement.sources)
+  proved require every row in rows { row.true_source(saved) >= 0 }
+  claim if result.saved is some(at) { rows[at].is_saved() }
+  claim result.arrangement.layers == rows.map(row => row.layer)
+  claim result.arrangement.sources == rows.map(row => row.true_source(saved))
     and result.arrangement.shown == min(page_size, rows.size)
   claim every at, row in rows {
     Table { prices, durations, stops, departure_gaps }.trip(at) == row.trip
@@ -298,7 +429,7 @@ fn write_answer(
 
   claim Table { prices, durations, stops, departure_gaps }.has_layers(result.arrangement.layers)
   claim Table { prices, durations, stops, departure_gaps }.rows(
-    result.arrangement.sources, result.arrangement.layers,
+    result.arrangement.sources, result.arrangement.layers, saved,
   ) == rows
 
   // Nothing may allocate once the columns start to change, or running out of memory would fail a

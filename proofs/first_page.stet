@@ -61,55 +61,83 @@ spec fn is_right_start(
 proof fn earlier_layers_start_right(
   given: [Int],
   rows: [Row],
+  start: Int,
   page_size: Int,
   end: Int,
   leads: Int,
   ranges: Ranges,
 ) {
-  require is_layered(rows), is_split_at(rows, given.size, page_size, end, leads)
-  require rows[page_size].layer > 0, every turn, at in given { at == turn }
-  claim are_positions(given, end) and is_right_start(given, rows, page_size, end, leads, ranges)
+  require is_layered(rows), is_split_at(rows, start, page_size, end, leads)
+  require rows[page_size].layer > 0, start <= given.size <= start + 1, are_positions(given, end)
+  require every turn in 0..start { given[turn] == turn }
+  require every at in start..end { given.has(at) == rows[at].is_saved() }
+  claim is_right_start(given[..min(given.size, page_size)], rows, page_size, end, leads, ranges)
 
-  prove every turn in 0..given.size { given[..turn].map(at => rows[at]) == rows[..turn] }
+  prove every turn in 0..=start { given[..turn].map(at => rows[at]) == rows[..turn] }
+  prove every at in start..end {
+    rank(rows[at], rows) == if rows[at].is_saved() { saved_rank } else { not_kept }
+  } by {
+    page_rules.beaten_row_is_not_best(rows[at], rows)
+  }
+
+  prove if given.size > start { start <= given[start] and rows[given[start]].is_saved() }
 }
 
-proof fn kept_rows_start_right(
+proof fn best_rows_keep_their_ranks(
   best: [Int],
   rows: [Row],
   page_size: Int,
   end: Int,
   leads: Int,
   contenders: Int,
-  ranges: Ranges,
 ) {
   require is_layered(rows), is_split_at(rows, 1, page_size, end, leads), rows[page_size].layer == 0
   require contenders == if leads > 0 { leads } else { end }, are_positions(best, contenders)
   require every at in 0..contenders {
-    best.has(at) == (rank(rows[at], rows[..contenders]) < not_kept)
+    best.has(at) == (rank(rows[at], rows[..contenders]) < saved_rank)
   }
 
-  require every j in 0..best.size {
-    every i in 0..j {
-      rank(rows[best[i]], rows[..contenders]) < rank(rows[best[j]], rows[..contenders])
-    }
+  claim every at in 0..contenders { rank(rows[at], rows[..contenders]) == rank(rows[at], rows) }
+  claim every at in 0..end { best.has(at) == (rank(rows[at], rows) < saved_rank) }
+  claim every at in 0..end {
+    best.has(at)
+      or (rank(rows[at], rows) == if rows[at].is_saved() { saved_rank } else { not_kept })
   }
 
-  claim is_right_start(best[..min(best.size, page_size)], rows, page_size, end, leads, ranges)
-
-  prove every at in contenders..rows.size { rank(rows[at], rows) == not_kept }
+  prove every at in contenders..rows.size { rank(rows[at], rows) >= saved_rank } by {
+    if rows[at].layer > 0 { page_rules.beaten_row_is_not_best(rows[at], rows) }
+  }
 
   prove every at in 0..contenders {
     rank(rows[at], rows[..contenders]) == rank(rows[at], rows)
   } by {
     unkept_rows_change_no_rank(rows[at], rows, contenders)
   }
+}
+
+proof fn kept_rows_start_right(
+  kept: [Int],
+  rows: [Row],
+  page_size: Int,
+  end: Int,
+  leads: Int,
+  ranges: Ranges,
+) {
+  require is_layered(rows), is_split_at(rows, 1, page_size, end, leads), rows[page_size].layer == 0
+  require are_positions(kept, end)
+  require every at in 0..end { kept.has(at) == (rank(rows[at], rows) < not_kept) }
+  require every j in 0..kept.size {
+    every i in 0..j { rank(rows[kept[i]], rows) < rank(rows[kept[j]], rows) }
+  }
+
+  claim is_right_start(kept[..min(kept.size, page_size)], rows, page_size, end, leads, ranges)
 
   prove every at in 0..rows.size { rows[..leads].has(rows[at]) == (at < leads) }
 }
 
 pub proof fn unkept_rows_change_no_rank(row: Row, rows: [Row], end: Int) {
   require rows.all_distinct(each => each.source), 0 <= end <= rows.size, rows[..end].has(row)
-  require every at in end..rows.size { rank(rows[at], rows) == not_kept }
+  require every at in end..rows.size { rank(rows[at], rows) >= saved_rank }
   claim rank(row, rows[..end]) == rank(row, rows)
 
   prove every count in 0..4 {

@@ -28,14 +28,14 @@ proof fn marked_rows_are_the_leads(
   require is_in_order(before[..is_lead.size]),
     are_right_marks(is_lead, before[..is_lead.size], margins)
   claim has_right_leads(after, leads, margins)
-  claim every at in leads..after.size { rank(after[at], after) == not_kept }
+  claim every at in leads..after.size { after[at].layer > 0 or rank(after[at], after) == not_kept }
 
   end = is_lead.size
   prove every row in before { rank(row, before) == rank(row, after) } by {
     page_rules.same_rows_give_same_rank(row, before, after)
   }
 
-  prove every at in end..before.size { rank(before[at], before) == not_kept }
+  prove every at in end..before.size { rank(before[at], before) >= page_rules.saved_rank }
 
   prove every at in 0..end { rank(before[at], before[..end]) == rank(before[at], before) } by {
     first_page.unkept_rows_change_no_rank(before[at], before, end)

@@ -103,9 +103,9 @@ pub proof fn later_copy_is_not_kept(first: Row, later: Row, rows: [Row]) {
   }
 }
 
-pub proof fn beaten_row_is_not_kept(row: Row, rows: [Row]) {
+pub proof fn beaten_row_is_not_best(row: Row, rows: [Row]) {
   require is_layered(rows), rows.has(row), row.layer > 0
-  claim rank(row, rows) == not_kept
+  claim rank(row, rows) >= saved_rank
 }
 
 pub proof fn same_rows_give_same_rank(row: Row, a: [Row], b: [Row]) {
@@ -157,14 +157,63 @@ proof fn picks_have_as_many_best_as_fit(
   prove every at in page_size..rows.size { not picks.has(rows[at]) }
   prove every at in page_size..rows.size {
     every turn in 0..page_size {
-      if rank(rows[at], rows) < not_kept { rank(picks[turn], rows) < rank(rows[at], rows) }
+      if rank(rows[at], rows) < saved_rank { rank(picks[turn], rows) < rank(rows[at], rows) }
     }
   } by {
-    if rows[at].layer > 0 { beaten_row_is_not_kept(rows[at], rows) }
+    if rows[at].layer > 0 { beaten_row_is_not_best(rows[at], rows) }
     prove rows[page_size].layer == 0
     prove is_best_left(picks[turn], picks[..turn], rows, leads, 0, ranges)
     prove not picks[..turn].has(rows[at])
     prove rank(picks[turn], rows) != rank(rows[at], rows)
+  }
+}
+
+pub proof fn right_page_has_the_saved(rows: [Row], page_size: Int, leads: Int) {
+  require page_size >= 1,
+    0 <= leads <= rows.size,
+    is_layered(rows),
+    rows.all_distinct(row => row.source)
+  require has_right_page(rows, page_size, leads)
+  claim every at, row in rows {
+    if row.is_saved() { has_place_for(at, rows, page_size) }
+  }
+
+  if rows.size > page_size and rows.find_where(row => row.is_saved()) is some(at) {
+    prove every ranges: Ranges {
+      every picks: List<Row> {
+        if explains_page(rows, page_size, rows[..leads], ranges, picks) {
+          has_place_for(at, rows, page_size)
+        }
+      }
+    } by {
+      picks_have_the_saved(at, rows, page_size, rows[..leads], ranges, picks)
+    }
+  }
+}
+
+proof fn picks_have_the_saved(
+  at: Int,
+  rows: [Row],
+  page_size: Int,
+  leads: [Row],
+  ranges: Ranges,
+  picks: [Row],
+) {
+  require 1 <= page_size < rows.size, is_layered(rows), rows.all_distinct(row => row.source)
+  require 0 <= at < rows.size, rows[at].is_saved()
+  require explains_page(rows, page_size, leads, ranges, picks)
+  claim has_place_for(at, rows, page_size)
+
+  if at >= page_size {
+    prove not picks.has(rows[at])
+    prove every turn, pick in picks {
+      pick.layer < rows[at].layer or rank(pick, rows) < saved_rank
+    } by {
+      prove is_best_left(pick, picks[..turn], rows, leads, rows[page_size].layer, ranges)
+      prove not picks[..turn].has(rows[at])
+      prove pick.layer <= rows[page_size].layer <= rows[at].layer
+      prove rank(rows[at], rows) <= saved_rank and rank(pick, rows) != saved_rank
+    }
   }
 }
 
