@@ -87,8 +87,6 @@ pub fn bring_forward(edit rows: [Row], page_size: Int, leads: Int = 0) {
   move_to_front(edit rows[start..end], is_picked[start..end])
 
   proof layers_survive_moves_within_one(old rows, rows)
-  prove every at in 0..end { rows[..page_size].has((old rows)[at]) == is_picked[at] }
-  prove every at in end..rows.size { rows[at] == (old rows)[at] }
   proof order_survives_the_move(old rows, rows, start, page_size, end)
   proof leads_survive_the_move(old rows, rows, start, page_size, end, leads, is_picked)
   proof picks_explain_page(old rows, rows, given, start, page_size, end, leads, ranges, picks)

@@ -70,6 +70,8 @@ fn mark_leads(unbeaten: [Row], margins: Margins) -> List<Bool> {
     }
 
     is_needed = best.has(at) or row.is_saved() or not leads.covers(worst)
+
+    // A row with a kept place is the first of its equals, so no earlier lead covers it.
     prove if is_needed { not leads.reaches(row.trip) } by {
       prove every i in 0..at {
         if unbeaten[i].trip == row.trip { rank(row, unbeaten) == not_kept }

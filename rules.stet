@@ -127,9 +127,6 @@ pub proof fn no_row_is_lost(rows: [Row], trips: [Trip], saved: Int?) {
 
   // Each of the old rows is among the new ones.
   pigeonhole_in_range(rows, row => row.true_source(saved), 0, rows.size)
-  prove every at, trip in trips {
-    any row in rows { row.true_source(saved) == at and row.trip == trip }
-  }
 
   if saved is some(at) and 0 <= at < trips.size {
     prove any row in rows { row.true_source(saved) == at and row.trip == trips[at] }

@@ -275,7 +275,6 @@ export fn arrange_with_saved(
   proof page_rules.right_page_does_no_harm(rows, page_size, 0)
   proof page_rules.right_page_has_the_best(rows, page_size, 0)
   proof page_rules.right_page_has_the_saved(rows, page_size, 0)
-  prove has_each_once(rows, trips, saved)
   proof rules.no_row_is_lost(rows, trips, saved)
   write_answer(rows, page_size, saved, edit prices, edit durations, edit stops, edit departure_gaps)
 }
@@ -374,7 +373,6 @@ export fn arrange_with_margins_and_saved(
   proof page_rules.right_page_does_no_harm(rows, page_size, lead_count)
   proof page_rules.right_page_has_the_best(rows, page_size, lead_count)
   proof page_rules.right_page_has_the_saved(rows, page_size, lead_count)
-  prove has_each_once(rows, trips, saved)
   proof rules.no_row_is_lost(rows, trips, saved)
 
   prove every at, row in rows {

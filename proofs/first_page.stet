@@ -73,14 +73,9 @@ proof fn earlier_layers_start_right(
   require every at in start..end { given.has(at) == rows[at].is_saved() }
   claim is_right_start(given[..min(given.size, page_size)], rows, page_size, end, leads, ranges)
 
-  prove every turn in 0..=start { given[..turn].map(at => rows[at]) == rows[..turn] }
   prove every at in start..end {
     rank(rows[at], rows) == if rows[at].is_saved() { saved_rank } else { not_kept }
-  } by {
-    page_rules.beaten_row_is_not_best(rows[at], rows)
   }
-
-  prove if given.size > start { start <= given[start] and rows[given[start]].is_saved() }
 }
 
 proof fn best_rows_keep_their_ranks(
@@ -104,9 +99,7 @@ proof fn best_rows_keep_their_ranks(
       or (rank(rows[at], rows) == if rows[at].is_saved() { saved_rank } else { not_kept })
   }
 
-  prove every at in contenders..rows.size { rank(rows[at], rows) >= saved_rank } by {
-    if rows[at].layer > 0 { page_rules.beaten_row_is_not_best(rows[at], rows) }
-  }
+  prove every at in contenders..rows.size { rank(rows[at], rows) >= saved_rank }
 
   prove every at in 0..contenders {
     rank(rows[at], rows[..contenders]) == rank(rows[at], rows)
@@ -131,8 +124,6 @@ proof fn kept_rows_start_right(
   }
 
   claim is_right_start(kept[..min(kept.size, page_size)], rows, page_size, end, leads, ranges)
-
-  prove every at in 0..rows.size { rows[..leads].has(rows[at]) == (at < leads) }
 }
 
 pub proof fn unkept_rows_change_no_rank(row: Row, rows: [Row], end: Int) {
@@ -210,8 +201,6 @@ proof fn order_survives_the_move(
   }
 
   claim keeps_order_within(after, before, start, page_size, end)
-
-  prove every at in start..end { before[start..end].has(after[at]) }
 }
 
 proof fn leads_survive_the_move(

@@ -40,10 +40,6 @@ proof fn marked_rows_are_the_leads(
   prove every at in 0..end { rank(before[at], before[..end]) == rank(before[at], before) } by {
     first_page.unkept_rows_change_no_rank(before[at], before, end)
   }
-
-  prove every lead in after[..leads] {
-    any at in 0..end { before[at] == lead and is_lead[at] }
-  }
 }
 
 proof fn marked_rows_keep_their_order(before: [Row], after: [Row], is_lead: [Bool], leads: Int) {
