@@ -15,7 +15,8 @@ one with the fewest stops and the one that's nearest the preferred time, in that
 to the cheaper, so if there's a nonstop, a page of three or more has the cheapest one.
 
 Left to itself, such a page loves extremes, and will offer a far dearer trip that saves five
-minutes. [Margins](#margins) say what gain is too small to pay for. The demo uses them.
+minutes. [Margins](#margins) say what gain is too small to pay for. The demo uses them. A call can
+also keep a place for [a trip that the traveler saved](#a-saved-trip).
 
 ## Build it, and try the demo
 You need Go 1.22 or later, and a C compiler for cgo. On Linux, the tests need glibc 2.33 or later.
@@ -114,11 +115,45 @@ leads or which trip stands in for which. Margins of 0 aren't the same as none: t
 each different trip in layer 0. A negative margin gives `ErrNegativeMargin` and moves nothing,
 unless one of `Arrange`'s errors applies first.
 
+## A saved trip
+If a trip that the traveler saved has left the first page, it looks sold out. To keep a place for
+it, give its position in the input, as in `trips.ArrangeWithSaved(columns, 5, 8)`. The answer is an
+`Arrangement` with one more field, `Saved`, which is that very row's position after the call. The
+trip is on the page if `Saved < Shown`. That call arranges nine trips like this, with `Saved` 3:
+
+| Row | Source | Price | Duration | Stops | Gap | Why |
+|-:|-:|-:|-:|-:|-:|-|
+| 0 | 0 | 200 | 900 | 2 | 300 | The cheapest |
+| 1 | 4 | 250 | 760 | 1 | 400 | The least like the other four |
+| 2 | 2 | 300 | 700 | 1 | 0 | The nearest departure |
+| 3 | 8 | 310 | 680 | 1 | 40 | Saved |
+| 4 | 1 | 500 | 420 | 0 | 200 | The fastest, and the cheapest nonstop |
+| 5 | 5 | 300 | 700 | 1 | 0 | Page two begins here |
+| 6 | 6 | 400 | 560 | 1 | 100 | |
+| 7 | 7 | 520 | 430 | 0 | 180 | |
+| 8 | 3 | 1100 | 440 | 0 | 150 | |
+
+With nothing saved, the trip for 1100 would be on the page in place of the one for 310.
+
+The saved trip's place comes after those for the best on each count, and the other picks keep away
+from it. It goes by price like any other row, but counts as the first of any trips that equal it on
+all four counts. With `trips.ArrangeWithMarginsAndSaved(columns, 5, margins, 8)` it's also a lead,
+whatever the page size, and so it may stand in for others.
+
+It has no place in two cases. The call still succeeds, so you can show row `Saved` apart:
+- The best on each count fill the page, as they can if it has four rows or fewer.
+- Another trip beats it, and the layers before its own fill the page. Saving a trip never moves it
+  out of its layer, where it could pass a better one. So a beaten trip is never a lead, either.
+
+A position that isn't in the input, even -1, gives `ErrSavedNotInInput` and moves nothing, unless
+another error applies first. If nothing is saved, call `Arrange` or `ArrangeWithMargins`.
+
 ## Speed
 A page of 20 takes about 0.15 ms from 1,000 trips, 2 ms from 10,000 and 25 ms from 100,000, with
 scratch memory in proportion to the number of trips. To time it yourself, run `go test -bench .` in
 hosts/go, since some machines take twice as long. With margins and a few dozen leads, a usual search
 takes about 1.2 times as long, and the worst shapes that we know of take up to twice as long.
+Saving a trip adds little to a usual search.
 There's no limit on size, and these are the slower cases that we know of:
 - A page costs its size times that of the layer it's picked from: 0.1 s for 5,000 from 10,000, and
   several seconds for 25,000 from 50,000. The picking takes about five times as long if the four
@@ -166,6 +201,16 @@ The same is proved of `arrange_with_margins`, with these additions and changes:
   the leads after it, and the rest.
 - It also refuses a negative margin, if nothing else is wrong.
 
+All of that is proved of `arrange_with_saved` and `arrange_with_margins_and_saved` too, with these
+additions and changes:
+- The position in the answer is that of the very row that was named.
+- The saved trip counts as the first of its equals wherever a tie is settled, and the sources still
+  give the true positions.
+- It has the next place after the best on each count, and never one of theirs. It's left off the
+  page only if every row there is the best on a count, or is in an earlier layer.
+- With margins, it's a lead if nothing beats it, and otherwise it isn't.
+- They also refuse a position that isn't in the input, if nothing else is wrong.
+
 rules.stet, page_rules.stet and lead_rules.stet define the words of those claims. The proofs stop at
 the Stet functions. They don't cover the C and Go around them, their speed, or a call that runs out
 of memory.
@@ -177,11 +222,12 @@ Only tested:
 - That the order of the input makes no difference to the columns.
 - That the page size changes no lead or stand-in, and that margins don't change which rows are on a
   page that has room for layer 0. Both follow from proved rules, but no claim compares two calls.
-- That without margins, no trip which is left out of the page's last layer is farther from the page
-  than a pick from that layer is from the rest of it. A kept place doesn't count as a pick.
-- That running out of memory moves nothing and leaks nothing. On some 12,000 searches, with margins
-  and without, a test in C fails each allocation in turn, and sees that nothing, however small, is
-  allocated once a column has moved. The compiler does check that nothing is allocated while the
+- That with no margins or saved trip, no trip which is left out of the page's last layer is farther
+  from the page than a pick from that layer is from the rest of it. A kept place doesn't count as a
+  pick.
+- That running out of memory moves nothing and leaks nothing. On some 12,000 searches, by each of
+  the four calls, a test in C fails each allocation in turn, and sees that nothing, however small,
+  is allocated once a column has moved. The compiler does check that nothing is allocated while the
   columns are being written.
 - The Go package, including overlapping columns, calls from many goroutines at once and, on Linux,
   leaks. Its tests also run under cgo's pointer checks and the race detector, which sees only the Go
