@@ -170,7 +170,11 @@ There's no limit on size, and these are the slower cases that we know of:
   though that's still under 20 ms for 100,000 trips and 48 leads.
 
 ## What's proved, and what's tested
-Proved for every input, of `arrange` in trips.stet:
+The proofs are of the four Stet functions in trips.stet, which Go's four calls wrap. They hold for
+every input. They don't cover the C and Go around those functions, their speed, or a call that runs
+out of memory.
+
+Proved of the function behind `Arrange`:
 - No trip is ahead of one that beats it.
 - The layers are in order, and each trip is in the first layer after all the trips that beat it. So
   nothing in a layer beats another member.
@@ -183,48 +187,52 @@ Proved for every input, of `arrange` in trips.stet:
   layer is the trip that's farthest from all that are already on the page, by the exact distance in
   NOTES.md, and the cheaper wins a tie. That's what "well spaced" means here. It needn't be the most
   spread-out page there is, and two kept trips may be very alike.
-- Each layer is in order of price, duration, stops and departure gap, both on the page and after it.
+- Each layer is in order of price, duration, stops and departure gap. If the page ends inside a
+  layer, that order starts again after the page.
 - Equal trips stay in the order that they came, even if the page ends between them.
 - If the page shows the same trip twice, it leaves out no trip of that layer that's different from
   all that it shows. It may leave out a different trip of a later layer.
-- It refuses just a page size under 1, uneven columns and negative counts, and then moves nothing.
-  The error names the first of those that applies, and the first row with a negative count.
+- It refuses a page size under 1, columns of different lengths and negative counts, and nothing
+  else. A refused call moves nothing. The error names the first of those three that applies, and for
+  a negative count, the first row that has one.
 - It always ends, and never panics, though it can run out of memory.
 
-The same is proved of `arrange_with_margins`, with these additions and changes:
-- The first rows are exactly the leads, by the rule above, and the answer says how many there are.
+The same is proved of the one behind `ArrangeWithMargins`, with these additions and changes:
+- The first rows are exactly the leads, as [Margins](#margins) defines them, and the answer says how
+  many there are.
 - Every trip has a lead that can stand in for it, however large the counts and margins.
-- Each row's stand-in is the one that the rule above gives.
+- Each row's stand-in is the one that [Margins](#margins) describes.
 - After the kept places, the farthest lead is picked while there's any left, and only then the
   farthest of the other rows.
 - Layer 0 is in four groups, each in that same order: the leads on the page, the other rows on it,
   the leads after it, and the rest.
 - It also refuses a negative margin, if nothing else is wrong.
 
-All of that is proved of `arrange_with_saved` and `arrange_with_margins_and_saved` too, with these
-additions and changes:
+What's proved of each call is also proved of it with a saved trip (`ArrangeWithSaved` and
+`ArrangeWithMarginsAndSaved`), with these additions and changes:
 - The position in the answer is that of the very row that was named.
 - The saved trip counts as the first of its equals wherever a tie is settled, and the sources still
   give the true positions.
-- It has the next place after the best on each count, and never one of theirs. It's left off the
-  page only if every row there is the best on a count, or is in an earlier layer.
+- Saving a trip never takes a place from the best on a count.
+- If nothing beats the saved trip, it's on the page unless the best on each count take every place.
+- If another trip beats it, it's on the page only if the layers before its own leave room, and then
+  it always is. So a saved trip can miss even a large page.
 - With margins, it's a lead if nothing beats it, and otherwise it isn't.
 - They also refuse a position that isn't in the input, if nothing else is wrong.
 
-rules.stet, page_rules.stet and lead_rules.stet define the words of those claims. The proofs stop at
-the Stet functions. They don't cover the C and Go around them, their speed, or a call that runs out
-of memory.
+rules.stet, page_rules.stet and lead_rules.stet define the words of those claims.
 
-Checked on every call: that the columns don't overlap, even in part.
+Checked on every call, before all of those refusals: that the columns don't overlap, even in part.
+If they do, the error is `ErrStopped`.
 
 Only tested:
 - That the whole answer matches a plain version of NOTES.md's rules, which has its own arithmetic.
 - That the order of the input makes no difference to the columns.
 - That the page size changes no lead or stand-in, and that margins don't change which rows are on a
   page that has room for layer 0. Both follow from proved rules, but no claim compares two calls.
-- That with no margins or saved trip, no trip which is left out of the page's last layer is farther
-  from the page than a pick from that layer is from the rest of it. A kept place doesn't count as a
-  pick.
+- That the finished page isn't crowded, in a call with no margins or saved trip. Each trip that was
+  picked for being different is at least as far from the rest of the page as any trip that was left
+  out of its layer is from the page.
 - That running out of memory moves nothing and leaks nothing. On some 12,000 searches, by each of
   the four calls, a test in C fails each allocation in turn, and sees that nothing, however small,
   is allocated once a column has moved. The compiler does check that nothing is allocated while the
