@@ -572,3 +572,46 @@ test "every other refusal comes before a saved position that isn't in the input"
   expect columns.arranged_saving(9, 0) fails :no_room_on_page
   expect columns.arranged_saving_with(margins, 9, 0) fails :no_room_on_page
 }
+
+const six_trips: List<(Int, Int, Int, Int)> = [
+  (100, 800, 0, 0),
+  (300, 600, 0, 0),
+  (400, 400, 0, 0),
+  (600, 300, 0, 0),
+  (800, 200, 0, 0),
+  (900, 100, 0, 0),
+]
+
+test "saving a trip that's on the page pushes no other off it" {
+  expect answer(six_trips, 4) == "0 1 2 5 | 3 4"
+  expect answer_saving(1, six_trips, 4) == ("0 1 2 5 | 3 4", 1)
+  expect answer_saving(2, six_trips, 4) == ("0 1 2 5 | 3 4", 2)
+}
+
+test "a saved trip that would miss the page has a place kept for it" {
+  expect answer_saving(3, six_trips, 4) == ("0 1 3 5 | 2 4", 2)
+  expect answer_saving(4, six_trips, 4) == ("0 2 4 5 | 1 3", 2)
+}
+
+test "saving a lead that's on the page pushes no other off it" {
+  expect answer_saving_with((30, 0, 60), 1, six_trips, 4) == ("0 1 2 5 | 3 4", 1, 6, "0 1 2 3 4 5")
+}
+
+test "saving a copy of a trip that's on the page only swaps the two" {
+  rows = six_trips + [six_trips[1]]
+  expect answer(rows, 4) == "0 1 2 5 | 6 3 4"
+  expect answer_saving(6, rows, 4) == ("0 6 2 5 | 1 3 4", 1)
+  expect answer_saving_with((30, 0, 60), 6, rows, 4) == ("0 6 2 5 | 3 4 1", 1, 6, "0 1 2 3 4 5 1")
+}
+
+test "saving a beaten trip that's on the page pushes no other off it" {
+  rows = six_trips + [(50, 50, 0, 0)]
+  expect answer(rows, 4) == "6 0 2 4 | 1 3 5"
+  expect answer_saving(2, rows, 4) == ("6 0 2 4 | 1 3 5", 2)
+}
+
+test "a trip that becomes a lead by being saved has a place, if it would miss the page as one" {
+  rows = six_trips + [(420, 390, 0, 0)]
+  expect answer_with((30, 0, 60), rows, 4) == ("0 1 2 5 | 3 4 6", 6, "0 1 2 3 4 5 2")
+  expect answer_saving_with((30, 0, 60), 6, rows, 4) == ("0 1 6 5 | 2 3 4", 2, 7, "0 1 2 3 4 5 6")
+}
