@@ -115,14 +115,15 @@ pub fn plain_stand_ins(trips: [Trip], margins: Margins, saved: Int? = none) -> L
   })
 }
 
-// Returns the trips' positions in the order that NOTES.md asks for. After the kept places, it fills
-// the page one trip at a time, from the leads if any are left, or else from the best layer that has
-// any left. The saved trip takes the first place that's open once its layer's turn has come.
-pub fn plain_order(
+// Returns the positions of the page's trips. After the best on each count, it fills the page one
+// trip at a time, from the leads if any are left, or else from the best layer that has any left. If
+// a place is kept for the saved trip, that's the first that's open once its layer's turn has come.
+fn plain_page(
   trips: [Trip],
   page_size: Int,
-  leads: [Int] = [],
-  saved: Int? = none,
+  leads: [Int],
+  saved: Int?,
+  keeps_saved: Bool,
 ) -> List<Int> {
   layers = peeled_layers(trips)
   order = by_price(trips, saved).sorted_by(i => layers[i])
@@ -132,7 +133,7 @@ pub fn plain_order(
     layer = layers[left[0]]
     ranges = ranges_of(order.filter(i => layers[i] <= layer).map(i => trips[i]))
     shown = page.map(i => trips[i])
-    var rivals = left.filter(i => saved == i and layers[i] == layer)
+    var rivals = left.filter(i => keeps_saved and saved == i and layers[i] == layer)
     if rivals.is_empty() { rivals = left.filter(i => leads.has(i)) }
     if rivals.is_empty() { rivals = left.filter(i => layers[i] == layer) }
     var best = rivals[0]
@@ -145,6 +146,24 @@ pub fn plain_order(
     left.retain(i => i != best)
   }
 
+  page
+}
+
+// Returns the trips' positions in the order that NOTES.md asks for.
+pub fn plain_order(
+  trips: [Trip],
+  page_size: Int,
+  leads: [Int] = [],
+  saved: Int? = none,
+) -> List<Int> {
+  var page = plain_page(trips, page_size, leads, saved, keeps_saved: false)
+  if saved is some(at) and not page.has(at) {
+    page = plain_page(trips, page_size, leads, saved, keeps_saved: true)
+  }
+
+  layers = peeled_layers(trips)
+  order = by_price(trips, saved).sorted_by(i => layers[i])
+  left = order.filter(i => not page.has(i))
   order.filter(i => page.has(i) and leads.has(i))
     + order.filter(i => page.has(i) and not leads.has(i))
     + left.filter(i => leads.has(i))

@@ -55,12 +55,34 @@ pub spec fn rank(row: Row, rows: [Row]) -> Int {
   if row.source == saved_source { saved_rank } else { not_kept }
 }
 
-// True if the page is what comes of picking the best row that's left, again and again.
+// A row's rank in picking a page, which may or may not keep a place for the saved trip.
+pub spec fn page_rank(row: Row, rows: [Row], keeps_saved: Bool) -> Int {
+  if keeps_saved or rank(row, rows) < saved_rank { rank(row, rows) } else { not_kept }
+}
+
+// True if the page is what comes of picking the best row that's left, again and again. A place is
+// kept for the saved trip just if those picks would otherwise pass it over.
 pub spec fn has_right_page(rows: [Row], page_size: Int, leads: Int) -> Bool {
   require page_size >= 1, 0 <= leads <= rows.size
 
   rows.size <= page_size or any ranges: Ranges {
-    any picks: List<Row> { explains_page(rows, page_size, rows[..leads], ranges, picks) }
+    any unaided: List<Row> {
+      any picks: List<Row> {
+        keeps_saved = passes_over_saved(unaided, rows, page_size)
+        are_right_picks(unaided, rows, page_size, rows[..leads], ranges, false)
+          and (keeps_saved or picks == unaided)
+          and explains_page(rows, page_size, rows[..leads], ranges, picks, keeps_saved)
+      }
+    }
+  }
+}
+
+// True if the picks lack the saved trip, though the page reaches its layer.
+pub spec fn passes_over_saved(picks: [Row], rows: [Row], page_size: Int) -> Bool {
+  require 0 <= page_size < rows.size
+
+  any row in rows {
+    row.is_saved() and row.layer <= rows[page_size].layer and not picks.has(row)
   }
 }
 
@@ -72,22 +94,38 @@ pub spec fn explains_page(
   leads: [Row],
   ranges: Ranges,
   picks: [Row],
+  keeps_saved: Bool,
 ) -> Bool {
   require 1 <= page_size < rows.size
 
   split_layer = rows[page_size].layer
   ranges.are_those_of(rows.filter(row => row.layer <= split_layer).map(row => row.trip))
-    and picks.size == page_size
     and every pick in picks { rows[..page_size].has(pick) }
     and every row in rows[..page_size] { picks.has(row) }
-    and every turn, pick in picks {
-      is_best_left(pick, picks[..turn], rows, leads, split_layer, ranges)
-    }
+    and are_right_picks(picks, rows, page_size, leads, ranges, keeps_saved)
+}
+
+// True if these are enough different rows to fill the page, and each is the best left in its turn.
+pub spec fn are_right_picks(
+  picks: [Row],
+  rows: [Row],
+  page_size: Int,
+  leads: [Row],
+  ranges: Ranges,
+  keeps_saved: Bool,
+) -> Bool {
+  require 1 <= page_size < rows.size
+
+  picks.size == page_size and every turn, pick in picks {
+    rows.has(pick)
+      and not picks[..turn].has(pick)
+      and is_best_left(pick, picks[..turn], rows, leads, rows[page_size].layer, ranges, keeps_saved)
+  }
 }
 
 // An earlier layer always wins. In the layer that doesn't fit, the best on a count does, then the
-// saved trip, then a lead, then the row that's farthest from the page, and then the one that comes
-// first by price.
+// saved trip if a place is kept for it, then a lead, then the row that's farthest from the page,
+// and then the one that comes first by price.
 pub spec fn is_best_left(
   pick: Row,
   page: [Row],
@@ -95,16 +133,18 @@ pub spec fn is_best_left(
   leads: [Row],
   split_layer: Int,
   ranges: Ranges,
+  keeps_saved: Bool,
 ) -> Bool {
   shown = page.map(row => row.trip)
   every other in rows {
     farther_by = ranges.to_page(pick.trip, shown) - ranges.to_page(other.trip, shown)
+    higher_by = page_rank(pick, rows, keeps_saved) - page_rank(other, rows, keeps_saved)
     if other == pick or page.has(other) {
       true
     } else if pick.layer != other.layer {
       pick.layer < other.layer
-    } else if pick.layer == split_layer and rank(pick, rows) != rank(other, rows) {
-      rank(pick, rows) < rank(other, rows)
+    } else if pick.layer == split_layer and higher_by != 0 {
+      higher_by < 0
     } else if leads.has(pick) != leads.has(other) {
       leads.has(pick)
     } else if pick.layer == split_layer and farther_by != 0 {

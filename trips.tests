@@ -190,8 +190,7 @@ test "the cheapest nonstop is shown before a nonstop that's farther from the pag
 
 // Drawn lists seldom have a large layer, so here the price falls as the other counts rise. Ranges
 // that aren't powers of two make ties that rounding would miss, and the larger unit needs a Wide.
-test "the rules hold of trade-offs, which crowd a layer" (seed: u64, page_size: PageSize) {
-  var rng = random.new(seed)
+fn draw_trade_offs(edit rng: random.Rng) -> (List<Trip>, Margins) {
   limit = [4, 6, 11, 1000][rng.below(4)]
   unit = [1, 1_000_000_000_000_037][rng.below(2)]
   trips = List.filled_by(4 + rng.below(24), _ => {
@@ -200,8 +199,13 @@ test "the rules hold of trade-offs, which crowd a layer" (seed: u64, page_size: 
     trip_of(price * unit, duration * unit, stops, gap * unit)
   })
 
+  (trips, margins_of(rng.below(limit / 2) * unit, rng.below(2), rng.below(limit / 2) * unit))
+}
+
+test "the rules hold of trade-offs, which crowd a layer" (seed: u64, page_size: PageSize) {
+  var rng = random.new(seed)
+  (trips, margins) = draw_trade_offs(edit rng)
   _ = expect_rules(trips, page_size)
-  margins = margins_of(rng.below(limit / 2) * unit, rng.below(2), rng.below(limit / 2) * unit)
   _ = expect_rules_with(margins, trips, page_size)
 
   saved = rng.below(trips.size)
@@ -614,4 +618,37 @@ test "a trip that becomes a lead by being saved has a place, if it would miss th
   rows = six_trips + [(420, 390, 0, 0)]
   expect answer_with((30, 0, 60), rows, 4) == ("0 1 2 5 | 3 4 6", 6, "0 1 2 3 4 5 2")
   expect answer_saving_with((30, 0, 60), 6, rows, 4) == ("0 1 6 5 | 2 3 4", 2, 7, "0 1 2 3 4 5 6")
+}
+
+// This is the traveler's view, so it compares two calls and doesn't rely on the plain version.
+test "saving a trip that's on the page, or its equal, changes no column" (
+  seed: u64,
+  page_size: PageSize,
+  is_beaten: Bool,
+) {
+  var rng = random.new(seed)
+  (drawn, margins) = draw_trade_offs(edit rng)
+  var trips = drawn + [drawn[rng.below(drawn.size)]]
+  if is_beaten { trips.push(trip_of(0, 0, 0, 0)) }
+
+  var unsaved = Columns.of(trips), unsaved_with_margins = Columns.of(trips)
+  page = page_of(unsaved.arranged(page_size)).map(source => trips[source])
+  got = unsaved_with_margins.arranged_with(margins, page_size)
+  page_with_margins = page_of(got.arrangement).map(source => trips[source])
+  lead_trips = got.arrangement.sources[..got.leads].map(source => trips[source])
+
+  for saved, trip in trips {
+    if page.has(trip) {
+      var columns = Columns.of(trips)
+      _ = columns.arranged_saving(saved, page_size)
+      expect columns == unsaved
+    }
+
+    becomes_lead = not lead_trips.has(trip) and not trips.any(other => plainly_beats(other, trip))
+    if page_with_margins.has(trip) and not becomes_lead {
+      var columns = Columns.of(trips)
+      _ = columns.arranged_saving_with(margins, saved, page_size)
+      expect columns == unsaved_with_margins
+    }
+  }
 }

@@ -51,6 +51,7 @@ spec fn is_right_start(
       rows[..leads],
       split_layer,
       ranges,
+      true,
     )
   }
     and (given.size == page_size or every at in 0..end {
@@ -291,7 +292,8 @@ proof fn picks_explain_page(
   }
 
   prove every turn, pick in page {
-    is_best_left(pick, page[..turn], after, after[..leads], split_layer, ranges)
+    not page[..turn].has(pick)
+      and is_best_left(pick, page[..turn], after, after[..leads], split_layer, ranges, true)
   } by {
     prove page[..turn] == picks.order[..turn].map(at => before[at])
     if turn < given.size {
@@ -310,10 +312,11 @@ proof fn picks_explain_page(
       )
     }
 
-    prove is_best_left(pick, page[..turn], before, before[..leads], split_layer, ranges)
+    prove not picks.order[..turn].has(picks.order[turn]) and not page[..turn].has(pick)
+    prove is_best_left(pick, page[..turn], before, before[..leads], split_layer, ranges, true)
   }
 
-  prove explains_page(after, page_size, after[..leads], ranges, page)
+  prove explains_page(after, page_size, after[..leads], ranges, page, true)
 }
 
 proof fn same_rows_have_same_ranges(a: [Row], b: [Row], ranges: Ranges) {
@@ -346,6 +349,7 @@ proof fn farthest_row_is_best(
     rows[..leads],
     rows[page_size].layer,
     ranges,
+    true,
   )
 
   trips = rows[..end].map(row => row.trip)

@@ -14,13 +14,15 @@ pub proof fn right_page_does_no_harm(rows: [Row], page_size: Int, leads: Int) {
   if rows.size > page_size {
     prove every ranges: Ranges {
       every picks: List<Row> {
-        if explains_page(rows, page_size, rows[..leads], ranges, picks) {
-          has_equal_trips_in_order(rows) and has_no_needless_repeat(rows, page_size)
+        every keeps_saved: Bool {
+          if explains_page(rows, page_size, rows[..leads], ranges, picks, keeps_saved) {
+            has_equal_trips_in_order(rows) and has_no_needless_repeat(rows, page_size)
+          }
         }
       }
     } by {
-      picks_keep_equal_trips_in_order(rows, page_size, leads, ranges, picks)
-      picks_make_no_needless_repeat(rows, page_size, rows[..leads], ranges, picks)
+      picks_keep_equal_trips_in_order(rows, page_size, leads, ranges, picks, keeps_saved)
+      picks_make_no_needless_repeat(rows, page_size, rows[..leads], ranges, picks, keeps_saved)
     }
   }
 }
@@ -31,6 +33,7 @@ proof fn picks_keep_equal_trips_in_order(
   leads: Int,
   ranges: Ranges,
   picks: [Row],
+  keeps_saved: Bool,
 ) {
   require 1 <= page_size < rows.size, rows.all_distinct(row => row.source)
   require every a in rows {
@@ -40,7 +43,7 @@ proof fn picks_keep_equal_trips_in_order(
   }
 
   require 0 <= leads <= rows.size, are_first_copies(rows[..leads], rows)
-  require explains_page(rows, page_size, rows[..leads], ranges, picks)
+  require explains_page(rows, page_size, rows[..leads], ranges, picks, keeps_saved)
   require has_each_group_in_order(rows, page_size, leads)
   claim has_equal_trips_in_order(rows)
 
@@ -64,6 +67,7 @@ proof fn picks_make_no_needless_repeat(
   leads: [Row],
   ranges: Ranges,
   picks: [Row],
+  keeps_saved: Bool,
 ) {
   require 1 <= page_size < rows.size, rows.all_distinct(row => row.source)
   require rows.sorted((a, b) => a.layer < b.layer)
@@ -73,7 +77,8 @@ proof fn picks_make_no_needless_repeat(
     }
   }
 
-  require explains_page(rows, page_size, leads, ranges, picks), are_first_copies(leads, rows)
+  require explains_page(rows, page_size, leads, ranges, picks, keeps_saved),
+    are_first_copies(leads, rows)
   claim has_no_needless_repeat(rows, page_size)
 
   prove every at in page_size..rows.size { not picks.has(rows[at]) }
@@ -87,7 +92,7 @@ proof fn picks_make_no_needless_repeat(
     }
   } by {
     shown = picks[..turn].map(row => row.trip)
-    prove is_best_left(pick, picks[..turn], rows, leads, rows[page_size].layer, ranges)
+    prove is_best_left(pick, picks[..turn], rows, leads, rows[page_size].layer, ranges, keeps_saved)
     later_copy_is_not_kept(first, pick, rows)
     prove not leads.has(pick)
     prove picks[..turn].has(first)
@@ -124,12 +129,14 @@ pub proof fn right_page_has_the_best(rows: [Row], page_size: Int, leads: Int) {
   if rows.size > page_size {
     prove every ranges: Ranges {
       every picks: List<Row> {
-        if explains_page(rows, page_size, rows[..leads], ranges, picks) {
-          has_as_many_best_as_fit(rows, page_size)
+        every keeps_saved: Bool {
+          if explains_page(rows, page_size, rows[..leads], ranges, picks, keeps_saved) {
+            has_as_many_best_as_fit(rows, page_size)
+          }
         }
       }
     } by {
-      picks_have_as_many_best_as_fit(rows, page_size, rows[..leads], ranges, picks)
+      picks_have_as_many_best_as_fit(rows, page_size, rows[..leads], ranges, picks, keeps_saved)
     }
   }
 
@@ -149,9 +156,10 @@ proof fn picks_have_as_many_best_as_fit(
   leads: [Row],
   ranges: Ranges,
   picks: [Row],
+  keeps_saved: Bool,
 ) {
   require 1 <= page_size < rows.size, is_layered(rows), rows.all_distinct(row => row.source)
-  require explains_page(rows, page_size, leads, ranges, picks)
+  require explains_page(rows, page_size, leads, ranges, picks, keeps_saved)
   claim has_as_many_best_as_fit(rows, page_size)
 
   prove every at in page_size..rows.size { not picks.has(rows[at]) }
@@ -162,7 +170,7 @@ proof fn picks_have_as_many_best_as_fit(
   } by {
     if rows[at].layer > 0 { beaten_row_is_not_best(rows[at], rows) }
     prove rows[page_size].layer == 0
-    prove is_best_left(picks[turn], picks[..turn], rows, leads, 0, ranges)
+    prove is_best_left(picks[turn], picks[..turn], rows, leads, 0, ranges, keeps_saved)
     prove not picks[..turn].has(rows[at])
     prove rank(picks[turn], rows) != rank(rows[at], rows)
   }
@@ -181,12 +189,15 @@ pub proof fn right_page_has_the_saved(rows: [Row], page_size: Int, leads: Int) {
   if rows.size > page_size and rows.find_where(row => row.is_saved()) is some(at) {
     prove every ranges: Ranges {
       every picks: List<Row> {
-        if explains_page(rows, page_size, rows[..leads], ranges, picks) {
-          has_place_for(at, rows, page_size)
+        every keeps_saved: Bool {
+          if explains_page(rows, page_size, rows[..leads], ranges, picks, keeps_saved)
+              and (keeps_saved or not passes_over_saved(picks, rows, page_size)) {
+            has_place_for(at, rows, page_size)
+          }
         }
       }
     } by {
-      picks_have_the_saved(at, rows, page_size, rows[..leads], ranges, picks)
+      picks_have_the_saved(at, rows, page_size, rows[..leads], ranges, picks, keeps_saved)
     }
   }
 }
@@ -198,10 +209,12 @@ proof fn picks_have_the_saved(
   leads: [Row],
   ranges: Ranges,
   picks: [Row],
+  keeps_saved: Bool,
 ) {
   require 1 <= page_size < rows.size, is_layered(rows), rows.all_distinct(row => row.source)
   require 0 <= at < rows.size, rows[at].is_saved()
-  require explains_page(rows, page_size, leads, ranges, picks)
+  require explains_page(rows, page_size, leads, ranges, picks, keeps_saved)
+  require keeps_saved or not passes_over_saved(picks, rows, page_size)
   claim has_place_for(at, rows, page_size)
 
   if at >= page_size {
@@ -209,7 +222,15 @@ proof fn picks_have_the_saved(
     prove every turn, pick in picks {
       pick.layer < rows[at].layer or rank(pick, rows) < saved_rank
     } by {
-      prove is_best_left(pick, picks[..turn], rows, leads, rows[page_size].layer, ranges)
+      prove is_best_left(
+        pick,
+        picks[..turn],
+        rows,
+        leads,
+        rows[page_size].layer,
+        ranges,
+        keeps_saved,
+      )
       prove not picks[..turn].has(rows[at])
       prove pick.layer <= rows[page_size].layer <= rows[at].layer
       prove rank(rows[at], rows) <= saved_rank and rank(pick, rows) != saved_rank
