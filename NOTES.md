@@ -1,14 +1,7 @@
 # Notes
 
 ## Open questions
-- What should happen to a saved trip that another trip beats? The ticket gives every saved trip a
-  place, and with margins makes it a lead. But that could put it ahead of a trip that beats it, and
-  SPEC.md has the rows sorted into layers. We kept those rules. So a beaten trip has its place only
-  if the page reaches its layer, and it's never a lead. That's so even if all the trips that beat it
-  are on the page. The answer still gives its position, so the service can show it apart. In 200
-  made-up searches, with a tenth of the fares changed by up to 5%, one trip in four left a page of
-  10. One in twenty still did when it was saved, and for half of those, only the order of the layers
-  was in the way.
+None.
 
 ## Rules that must always hold
 One trip *beats* another if it's at least as good on every count and better on one. Lower is better.
@@ -40,8 +33,16 @@ no leads.
 10. The saved trip is on the first page, unless the best on each count and the layers before its own
     fill that.
 11. The saved trip's position in the answer is that of the very row that was named, never a copy.
+12. If a trip or its equal is on the page with nothing saved, saving it leaves all four columns
+    exactly as they'd be with nothing saved. The one exception is when saving makes it a lead, and
+    neither it nor an equal was one.
 
 ## Other rules
+- If the saved trip would be on the page without a kept place, that's the page. Otherwise a place is
+  kept for it, after those for the best on each count. Either way it counts as the first of its
+  equals, and with margins it's a lead unless it's beaten.
+- A saved trip that's beaten has a place only if the page reaches its layer, even if all the trips
+  that beat it are on the page.
 - A row that's best on several counts, or is also the saved trip, uses one place. A row gets its
   kept place however like another it is.
 - The saved trip isn't moved to the top, but goes by price within its group. The answer gives its

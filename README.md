@@ -135,10 +135,15 @@ trip is on the page if `Saved < Shown`. That call arranges nine trips like this,
 
 With nothing saved, the trip for 1100 would be on the page in place of the one for 310.
 
-The saved trip's place comes after those for the best on each count, and the other picks keep away
-from it. It goes by price like any other row, but counts as the first of any trips that equal it on
-all four counts. With `trips.ArrangeWithMarginsAndSaved(columns, 5, margins, 8)` it's also a lead,
-whatever the page size, and so it may stand in for others.
+If the saved trip would be on the page without a kept place, that's the page. Otherwise its place
+comes after those for the best on each count, and the other picks keep away from it. Either way it
+goes by price like any other row, but counts as the first of any trips that equal it on all four
+counts. With `trips.ArrangeWithMarginsAndSaved(columns, 5, margins, 8)` it's also a lead, whatever
+the page size, and so it may stand in for others.
+
+So saving a trip that's on the page, or one that equals it, leaves all four columns as they'd be
+with nothing saved. The one exception is when saving makes it a lead, and neither it nor an equal
+was one.
 
 It has no place in two cases. The call still succeeds, so you can show row `Saved` apart:
 - The best on each count fill the page, as they can if it has four rows or fewer.
@@ -153,7 +158,8 @@ A page of 20 takes about 0.15 ms from 1,000 trips, 2 ms from 10,000 and 25 ms fr
 scratch memory in proportion to the number of trips. To time it yourself, run `go test -bench .` in
 hosts/go, since some machines take twice as long. With margins and a few dozen leads, a usual search
 takes about 1.2 times as long, and the worst shapes that we know of take up to twice as long.
-Saving a trip adds little to a usual search.
+Saving a trip adds little to a usual search, but one that needs its kept place has the page picked
+twice, which can double the time of a large page.
 There's no limit on size, and these are the slower cases that we know of:
 - A page costs its size times that of the layer it's picked from: 0.1 s for 5,000 from 10,000, and
   several seconds for 25,000 from 50,000. The picking takes about five times as long if the four
@@ -213,6 +219,8 @@ What's proved of each call is also proved of it with a saved trip (`ArrangeWithS
 - The position in the answer is that of the very row that was named.
 - The saved trip counts as the first of its equals wherever a tie is settled, and the sources still
   give the true positions.
+- If the picks would include the saved trip without a kept place, those picks are the page.
+  Otherwise its place is kept before any trip is picked for being a lead or for being different.
 - Saving a trip never takes a place from the best on a count.
 - If nothing beats the saved trip, it's on the page unless the best on each count take every place.
 - If another trip beats it, it's on the page only if the layers before its own leave room, and then
@@ -230,6 +238,8 @@ Only tested:
 - That the order of the input makes no difference to the columns.
 - That the page size changes no lead or stand-in, and that margins don't change which rows are on a
   page that has room for layer 0. Both follow from proved rules, but no claim compares two calls.
+- That saving a trip that's on the page leaves the columns as they'd be with nothing saved, apart
+  from the exception [above](#a-saved-trip). That compares two calls too.
 - That the finished page isn't crowded, in a call with no margins or saved trip. Each trip that was
   picked for being different is at least as far from the rest of the page as any trip that was left
   out of its layer is from the page.

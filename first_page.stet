@@ -4,8 +4,8 @@ import ./distance { Ranges }
 import ./kept
 import ./layering { Row, is_layered }
 import ./page_rules {
-  explains_page, has_each_group_in_order, has_right_page, is_best_left, is_best_on, not_kept, rank,
-  saved_rank,
+  are_right_picks, passes_over_saved, page_rank, explains_page, has_each_group_in_order,
+  has_right_page, is_best_left, is_best_on, not_kept, rank, saved_rank,
 }
 import ./spacing { Picks, are_positions, is_farthest }
 import ./trip { Trip }
@@ -24,8 +24,9 @@ pub spec fn has_leads_in_front(rows: [Row], leads: Int) -> Bool {
 
 // Takes rows as `into_layers` leaves them, but with any `leads` in front. The page gets whole
 // layers while they fit, and then well-spaced members of the layer that doesn't, which move to the
-// front of that layer. Its places go first to the best on each count, then to the saved trip, and
-// then to the other leads. Reordering one layer can't put a trip ahead of one that beats it.
+// front of that layer. Its places go first to the best on each count, then to the saved trip if it
+// would otherwise miss the page, and then to the leads. Reordering one layer can't put a trip ahead
+// of one that beats it.
 pub fn bring_forward(edit rows: [Row], page_size: Int, leads: Int = 0) {
   proved require page_size >= 1, is_layered(rows), has_leads_in_front(rows, leads)
   proved require rows.all_distinct(row => row.source)
@@ -54,33 +55,55 @@ pub fn bring_forward(edit rows: [Row], page_size: Int, leads: Int = 0) {
   }
 
   spec best = given
-
-  // A saved trip of a later layer gets no place, since it could pass a trip that beats it.
-  if rows[..end].find_where(row => row.is_saved()) is some(at) { given.push_unique(at) }
-
-  spec all_given = given
   given.truncate(page_size)
 
   // Later layers are left out, so that a hopeless trip can't change the scale of a count.
   trips = rows[..end].map(row => row.trip)
   ranges = Ranges.of(trips)
-  prove is_right_start(given, rows, page_size, end, leads, ranges) by {
+  prove is_right_start(given, rows, page_size, end, leads, ranges, false)
+      and has_only_sure_rows(given, rows, page_size) by {
     if split_layer == 0 {
       best_rows_keep_their_ranks(best, rows, page_size, end, leads, contenders)
-      kept_rows_start_right(all_given, rows, page_size, end, leads, ranges)
+      best_rows_start_right(best, rows, page_size, end, leads, ranges)
     } else {
-      earlier_layers_start_right(all_given, rows, start, page_size, end, leads, ranges)
+      earlier_layers_start_right(best, rows, start, page_size, end, leads, ranges)
     }
 
-    prove given == all_given[..min(all_given.size, page_size)]
+    prove given == best[..min(best.size, page_size)]
   }
 
-  picks = spacing.pick(trips, ranges, given, page_size, leads)
+  var picks = spacing.pick(trips, ranges, given, page_size, leads)
+  spec unaided = picks.order.map(at => rows[at])
+  spec keeps_saved = passes_over_saved(unaided, rows, page_size)
+  proof picks_are_right(rows, given, start, page_size, end, leads, ranges, picks, false)
+
+  // A kept place changes the picks that follow it, so the saved trip only gets one if it needs one.
+  // One of a later layer gets none, since it could pass a trip that beats it.
+  if rows[..end].find_where(row => row.is_saved()) is some(at) and not picks.is_picked[at] {
+    prove keeps_saved
+    prove split_layer > 0 or at < contenders
+    proof saved_row_starts_right(given, at, rows, start, page_size, end, leads, ranges)
+    if given.size < page_size { given.push(at) }
+    picks = spacing.pick(trips, ranges, given, page_size, leads)
+    proof picks_are_right(rows, given, start, page_size, end, leads, ranges, picks, true)
+  } else {
+    prove not keeps_saved
+  }
+
   is_picked = picks.is_picked
 
   // The picks from `start` on are just enough to fill the page.
   prove is_picked[start..end].count(each => each) == page_size - start by {
+    prove picks.are_complete(end, given, page_size)
+    prove every at in 0..start { given[at] == at }
     prove every at in 0..start { is_picked[at] }
+    prove is_picked[..start].count(each => each) == start
+    prove is_picked == is_picked[..start] + is_picked[start..end]
+  }
+
+  prove every at in given { split_layer > 0 or at < contenders }
+  prove if split_layer > 0 {
+    every at in 0..leads { given.has(at) }
   }
 
   proof leads_are_picked_first(given, trips, ranges, leads, picks)
@@ -89,7 +112,18 @@ pub fn bring_forward(edit rows: [Row], page_size: Int, leads: Int = 0) {
   proof layers_survive_moves_within_one(old rows, rows)
   proof order_survives_the_move(old rows, rows, start, page_size, end)
   proof leads_survive_the_move(old rows, rows, start, page_size, end, leads, is_picked)
-  proof picks_explain_page(old rows, rows, given, start, page_size, end, leads, ranges, picks)
+  proof picks_explain_page(
+    old rows,
+    rows,
+    given,
+    start,
+    page_size,
+    end,
+    leads,
+    ranges,
+    picks,
+    unaided,
+  )
 }
 
 // True if wherever these two are in the list, the first is ahead of the second.

@@ -204,9 +204,9 @@ export fn arrange_with_margins(
   ).with_leads
 }
 
-// Does as `arrange` does, but keeps a place for the trip at the position `saved`, after those for
-// the best on each count. That trip counts as the first of its equals. If it's beaten, it only has
-// a place if the page reaches its layer.
+// Does as `arrange` does, but if the trip at the position `saved` would miss the page, keeps a
+// place for it after those for the best on each count. That trip counts as the first of its equals.
+// If it's beaten, it only has a place if the page reaches its layer.
 export fn arrange_with_saved(
   edit prices: [Int],
   edit durations: [Int],
@@ -252,7 +252,8 @@ export fn arrange_with_saved(
     is_new_position(result.saved, saved, result.arrangement.sources)
   }
 
-  // The page keeps its places, with the saved trip's last, and gives the others farthest first.
+  // The page keeps its places, and the last is for the saved trip if it needs one. It gives the
+  // others farthest first.
   claim if succeeds {
     after = Table { prices, durations, stops, departure_gaps }.rows(
       result.arrangement.sources, result.arrangement.layers, saved,
@@ -343,8 +344,8 @@ export fn arrange_with_margins_and_saved(
       and has_right_stand_ins(after, got.leads, margins, got.stand_ins)
   }
 
-  // The page keeps its places, with the saved trip's last. It gives the others to the leads first,
-  // and farthest first.
+  // The page keeps its places, and the last is for the saved trip if it needs one. It gives the
+  // others to the leads first, and farthest first.
   claim if succeeds {
     got = result.with_leads
     after = Table { prices, durations, stops, departure_gaps }.rows(

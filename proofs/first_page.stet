@@ -39,6 +39,7 @@ spec fn is_right_start(
   end: Int,
   leads: Int,
   ranges: Ranges,
+  keeps_saved: Bool,
 ) -> Bool {
   require 0 <= page_size < end <= rows.size, 0 <= leads <= rows.size, are_positions(given, end)
 
@@ -51,12 +52,22 @@ spec fn is_right_start(
       rows[..leads],
       split_layer,
       ranges,
-      true,
+      keeps_saved,
     )
   }
     and (given.size == page_size or every at in 0..end {
-      given.has(at) or (rows[at].layer == split_layer and rank(rows[at], rows) == not_kept)
+      given.has(at)
+        or (rows[at].layer == split_layer and page_rank(rows[at], rows, keeps_saved) == not_kept)
     })
+}
+
+// True if each given row goes ahead of the saved trip, even if that has a place kept for it.
+spec fn has_only_sure_rows(given: [Int], rows: [Row], page_size: Int) -> Bool {
+  require 0 <= page_size < rows.size, are_positions(given, rows.size)
+
+  every at in given {
+    rows[at].layer < rows[page_size].layer or rank(rows[at], rows) < saved_rank
+  }
 }
 
 proof fn earlier_layers_start_right(
@@ -69,14 +80,11 @@ proof fn earlier_layers_start_right(
   ranges: Ranges,
 ) {
   require is_layered(rows), is_split_at(rows, start, page_size, end, leads)
-  require rows[page_size].layer > 0, start <= given.size <= start + 1, are_positions(given, end)
+  require rows[page_size].layer > 0, given.size == start, are_positions(given, end)
   require every turn in 0..start { given[turn] == turn }
-  require every at in start..end { given.has(at) == rows[at].is_saved() }
-  claim is_right_start(given[..min(given.size, page_size)], rows, page_size, end, leads, ranges)
+  claim is_right_start(given, rows, page_size, end, leads, ranges, false)
 
-  prove every at in start..end {
-    rank(rows[at], rows) == if rows[at].is_saved() { saved_rank } else { not_kept }
-  }
+  prove every at in start..end { rank(rows[at], rows) >= saved_rank }
 }
 
 proof fn best_rows_keep_their_ranks(
@@ -95,10 +103,6 @@ proof fn best_rows_keep_their_ranks(
 
   claim every at in 0..contenders { rank(rows[at], rows[..contenders]) == rank(rows[at], rows) }
   claim every at in 0..end { best.has(at) == (rank(rows[at], rows) < saved_rank) }
-  claim every at in 0..end {
-    best.has(at)
-      or (rank(rows[at], rows) == if rows[at].is_saved() { saved_rank } else { not_kept })
-  }
 
   prove every at in contenders..rows.size { rank(rows[at], rows) >= saved_rank }
 
@@ -109,8 +113,8 @@ proof fn best_rows_keep_their_ranks(
   }
 }
 
-proof fn kept_rows_start_right(
-  kept: [Int],
+proof fn best_rows_start_right(
+  best: [Int],
   rows: [Row],
   page_size: Int,
   end: Int,
@@ -118,13 +122,49 @@ proof fn kept_rows_start_right(
   ranges: Ranges,
 ) {
   require is_layered(rows), is_split_at(rows, 1, page_size, end, leads), rows[page_size].layer == 0
-  require are_positions(kept, end)
-  require every at in 0..end { kept.has(at) == (rank(rows[at], rows) < not_kept) }
-  require every j in 0..kept.size {
-    every i in 0..j { rank(rows[kept[i]], rows) < rank(rows[kept[j]], rows) }
+  require are_positions(best, end)
+  require every at in 0..end { best.has(at) == (rank(rows[at], rows) < saved_rank) }
+  require every j in 0..best.size {
+    every i in 0..j { rank(rows[best[i]], rows) < rank(rows[best[j]], rows) }
   }
 
-  claim is_right_start(kept[..min(kept.size, page_size)], rows, page_size, end, leads, ranges)
+  claim is_right_start(
+    best[..min(best.size, page_size)],
+    rows,
+    page_size,
+    end,
+    leads,
+    ranges,
+    false,
+  )
+}
+
+proof fn saved_row_starts_right(
+  given: [Int],
+  saved: Int,
+  rows: [Row],
+  start: Int,
+  page_size: Int,
+  end: Int,
+  leads: Int,
+  ranges: Ranges,
+) {
+  require is_split_at(rows, start, page_size, end, leads)
+  require given.size <= page_size,
+    are_positions(given, end),
+    has_only_sure_rows(given, rows, page_size)
+  require is_right_start(given, rows, page_size, end, leads, ranges, false)
+  require 0 <= saved < end, rows[saved].is_saved(), not given.has(saved)
+  claim if given.size == page_size {
+    is_right_start(given, rows, page_size, end, leads, ranges, true)
+  } else {
+    is_right_start(given + [saved], rows, page_size, end, leads, ranges, true)
+  }
+
+  prove every at in 0..rows.size { at == saved or rank(rows[at], rows) != saved_rank }
+  prove rank(rows[saved], rows) <= saved_rank
+  prove every turn in 0..given.size { (given + [saved])[..turn] == given[..turn] }
+  prove (given + [saved])[..given.size] == given
 }
 
 pub proof fn unkept_rows_change_no_rank(row: Row, rows: [Row], end: Int) {
@@ -247,6 +287,68 @@ proof fn front_stays(before: [Row], after: [Row], size: Int) {
   trues_lead(after.map(row => front.has(row)))
 }
 
+proof fn picks_are_right(
+  rows: [Row],
+  given: [Int],
+  start: Int,
+  page_size: Int,
+  end: Int,
+  leads: Int,
+  ranges: Ranges,
+  picks: Picks,
+  keeps_saved: Bool,
+) {
+  require is_split_at(rows, start, page_size, end, leads)
+  require given.size <= page_size, are_positions(given, end)
+  require is_right_start(given, rows, page_size, end, leads, ranges, keeps_saved)
+  require picks.are_complete(end, given, page_size)
+  require every turn in given.size..page_size {
+    is_farthest(
+      picks.order[turn],
+      picks.order[..turn],
+      rows[..end].map(row => row.trip),
+      ranges,
+      leads,
+    )
+  }
+
+  claim are_right_picks(
+    picks.order.map(at => rows[at]),
+    rows,
+    page_size,
+    rows[..leads],
+    ranges,
+    keeps_saved,
+  )
+
+  split_layer = rows[page_size].layer
+  page = picks.order.map(at => rows[at])
+  prove every turn, pick in page {
+    not page[..turn].has(pick)
+      and is_best_left(pick, page[..turn], rows, rows[..leads], split_layer, ranges, keeps_saved)
+  } by {
+    prove page[..turn] == picks.order[..turn].map(at => rows[at])
+    if turn < given.size {
+      prove picks.order[..turn] == given[..turn]
+    } else {
+      prove every at in given { picks.order[..turn].has(at) }
+      farthest_row_is_best(
+        rows,
+        start,
+        page_size,
+        end,
+        leads,
+        ranges,
+        picks.order[turn],
+        picks.order[..turn],
+        keeps_saved,
+      )
+    }
+
+    prove not picks.order[..turn].has(picks.order[turn])
+  }
+}
+
 proof fn picks_explain_page(
   before: [Row],
   after: [Row],
@@ -257,66 +359,59 @@ proof fn picks_explain_page(
   leads: Int,
   ranges: Ranges,
   picks: Picks,
+  unaided: [Row],
 ) {
   require is_split_at(before, start, page_size, end, leads)
   require is_permutation(after, before),
     after.size == before.size,
     after[page_size].layer == before[page_size].layer
   require ranges.are_those_of(before[..end].map(row => row.trip))
-  require given.size <= page_size, are_positions(given, end)
-  require is_right_start(given, before, page_size, end, leads, ranges)
   require picks.are_complete(end, given, page_size)
-  require every turn in given.size..page_size {
-    is_farthest(
-      picks.order[turn],
-      picks.order[..turn],
-      before[..end].map(row => row.trip),
-      ranges,
-      leads,
-    )
+
+  spec page = picks.order.map(at => before[at])
+  spec keeps_saved = passes_over_saved(unaided, before, page_size)
+
+  require are_right_picks(unaided, before, page_size, before[..leads], ranges, false)
+  require if keeps_saved {
+    are_right_picks(page, before, page_size, before[..leads], ranges, true)
+  } else {
+    page == unaided
   }
 
   require every at in 0..end { after[..page_size].has(before[at]) == picks.is_picked[at] }
   require every row in after[..page_size] { row.layer <= before[page_size].layer }
   require every row in before { after[..leads].has(row) == before[..leads].has(row) }
+
   claim has_right_page(after, page_size, leads)
 
-  split_layer = before[page_size].layer
-  page = picks.order.map(at => before[at])
-  pool = after.filter(row => row.layer <= split_layer)
+  pool = after.filter(row => row.layer <= before[page_size].layer)
   same_rows_have_same_ranges(before[..end], pool, ranges)
   prove every pick in page { after[..page_size].has(pick) }
   prove every row in after[..page_size] { page.has(row) }
+  picks_survive_the_move(unaided, before, after, page_size, leads, ranges, false)
+  picks_survive_the_move(page, before, after, page_size, leads, ranges, keeps_saved)
+  prove passes_over_saved(unaided, after, page_size) == keeps_saved
+  prove explains_page(after, page_size, after[..leads], ranges, page, keeps_saved)
+}
+
+proof fn picks_survive_the_move(
+  picks: [Row],
+  before: [Row],
+  after: [Row],
+  page_size: Int,
+  leads: Int,
+  ranges: Ranges,
+  keeps_saved: Bool,
+) {
+  require 1 <= page_size < before.size == after.size, 0 <= leads <= before.size
+  require is_permutation(after, before), after[page_size].layer == before[page_size].layer
+  require every row in before { after[..leads].has(row) == before[..leads].has(row) }
+  require are_right_picks(picks, before, page_size, before[..leads], ranges, keeps_saved)
+  claim are_right_picks(picks, after, page_size, after[..leads], ranges, keeps_saved)
+
   prove every row in before { rank(row, before) == rank(row, after) } by {
     page_rules.same_rows_give_same_rank(row, before, after)
   }
-
-  prove every turn, pick in page {
-    not page[..turn].has(pick)
-      and is_best_left(pick, page[..turn], after, after[..leads], split_layer, ranges, true)
-  } by {
-    prove page[..turn] == picks.order[..turn].map(at => before[at])
-    if turn < given.size {
-      prove picks.order[..turn] == given[..turn]
-    } else {
-      prove every at in given { picks.order[..turn].has(at) }
-      farthest_row_is_best(
-        before,
-        start,
-        page_size,
-        end,
-        leads,
-        ranges,
-        picks.order[turn],
-        picks.order[..turn],
-      )
-    }
-
-    prove not picks.order[..turn].has(picks.order[turn]) and not page[..turn].has(pick)
-    prove is_best_left(pick, page[..turn], before, before[..leads], split_layer, ranges, true)
-  }
-
-  prove explains_page(after, page_size, after[..leads], ranges, page, true)
 }
 
 proof fn same_rows_have_same_ranges(a: [Row], b: [Row], ranges: Ranges) {
@@ -334,11 +429,14 @@ proof fn farthest_row_is_best(
   ranges: Ranges,
   next: Int,
   order: [Int],
+  keeps_saved: Bool,
 ) {
   require is_split_at(rows, start, page_size, end, leads)
   require 0 <= next < end, every at in order { 0 <= at < end }
   require every at in 0..end {
-    order.has(at) or (rows[at].layer == rows[page_size].layer and rank(rows[at], rows) == not_kept)
+    order.has(at)
+      or (rows[at].layer == rows[page_size].layer
+        and page_rank(rows[at], rows, keeps_saved) == not_kept)
   }
 
   require is_farthest(next, order, rows[..end].map(row => row.trip), ranges, leads)
@@ -349,7 +447,7 @@ proof fn farthest_row_is_best(
     rows[..leads],
     rows[page_size].layer,
     ranges,
-    true,
+    keeps_saved,
   )
 
   trips = rows[..end].map(row => row.trip)

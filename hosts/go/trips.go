@@ -149,10 +149,10 @@ func ArrangeWithMargins(
 	})
 }
 
-// ArrangeWithSaved does as Arrange does, but keeps a place for the trip at the position saved,
-// after those for the best on each count. That trip counts as the first of any that equal it. If
-// another trip beats it, it only has a place if the page reaches its layer. A call succeeds whether
-// or not the trip has a place.
+// ArrangeWithSaved does as Arrange does, but if the trip at the position saved would miss the page,
+// keeps a place for it after those for the best on each count. That trip counts as the first of any
+// that equal it. If another trip beats it, it only has a place if the page reaches its layer. A
+// call succeeds whether or not the trip has a place.
 func ArrangeWithSaved(columns Columns, pageSize int, saved int) (ArrangementWithSaved, error) {
 	return withHeap(func(heap *C.trips_Heap) (ArrangementWithSaved, error) {
 		var result C.trips_ArrangementWithSavedOrProblem
