@@ -82,5 +82,9 @@ no leads.
   takes precedence.
 - The call returns each row's old position, which is how the service finds its fare.
 - There's no limit on the size of a search or a page. README.md lists the slow cases.
+- A call that saves a trip may pick its page twice, and so take about twice as long as one that
+  doesn't.
+- If whole layers fill the page exactly, the call takes about as long as one with a small page, with
+  or without margins or a saved trip.
 - With margins, a search of up to 100,000 trips and a few dozen leads takes at most about twice as
   long as without. That needn't cover trips that come sorted and all in one layer.

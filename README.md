@@ -163,7 +163,8 @@ twice, which can double the time of a large page.
 There's no limit on size, and these are the slower cases that we know of:
 - A page costs its size times that of the layer it's picked from: 0.1 s for 5,000 from 10,000, and
   several seconds for 25,000 from 50,000. The picking takes about five times as long if the four
-  counts' ranges multiply to 2^61 or more.
+  counts' ranges multiply to 2^61 or more. If whole layers fill the page exactly, nothing is picked,
+  and the call takes about as long as one with a small page.
 - Thousands of different numbers of stops take quadratic time: 40 ms for 10,000, and several seconds
   for 100,000.
 - A huge layer in which duration trades against departure gap, as in the trips (i, n - i, 0, i),
@@ -243,6 +244,7 @@ Only tested:
 - That the finished page isn't crowded, in a call with no margins or saved trip. Each trip that was
   picked for being different is at least as far from the rest of the page as any trip that was left
   out of its layer is from the page.
+- That a page which whole layers fill exactly takes about as long as a small one.
 - That running out of memory moves nothing and leaks nothing. On some 12,000 searches, by each of
   the four calls, a test in C fails each allocation in turn, and sees that nothing, however small,
   is allocated once a column has moved. The compiler does check that nothing is allocated while the

@@ -40,6 +40,12 @@ pub fn bring_forward(edit rows: [Row], page_size: Int, leads: Int = 0) {
   if rows.size <= page_size { return }
   split_layer = rows[page_size].layer
 
+  // If whole layers fill the page, there's nothing left to choose.
+  if rows[page_size - 1].layer < split_layer {
+    proof whole_layers_make_right_page(rows, page_size, leads)
+    return
+  }
+
   // The first row is a cheapest trip, so it keeps its place without having to compete.
   start = max(1, rows.partition_point(row => row.layer < split_layer))
   end = rows.partition_point(row => row.layer <= split_layer)

@@ -82,8 +82,9 @@ fn pick_farthest<L: Length>(
     is_farthest(result.order[turn], result.order[..turn], trips, ruler.ranges, leads)
   }
 
-  // Whole layers may be given, and it would take quadratic time to keep their distances.
-  skipped = leading_run(given)
+  // Whole layers may be given, and it would take quadratic time to keep their distances. If the
+  // given trips are all that's wanted, no distance is needed.
+  skipped = if given.size == wanted { trips.size } else { leading_run(given) }
 
   var is_picked = List.filled(trips.size, false)
   var to_nearest_pick = trips.map(trip => ruler.distance(trip, trips[given[0]]))

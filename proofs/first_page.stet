@@ -16,6 +16,20 @@ pub proof fn layers_survive_moves_within_one(before: [Row], after: [Row]) {
   claim is_layered(after)
 }
 
+proof fn whole_layers_make_right_page(rows: [Row], page_size: Int, leads: Int) {
+  require 1 <= page_size < rows.size, rows[page_size - 1].layer < rows[page_size].layer
+  require is_layered(rows), has_leads_in_front(rows, leads), rows.all_distinct(row => row.source)
+  require every row in rows { not row.trip.has_negative_count() }
+  claim has_right_page(rows, page_size, leads)
+
+  pool = rows.filter(row => row.layer <= rows[page_size].layer)
+  prove pool.has(rows[0])
+  ranges = Ranges.of(pool.map(row => row.trip))
+  page = rows[..page_size]
+  prove explains_page(rows, page_size, rows[..leads], ranges, page, false)
+  prove explains_page(rows, page_size, rows[..leads], ranges, page, true)
+}
+
 // The rows up to `end` are the ones that had a chance, and those from `start` on had to compete.
 spec fn is_split_at(rows: [Row], start: Int, page_size: Int, end: Int, leads: Int) -> Bool {
   1 <= start <= page_size < end <= rows.size
