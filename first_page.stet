@@ -4,8 +4,8 @@ import ./distance { Ranges }
 import ./kept
 import ./layering { Row, is_layered }
 import ./page_rules {
-  are_right_picks, passes_over_saved, page_rank, explains_page, has_each_group_in_order,
-  has_right_page, is_best_left, is_best_on, not_kept, rank, saved_rank,
+  are_right_picks, explains_page, has_each_group_in_order, has_right_page, is_best_left, is_best_on,
+  not_kept, page_rank, passes_over_saved, rank, saved_rank,
 }
 import ./spacing { Picks, are_positions, is_farthest }
 import ./trip { Trip }
@@ -80,20 +80,16 @@ pub fn bring_forward(edit rows: [Row], page_size: Int, leads: Int = 0) {
 
   var picks = spacing.pick(trips, ranges, given, page_size, leads)
   spec unaided = picks.order.map(at => rows[at])
-  spec keeps_saved = passes_over_saved(unaided, rows, page_size)
   proof picks_are_right(rows, given, start, page_size, end, leads, ranges, picks, false)
 
   // A kept place changes the picks that follow it, so the saved trip only gets one if it needs one.
   // One of a later layer gets none, since it could pass a trip that beats it.
   if rows[..end].find_where(row => row.is_saved()) is some(at) and not picks.is_picked[at] {
-    prove keeps_saved
     prove split_layer > 0 or at < contenders
     proof saved_row_starts_right(given, at, rows, start, page_size, end, leads, ranges)
     if given.size < page_size { given.push(at) }
     picks = spacing.pick(trips, ranges, given, page_size, leads)
     proof picks_are_right(rows, given, start, page_size, end, leads, ranges, picks, true)
-  } else {
-    prove not keeps_saved
   }
 
   is_picked = picks.is_picked
@@ -101,15 +97,8 @@ pub fn bring_forward(edit rows: [Row], page_size: Int, leads: Int = 0) {
   // The picks from `start` on are just enough to fill the page.
   prove is_picked[start..end].count(each => each) == page_size - start by {
     prove picks.are_complete(end, given, page_size)
-    prove every at in 0..start { given[at] == at }
     prove every at in 0..start { is_picked[at] }
     prove is_picked[..start].count(each => each) == start
-    prove is_picked == is_picked[..start] + is_picked[start..end]
-  }
-
-  prove every at in given { split_layer > 0 or at < contenders }
-  prove if split_layer > 0 {
-    every at in 0..leads { given.has(at) }
   }
 
   proof leads_are_picked_first(given, trips, ranges, leads, picks)

@@ -23,7 +23,6 @@ proof fn whole_layers_make_right_page(rows: [Row], page_size: Int, leads: Int) {
   claim has_right_page(rows, page_size, leads)
 
   pool = rows.filter(row => row.layer <= rows[page_size].layer)
-  prove pool.has(rows[0])
   ranges = Ranges.of(pool.map(row => row.trip))
   page = rows[..page_size]
   prove explains_page(rows, page_size, rows[..leads], ranges, page, false)
@@ -175,10 +174,7 @@ proof fn saved_row_starts_right(
     is_right_start(given + [saved], rows, page_size, end, leads, ranges, true)
   }
 
-  prove every at in 0..rows.size { at == saved or rank(rows[at], rows) != saved_rank }
-  prove rank(rows[saved], rows) <= saved_rank
   prove every turn in 0..given.size { (given + [saved])[..turn] == given[..turn] }
-  prove (given + [saved])[..given.size] == given
 }
 
 pub proof fn unkept_rows_change_no_rank(row: Row, rows: [Row], end: Int) {
@@ -335,8 +331,12 @@ proof fn picks_are_right(
     keeps_saved,
   )
 
+  claim passes_over_saved(picks.order.map(at => rows[at]), rows, page_size)
+    == any at in 0..end { rows[at].is_saved() and not picks.is_picked[at] }
+
   split_layer = rows[page_size].layer
   page = picks.order.map(at => rows[at])
+  prove every at in 0..end { page.has(rows[at]) == picks.is_picked[at] }
   prove every turn, pick in page {
     not page[..turn].has(pick)
       and is_best_left(pick, page[..turn], rows, rows[..leads], split_layer, ranges, keeps_saved)
@@ -345,7 +345,6 @@ proof fn picks_are_right(
     if turn < given.size {
       prove picks.order[..turn] == given[..turn]
     } else {
-      prove every at in given { picks.order[..turn].has(at) }
       farthest_row_is_best(
         rows,
         start,
@@ -358,8 +357,6 @@ proof fn picks_are_right(
         keeps_saved,
       )
     }
-
-    prove not picks.order[..turn].has(picks.order[turn])
   }
 }
 
@@ -423,9 +420,7 @@ proof fn picks_survive_the_move(
   require are_right_picks(picks, before, page_size, before[..leads], ranges, keeps_saved)
   claim are_right_picks(picks, after, page_size, after[..leads], ranges, keeps_saved)
 
-  prove every row in before { rank(row, before) == rank(row, after) } by {
-    page_rules.same_rows_give_same_rank(row, before, after)
-  }
+  prove every row in before { rank(row, before) == rank(row, after) }
 }
 
 proof fn same_rows_have_same_ranges(a: [Row], b: [Row], ranges: Ranges) {

@@ -231,9 +231,6 @@ proof fn picks_have_the_saved(
         ranges,
         keeps_saved,
       )
-      prove not picks[..turn].has(rows[at])
-      prove pick.layer <= rows[page_size].layer <= rows[at].layer
-      prove rank(rows[at], rows) <= saved_rank and rank(pick, rows) != saved_rank
     }
   }
 }
