@@ -79,6 +79,11 @@ func main() {
 `Arrange` returns an error, and moves nothing, if the page size is under 1, a count is negative, or
 the columns differ in length or overlap. Goroutines may call it at once, each with its own columns.
 
+**No number means "unknown", so it's best to leave out a trip that lacks a count.** The spacing takes
+each difference as a share of that count's range, so one huge count mutes that count. With
+(100, 900, 0, 0), (110, 600, 0, 0), (400, 310, 0, 0) and (500, 300, 0, 0), a page of 3 has the trip
+for 110, which saves five hours. Add (99, `math.MaxInt64`, 0, 0) and a fourth place, and it's gone.
+
 ## Margins
 Call `trips.ArrangeWithMargins(columns, 5, trips.Margins{Duration: 30, Stops: 0, DepartureGap: 60})`
 to say that it isn't worth paying more to save 30 minutes, or to leave an hour nearer the preferred

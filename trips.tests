@@ -257,6 +257,12 @@ test "the fastest trip gets its place, however like the cheapest it is" {
   expect answer(rows, 2) == "0 1 | 3 2"
 }
 
+test "one huge count mutes that count in the spacing" {
+  rows = [(100, 900, 0, 0), (110, 600, 0, 0), (400, 310, 0, 0), (500, 300, 0, 0)]
+  expect answer(rows, 3) == "0 1 3 | 2"
+  expect answer(rows.list() + [(99, Int.max_value(), 0, 0)], 4) == "4 0 2 3 | 1"
+}
+
 test "a later layer gets no kept places" {
   expect answer([(100, 60, 0, 0), (110, 70, 0, 30), (900, 900, 3, 20)], 2) == "0 2 | 1"
 }

@@ -23,6 +23,9 @@ var _ embed.FS
 
 // Columns has a row for each itinerary. Lower is better in every column, and the units are the
 // caller's. The slices must be the same length, and must not overlap.
+//
+// No number means "unknown". One huge count mutes that count in the spacing of the page, so it is
+// best to leave out an itinerary that lacks one.
 type Columns struct {
 	Prices    []int64
 	Durations []int64
