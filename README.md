@@ -124,7 +124,10 @@ unless one of `Arrange`'s errors applies first.
 If a trip that the traveler saved has left the first page, it looks sold out. To keep a place for
 it, give its position in the input, as in `trips.ArrangeWithSaved(columns, 5, 8)`. The answer is an
 `Arrangement` with one more field, `Saved`, which is that very row's position after the call. The
-trip is on the page if `Saved < Shown`. That call arranges nine trips like this, with `Saved` 3:
+trip is on the page if `Saved < Shown`. A service that uses margins and shows only the leads has to
+test `Saved < Shown && Saved < Leads`, since a beaten trip can be on the page but is never a lead.
+
+The call above arranges nine trips like this, with `Saved` 3:
 
 | Row | Source | Price | Duration | Stops | Gap | Why |
 |-:|-:|-:|-:|-:|-:|-|

@@ -559,6 +559,13 @@ test "a saved trip that's beaten waits for its layer, and isn't a lead" {
     == ("0 4 2 6 1 | 5 8 3 7", 8, 5, "0 1 2 3 4 2 2 4 4")
 }
 
+test "a saved trip can be on the page and not among the leads" {
+  var rows = copy nine_unbeaten
+  rows[5] = (301, 700, 1, 0)
+  (_, position, lead_count, _) = answer_saving_with((30, 0, 60), 5, rows, 9)
+  expect position == 8 and lead_count == 5
+}
+
 test "a saved position that isn't in the input is refused, and nothing moves" {
   nine = Columns.of(nine_unbeaten.map(row => trip_of(row.0, row.1, row.2, row.3)))
   (before, saved) = each((nine, 9), (nine, -1), (nine, Int.min_value()), (Columns.of([]), 0))

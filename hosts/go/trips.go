@@ -77,7 +77,8 @@ type ArrangementWithSaved struct {
 type ArrangementWithLeadsAndSaved struct {
 	ArrangementWithLeads
 	// Saved is the saved trip's position in the rearranged columns. The trip is on the first page if
-	// this is less than Shown, and is a lead if this is less than Leads.
+	// this is less than Shown, and is a lead if this is less than Leads. A service that shows only
+	// the leads has to test both.
 	Saved int
 }
 
