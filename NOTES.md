@@ -87,4 +87,4 @@ no leads.
 - If whole layers fill the page exactly, the call takes about as long as one with a small page, with
   or without margins or a saved trip.
 - With margins, a search of up to 100,000 trips and a few dozen leads takes at most about twice as
-  long as without. That needn't cover trips that come sorted and all in one layer.
+  long as without, or 0.2 ms more for each 1,000 trips if that's more.

@@ -165,9 +165,10 @@ another error applies first. If nothing is saved, call `Arrange` or `ArrangeWith
 A page of 20 takes about 0.15 ms from 1,000 trips, 2 ms from 10,000 and 25 ms from 100,000, with
 scratch memory in proportion to the number of trips. To time it yourself, run `go test -bench .` in
 hosts/go, since some machines take twice as long. With margins and a few dozen leads, a usual search
-takes about 1.2 times as long, and the worst shapes that we know of take up to twice as long.
-Saving a trip adds little to a usual search, but one that needs its kept place has the page picked
-twice, which can double the time of a large page.
+takes about 1.2 times as long. A search of up to 100,000 trips takes at most about twice as long, or
+0.2 ms more for each 1,000 trips if that's more. Saving a trip adds little to a usual search, but if
+it needs its kept place then the page is picked twice, which can double the time of a large one.
+
 There's no limit on size, and these are the slower cases that we know of:
 - A page costs its size times that of the layer it's picked from: 0.1 s for 5,000 from 10,000, and
   several seconds for 25,000 from 50,000. The picking takes about five times as long if the four
@@ -180,9 +181,6 @@ There's no limit on size, and these are the slower cases that we know of:
 - With margins, the stand-ins cost up to the number of leads times the number of other rows. If half
   of the trips are leads, that's 15 ms for 10,000 and 2 s for 100,000. The two cases above can also
   take twice as long.
-- If the trips come already sorted and all in one layer, and the page has under about five rows or
-  all of them, a call without margins has little to do. Margins then take up to five times as long,
-  though that's still under 20 ms for 100,000 trips and 48 leads.
 
 ## What's proved, and what's tested
 The proofs are of the four Stet functions in trips.stet, which Go's four calls wrap. They hold for
