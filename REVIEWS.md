@@ -91,3 +91,6 @@ These follow the first review's seven. The one that matters most is first.
 13. **A call's memory has no cap, and most of it is C's,** which `GOMEMLIMIT` doesn't count. With
     margins and a saved trip, ten million trips took about 130 bytes each beyond the columns, and
     300 when each had a layer to itself.
+
+## 2027-01-08, the owner's answer
+Gaps 9 and 12 are mended in the code, and 2, 6 and 10 in the documents. The others stay as they are.
