@@ -79,8 +79,8 @@ func main() {
 `Arrange` returns an error, and moves nothing, if the page size is under 1, a count is negative, or
 the columns differ in length or overlap. Goroutines may call it at once, each with its own columns.
 
-**No number means "unknown", so it's best to leave out a trip that lacks a count.** The spacing takes
-each difference as a share of that count's range, so one huge count mutes that count. With
+**No number means "unknown", so it's best to leave out a trip that lacks a count.** The spacing
+takes each difference as a share of that count's range, so one huge count mutes that count. With
 (100, 900, 0, 0), (110, 600, 0, 0), (400, 310, 0, 0) and (500, 300, 0, 0), a page of 3 has the trip
 for 110, which saves five hours. Add (99, `math.MaxInt64`, 0, 0) and a fourth place, and it's gone.
 
@@ -165,9 +165,9 @@ another error applies first. If nothing is saved, call `Arrange` or `ArrangeWith
 A page of 20 takes about 0.15 ms from 1,000 trips, 2 ms from 10,000 and 25 ms from 100,000, with
 scratch memory in proportion to the number of trips. To time it yourself, run `go test -bench .` in
 hosts/go, since some machines take twice as long. With margins and a few dozen leads, a usual search
-takes about 1.2 times as long. A search of up to 100,000 trips takes at most about twice as long, or
-0.2 ms more for each 1,000 trips if that's more. Saving a trip adds little to a usual search, but if
-it needs its kept place then the page is picked twice, which can double the time of a large one.
+takes about 1.2 times as long, and any of up to 100,000 trips takes at most about twice as long, or
+0.2 ms more for each 1,000 trips if that's more. Saving a trip adds little to a usual search. But if
+it needs its kept place then the page is picked twice, which can double the time for a large page.
 
 There's no limit on size, and these are the slower cases that we know of:
 - A page costs its size times that of the layer it's picked from: 0.1 s for 5,000 from 10,000, and
@@ -227,7 +227,8 @@ What's proved of each call is also proved of it with a saved trip (`ArrangeWithS
 - The saved trip counts as the first of its equals wherever a tie is settled, and the sources still
   give the true positions.
 - If the picks would include the saved trip without a kept place, those picks are the page.
-  Otherwise its place is kept before any trip is picked for being a lead or for being different.
+  Otherwise, if the page reaches its layer, it gets a place before any trip of that layer is picked
+  for being a lead or for being different.
 - Saving a trip never takes a place from the best on a count.
 - If nothing beats the saved trip, it's on the page unless the best on each count take every place.
 - If another trip beats it, it's on the page only if the layers before its own leave room, and then

@@ -61,7 +61,7 @@ pub spec fn page_rank(row: Row, rows: [Row], keeps_saved: Bool) -> Int {
 }
 
 // True if the page is what comes of picking the best row that's left, again and again. A place is
-// kept for the saved trip just if those picks would otherwise pass it over.
+// kept for the saved trip just if the `unaided` picks, which keep none for it, pass it over.
 pub spec fn has_right_page(rows: [Row], page_size: Int, leads: Int) -> Bool {
   require page_size >= 1, 0 <= leads <= rows.size
 
