@@ -15,7 +15,12 @@ pub fn trip_of(price: Int, duration: Int, stops: Int, departure_gap: Int) -> Tri
   Trip { price, duration, stops, departure_gap }
 }
 
-pub fn trips_of(samples: [Sample]) -> List<Trip> { samples.map(s => trip_of(s.0, s.1, s.2, s.3)) }
+// A trip's price, duration, stops and departure gap, as the cases write them.
+pub type Counts = (Int, Int, Int, Int)
+
+pub fn to_trip(row: Counts) -> Trip { trip_of(row.0, row.1, row.2, row.3) }
+
+pub fn trips_of(samples: [Sample]) -> List<Trip> { samples.map(sample => to_trip(sample)) }
 
 pub fn margins_of(duration: Int, stops: Int, departure_gap: Int) -> Margins {
   Margins { duration, stops, departure_gap }

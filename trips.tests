@@ -1,7 +1,8 @@
 import random
 import ./model {
-  Few, Sample, ShortSearch, counts, is_well_spaced, margins_of, peeled_layers, plain_leads,
-  plain_order, plain_stand_ins, plainly_beats, plainly_kept, plainly_stands_in, trip_of, trips_of,
+  Counts, Few, Sample, ShortSearch, counts, is_well_spaced, margins_of, peeled_layers, plain_leads,
+  plain_order, plain_stand_ins, plainly_beats, plainly_kept, plainly_stands_in, to_trip, trip_of,
+  trips_of,
 }
 
 type Columns { prices: List<Int>, durations: List<Int>, stops: List<Int>, gaps: List<Int> }
@@ -15,86 +16,182 @@ fn Columns.of(trips: [Trip]) -> Columns {
   }
 }
 
-fn Columns.arranged(edit self, page_size: Int = 2) -> Arrangement {
-  arrange(edit @prices, edit @durations, edit @stops, edit @gaps, page_size)
+// What any of the four calls says.
+type Answer {
+  sources: List<Int>,
+  layers: List<Int>,
+  shown: Int,
+  lead_count: Int = 0,
+  stand_ins: List<Int> = [],
+  saved_position: Int? = none,
 }
 
-fn Columns.arranged_with(edit self, margins: Margins, page_size: Int = 2) -> ArrangementWithLeads {
-  arrange_with_margins(edit @prices, edit @durations, edit @stops, edit @gaps, page_size, margins)
+fn Answer.of(got: Arrangement) -> Answer {
+  Answer { sources: got.sources, layers: got.layers, shown: got.shown }
 }
 
-fn Columns.arranged_saving(edit self, saved: Int, page_size: Int = 2) -> ArrangementWithSaved {
-  arrange_with_saved(edit @prices, edit @durations, edit @stops, edit @gaps, page_size, saved)
+fn Answer.with_leads(got: ArrangementWithLeads) -> Answer {
+  Answer { ..Answer.of(got.arrangement), lead_count: got.leads, stand_ins: got.stand_ins }
 }
 
-fn Columns.arranged_saving_with(
+fn Columns.arranged(
   edit self,
-  margins: Margins,
-  saved: Int,
   page_size: Int = 2,
-) -> ArrangementWithLeadsAndSaved {
-  arrange_with_margins_and_saved(
+  margins: Margins? = none,
+  saved_source: Int? = none,
+) -> Answer {
+  if margins is some(given) {
+    if saved_source is none {
+      return Answer.with_leads(
+        arrange_with_margins(
+          edit @prices,
+          edit @durations,
+          edit @stops,
+          edit @gaps,
+          page_size,
+          given,
+        )
+      )
+    }
+
+    got = arrange_with_margins_and_saved(
+      edit @prices,
+      edit @durations,
+      edit @stops,
+      edit @gaps,
+      page_size,
+      given,
+      saved_source,
+    )
+    return Answer { ..Answer.with_leads(got.with_leads), saved_position: got.saved }
+  }
+
+  if saved_source is none {
+    return Answer.of(arrange(edit @prices, edit @durations, edit @stops, edit @gaps, page_size))
+  }
+
+  got = arrange_with_saved(
     edit @prices,
     edit @durations,
     edit @stops,
     edit @gaps,
     page_size,
-    margins,
-    saved,
+    saved_source,
   )
+  Answer { ..Answer.of(got.arrangement), saved_position: got.saved }
 }
 
-type PageSize = Int where 1 <= it <= 12
-
-// Checks the whole answer against the plain version, and then the spec's rules by themselves.
 // Returns the trips in their new order.
-fn expect_rules(before: [Trip], page_size: PageSize) -> List<Trip> {
-  var columns = Columns.of(before)
-  arrangement = columns.arranged(page_size)
-  expect arrangement.sources == plain_order(before, page_size)
-  expect_common_rules(before, page_size, columns, arrangement)
+fn rearranged(before: [Trip], got: Answer) -> List<Trip> {
+  got.sources.map(source => before[source])
 }
 
-// These rules hold with margins or without.
-fn expect_common_rules(
+// Says which rows are on the page, whatever their order.
+fn page_of(got: Answer) -> List<Int> { got.sources[..got.shown].sorted() }
+
+// Makes a call, and checks the whole answer against the plain version, and then against the rules
+// by themselves.
+fn checked_call(
   before: [Trip],
-  page_size: PageSize,
-  columns: Columns,
-  arrangement: Arrangement,
-) -> List<Trip> {
-  after = arrangement.sources.map(source => before[source])
-  expect arrangement.sources.sorted() == List.filled_by(before.size, i => i)
-  expect columns == Columns.of(after)
-  expect arrangement.layers == peeled_layers(after)
-  expect arrangement.layers.is_sorted()
+  page_size: Int,
+  margins: Margins? = none,
+  saved_source: Int? = none,
+) -> Answer {
+  var columns = Columns.of(before)
+  got = columns.arranged(page_size, margins, saved_source)
+  lead_sources = margins.map(given => plain_leads(before, given, saved_source)) else []
+  expect got.sources == plain_order(before, page_size, lead_sources, saved_source)
+  expect got.sources[..got.lead_count].sorted() == lead_sources.sorted()
+  expect columns == Columns.of(rearranged(before, got))
+
+  expect_layers_and_page(before, page_size, got)
+  if margins is some(given) { expect_stand_ins(before, given, saved_source, got) }
+  if saved_source is some(source) { expect_saved_trip(before, page_size, source, got) }
+
+  // Margins don't change which rows are on a page that has room for layer 0.
+  if margins is not none and got.layers.count(layer => layer == 0) <= page_size {
+    var without = Columns.of(before)
+    expect page_of(got) == page_of(without.arranged(page_size, saved_source: saved_source))
+  }
+
+  // The saved trip is a lead unless it's beaten.
+  if margins is not none and got.saved_position is some(at) {
+    expect (at < got.lead_count) == (got.layers[at] == 0)
+  }
+
+  got
+}
+
+fn expect_layers_and_page(before: [Trip], page_size: Int, got: Answer) {
+  after = rearranged(before, got)
+  expect got.sources.sorted() == List.filled_by(before.size, i => i)
+  expect got.layers == peeled_layers(after)
+  expect got.layers.is_sorted()
   for at, trip in after {
     expect not after[at..].any(later => plainly_beats(later, trip))
   }
 
-  expect arrangement.shown == min(page_size, before.size)
-  expect after[..arrangement.shown].map(trip => trip.price).min() == columns.prices.min()
+  // The first count is the price, so every page has a cheapest trip.
+  expect got.shown == min(page_size, before.size)
   for k in 0..min(page_size, 4) {
-    expect after[..arrangement.shown].map(trip => counts(trip)[k]).min()
+    expect after[..got.shown].map(trip => counts(trip)[k]).min()
       == before.map(trip => counts(trip)[k]).min()
   }
-
-  after
 }
 
-// Returns the sources of all the rows, with a bar where the page ends.
-fn answer(rows: [(Int, Int, Int, Int)], page_size: PageSize) -> Text {
-  trips = rows.map(row => trip_of(row.0, row.1, row.2, row.3))
-  _ = expect_rules(trips, page_size)
+fn expect_stand_ins(before: [Trip], margins: Margins, saved_source: Int?, got: Answer) {
+  expected = plain_stand_ins(before, margins, saved_source)
+  expect got.stand_ins.map(at => got.sources[at]) == got.sources.map(source => expected[source])
 
-  var columns = Columns.of(trips)
-  sources_text(columns.arranged(page_size))
+  after = rearranged(before, got)
+  for at, lead in got.stand_ins {
+    expect lead < got.lead_count and plainly_stands_in(after[lead], after[at], margins)
+  }
 }
 
-fn sources_text(arrangement: Arrangement) -> Text {
-  var words = arrangement.sources.map(source => "{source}")
-  words.insert(arrangement.shown, "|")
-  words.join(" ")
+fn expect_saved_trip(before: [Trip], page_size: Int, saved_source: Int, got: Answer) {
+  after = rearranged(before, got)
+  position = got.saved_position else panic("the answer has no position")
+  expect got.sources[position] == saved_source
+  expect not after[..position].has(before[saved_source])
+
+  // The trips that have kept places when nothing is saved still do.
+  best = plainly_kept(before, page_size).map(source => before[source])
+  page = after[..got.shown]
+  expect best.all(trip => page.has(trip))
+
+  if position >= got.shown {
+    for at, trip in page {
+      expect best.has(trip) or got.layers[at] < got.layers[position]
+    }
+  }
 }
+
+// Makes a checked call, and returns the sources of all the rows, with a bar where the page ends.
+// After those come the saved trip's position, the number of leads and the stand-ins, if it has any.
+fn answer(
+  rows: [Counts],
+  page_size: Int,
+  margins: Margins? = none,
+  saved_source: Int? = none,
+) -> Text {
+  got = checked_call(rows.map(to_trip), page_size, margins, saved_source)
+  var words = got.sources.map(source => "{source}")
+  words.insert(got.shown, "|")
+
+  var text = words.join(" ")
+  if got.saved_position is some(at) { text.add("; saved at {at}") }
+  if got.lead_count > 0 { text.add("; leads {got.lead_count}") }
+  if not got.stand_ins.is_empty() {
+    text.add("; stand-ins {got.stand_ins.map(at => "{at}").join(" ")}")
+  }
+
+  text
+}
+
+const usual_margins = margins_of(30, 0, 60)
+
+type PageSize = Int where 1 <= it <= 12
 
 test "the columns move together" {
   var columns = Columns {
@@ -104,14 +201,14 @@ test "the columns move together" {
     gaps: [60, 20, 30],
   }
 
-  expect columns.arranged() == Arrangement { sources: [2, 1, 0], layers: [0, 0, 1], shown: 2 }
+  expect columns.arranged() == Answer { sources: [2, 1, 0], layers: [0, 0, 1], shown: 2 }
   expect columns.prices == [100, 300, 400] and columns.durations == [310, 90, 410]
   expect columns.stops == [1, 0, 2] and columns.gaps == [30, 20, 60]
 }
 
 test "a search that found nothing isn't an error" {
   var columns = Columns.of([])
-  expect columns.arranged() == Arrangement { sources: [], layers: [], shown: 0 }
+  expect columns.arranged() == Answer { sources: [], layers: [], shown: 0 }
 }
 
 test "a page with no room for the cheapest trip is refused, and nothing moves" {
@@ -145,7 +242,8 @@ test "a negative count is refused by its row, and nothing moves" {
 }
 
 test "every rule holds of trips that often tie" (samples: List<Sample>, page_size: PageSize) {
-  after = expect_rules(trips_of(samples), page_size)
+  trips = trips_of(samples)
+  after = rearranged(trips, checked_call(trips, page_size))
   if after.size <= page_size { return }
 
   layers = peeled_layers(after)
@@ -165,7 +263,9 @@ test "the order that trips come in doesn't change the columns" (
   page_size: PageSize,
 ) {
   trips = trips_of(samples)
-  expect expect_rules(trips, page_size) == expect_rules(trips.reversed(), page_size)
+  reversed = trips.reversed()
+  expect rearranged(trips, checked_call(trips, page_size))
+    == rearranged(reversed, checked_call(reversed, page_size))
 }
 
 type Count = Int where 0 <= it
@@ -174,18 +274,16 @@ test "the rules hold of counts of any size" (
   samples: List<(Count, Count, Count, Count)>,
   page_size: PageSize,
 ) {
-  _ = expect_rules(samples.map(s => trip_of(s.0, s.1, s.2, s.3)), page_size)
+  _ = checked_call(samples.map(sample => to_trip(sample)), page_size)
 }
 
 // Both middle trips are 0.8 from the kept ones, as 1/10 + 1/5 + 2/4 and as 4/10 + 2/5.
 test "of two trips that are exactly as far from the page, the cheaper is shown" {
-  trips = [trip_of(0, 5, 0, 0), trip_of(1, 4, 0, 2), trip_of(4, 3, 0, 0), trip_of(10, 0, 0, 4)]
-  expect expect_rules(trips, 3).map(trip => trip.price) == [0, 1, 10, 4]
+  expect answer([(0, 5, 0, 0), (1, 4, 0, 2), (4, 3, 0, 0), (10, 0, 0, 4)], 3) == "0 1 3 | 2"
 }
 
 test "the cheapest nonstop is shown before a nonstop that's farther from the page" {
-  trips = [trip_of(0, 5, 1, 0), trip_of(5, 0, 1, 0), trip_of(6, 5, 0, 2), trip_of(10, 2, 0, 4)]
-  expect expect_rules(trips, 3).map(trip => trip.price) == [0, 5, 6, 10]
+  expect answer([(0, 5, 1, 0), (5, 0, 1, 0), (6, 5, 0, 2), (10, 2, 0, 4)], 3) == "0 1 2 | 3"
 }
 
 // Drawn lists seldom have a large layer, so here the price falls as the other counts rise. Ranges
@@ -205,15 +303,15 @@ fn draw_trade_offs(edit rng: random.Rng) -> (List<Trip>, Margins) {
 test "the rules hold of trade-offs, which crowd a layer" (seed: u64, page_size: PageSize) {
   var rng = random.new(seed)
   (trips, margins) = draw_trade_offs(edit rng)
-  _ = expect_rules(trips, page_size)
-  _ = expect_rules_with(margins, trips, page_size)
+  _ = checked_call(trips, page_size)
+  _ = checked_call(trips, page_size, margins)
 
-  saved = rng.below(trips.size)
-  _ = expect_rules_saving(saved, trips, page_size)
-  _ = expect_rules_saving_with(margins, saved, trips, page_size)
+  saved_source = rng.below(trips.size)
+  _ = checked_call(trips, page_size, none, saved_source)
+  _ = checked_call(trips, page_size, margins, saved_source)
 }
 
-const seven_unbeaten: List<(Int, Int, Int, Int)> = [
+const seven_unbeaten: List<Counts> = [
   (200, 900, 2, 120),
   (520, 430, 0, 60),
   (450, 460, 0, 90),
@@ -267,69 +365,12 @@ test "a later layer gets no kept places" {
   expect answer([(100, 60, 0, 0), (110, 70, 0, 30), (900, 900, 3, 20)], 2) == "0 2 | 1"
 }
 
-// Checks the whole answer against the plain version, and then the rules for margins by themselves.
-fn expect_rules_with(
-  margins: Margins,
-  before: [Trip],
-  page_size: PageSize,
-) -> ArrangementWithLeads {
-  var columns = Columns.of(before)
-  got = columns.arranged_with(margins, page_size)
-  expect_lead_rules(before, page_size, margins, none, columns, got)
-
-  if got.arrangement.layers.count(layer => layer == 0) <= page_size {
-    var plain = Columns.of(before)
-    expect page_of(got.arrangement) == page_of(plain.arranged(page_size))
-  }
-
-  got
-}
-
-// These rules hold with a saved trip or without.
-fn expect_lead_rules(
-  before: [Trip],
-  page_size: PageSize,
-  margins: Margins,
-  saved: Int?,
-  columns: Columns,
-  got: ArrangementWithLeads,
-) {
-  sources = got.arrangement.sources
-  lead_sources = plain_leads(before, margins, saved)
-  expect sources == plain_order(before, page_size, lead_sources, saved)
-  expect sources[..got.leads].sorted() == lead_sources.sorted()
-
-  expected = plain_stand_ins(before, margins, saved)
-  expect got.stand_ins.map(at => sources[at]) == sources.map(source => expected[source])
-
-  after = expect_common_rules(before, page_size, columns, got.arrangement)
-  for at, lead in got.stand_ins {
-    expect lead < got.leads and plainly_stands_in(after[lead], after[at], margins)
-  }
-}
-
-// Says which rows are on the page, whatever their order.
-fn page_of(arrangement: Arrangement) -> List<Int> {
-  arrangement.sources[..arrangement.shown].sorted()
-}
-
-// Returns the sources with a bar where the page ends, the number of leads, and the stand-ins.
-fn answer_with(
-  sizes: (Int, Int, Int),
-  rows: [(Int, Int, Int, Int)],
-  page_size: PageSize,
-) -> (Text, Int, Text) {
-  trips = rows.map(row => trip_of(row.0, row.1, row.2, row.3))
-  got = expect_rules_with(margins_of(sizes.0, sizes.1, sizes.2), trips, page_size)
-  (sources_text(got.arrangement), got.leads, got.stand_ins.map(at => "{at}").join(" "))
-}
-
 test "with margins, every rule holds of trips that often tie" (
   samples: List<Sample>,
   sizes: (Few, Few, Few),
   page_size: PageSize,
 ) {
-  _ = expect_rules_with(margins_of(sizes.0, sizes.1, sizes.2), trips_of(samples), page_size)
+  _ = checked_call(trips_of(samples), page_size, margins_of(sizes.0, sizes.1, sizes.2))
 }
 
 test "the rules hold of counts and margins of any size" (
@@ -337,11 +378,14 @@ test "the rules hold of counts and margins of any size" (
   sizes: (Count, Count, Count),
   page_size: PageSize,
 ) {
-  trips = samples.map(s => trip_of(s.0, s.1, s.2, s.3))
-  _ = expect_rules_with(margins_of(sizes.0, sizes.1, sizes.2), trips, page_size)
+  _ = checked_call(
+    samples.map(sample => to_trip(sample)),
+    page_size,
+    margins_of(sizes.0, sizes.1, sizes.2),
+  )
 }
 
-const nine_trips: List<(Int, Int, Int, Int)> = [
+const nine_trips: List<Counts> = [
   (200, 900, 2, 300),
   (500, 420, 0, 200),
   (300, 700, 1, 0),
@@ -355,133 +399,69 @@ const nine_trips: List<(Int, Int, Int, Int)> = [
 
 test "a lead gets the place of a trip that costs far more for a small gain" {
   expect answer(nine_trips, 5) == "0 4 2 1 3 | 5 8 6 7"
-  expect answer_with((30, 0, 60), nine_trips, 5) == ("0 4 2 6 1 | 5 8 3 7", 5, "0 1 2 3 4 2 2 4 4")
+  expect answer(nine_trips, 5, usual_margins)
+    == "0 4 2 6 1 | 5 8 3 7; leads 5; stand-ins 0 1 2 3 4 2 2 4 4"
 }
 
 test "page two goes on with the leads that are left" {
-  expect answer_with((30, 0, 60), nine_trips, 4) == ("0 4 2 1 | 6 5 8 3 7", 5, "0 1 2 3 4 2 2 3 3")
+  expect answer(nine_trips, 4, usual_margins)
+    == "0 4 2 1 | 6 5 8 3 7; leads 5; stand-ins 0 1 2 3 4 2 2 3 3"
 }
 
 test "once every lead has a place, the other rows follow them on the page" {
-  expect answer_with((30, 0, 60), nine_trips, 6) == ("0 4 2 6 1 3 | 5 8 7", 5, "0 1 2 3 4 4 2 2 4")
-  expect answer_with((30, 0, 60), nine_trips, 9) == ("0 4 2 6 1 5 8 3 7 |", 5, "0 1 2 3 4 2 2 4 4")
+  expect answer(nine_trips, 6, usual_margins)
+    == "0 4 2 6 1 3 | 5 8 7; leads 5; stand-ins 0 1 2 3 4 4 2 2 4"
+  expect answer(nine_trips, 9, usual_margins)
+    == "0 4 2 6 1 5 8 3 7 |; leads 5; stand-ins 0 1 2 3 4 2 2 4 4"
 }
 
 test "margins of 0 put a copy after all the different trips" {
-  expect answer_with((0, 0, 0), nine_trips, 5) == ("0 4 2 1 3 | 8 6 5 7", 7, "0 1 2 3 4 5 6 2 4")
+  expect answer(nine_trips, 5, margins_of(0, 0, 0))
+    == "0 4 2 1 3 | 8 6 5 7; leads 7; stand-ins 0 1 2 3 4 5 6 2 4"
 }
 
 test "a gain of just the margin is too small, and only a lead stands in" {
   rows = [(100, 500, 1, 0), (200, 470, 1, 50), (300, 440, 1, 50), (900, 300, 0, 50)]
-  expect answer_with((29, 0, 0), rows, 3) == ("0 2 3 | 1", 4, "0 1 2 3")
-  expect answer_with((30, 0, 0), rows, 3) == ("0 2 3 | 1", 3, "0 1 2 0")
-  expect answer_with((60, 0, 0), rows, 3) == ("0 3 2 | 1", 2, "0 1 0 0")
+  expect answer(rows, 3, margins_of(29, 0, 0)) == "0 2 3 | 1; leads 4; stand-ins 0 1 2 3"
+  expect answer(rows, 3, margins_of(30, 0, 0)) == "0 2 3 | 1; leads 3; stand-ins 0 1 2 0"
+  expect answer(rows, 3, margins_of(60, 0, 0)) == "0 3 2 | 1; leads 2; stand-ins 0 1 0 0"
 }
 
 test "the fastest trip is a lead, and keeps its own copies" {
   rows = [(100, 500, 1, 0), (700, 495, 1, 0), (705, 495, 1, 0), (400, 498, 1, 0), (700, 495, 1, 0)]
-  expect answer_with((30, 0, 60), rows, 2) == ("0 1 | 3 4 2", 2, "0 1 0 1 1")
+  expect answer(rows, 2, usual_margins) == "0 1 | 3 4 2; leads 2; stand-ins 0 1 0 1 1"
 }
 
 test "the largest margins are exact" {
   most = Int.max_value()
   rows = [(100, most, 2, most), (200, most - 1, 1, 5), (300, 1, 0, 0)]
-  expect answer_with((most, most, most), rows, 2) == ("0 2 | 1", 2, "0 1 0")
-  expect answer_with((most, 0, most), rows, 2) == ("0 2 | 1", 3, "0 1 2")
-}
-
-fn nine_columns() -> Columns {
-  Columns.of(nine_trips.map(row => trip_of(row.0, row.1, row.2, row.3)))
+  expect answer(rows, 2, margins_of(most, most, most)) == "0 2 | 1; leads 2; stand-ins 0 1 0"
+  expect answer(rows, 2, margins_of(most, 0, most)) == "0 2 | 1; leads 3; stand-ins 0 1 2"
 }
 
 test "a negative margin is refused even with no trips, and nothing moves" {
   margins = each(margins_of(30, -1, 60), margins_of(-1, 0, 0), margins_of(0, 0, Int.min_value()))
-  before = each(nine_columns(), Columns.of([]))
+  before = each(Columns.of(nine_trips.map(to_trip)), Columns.of([]))
   var columns = copy before
-  expect columns.arranged_with(margins) fails :negative_margin
+  expect columns.arranged(2, margins) fails :negative_margin
   expect columns == before
 }
 
 test "every other refusal comes before a negative margin" {
   margins = margins_of(30, each(-1, 0), 60)
-  var columns = nine_columns()
+  var columns = Columns.of(nine_trips.map(to_trip))
   columns.stops[6] = -1
   before = columns
-  expect columns.arranged_with(margins) fails :negative_count(6)
+  expect columns.arranged(2, margins) fails :negative_count(6)
   expect columns == before
 
   columns.gaps.push(0)
-  expect columns.arranged_with(margins) fails :uneven_columns
-  expect columns.arranged_with(margins, 0) fails :no_room_on_page
+  expect columns.arranged(2, margins) fails :uneven_columns
+  expect columns.arranged(0, margins) fails :no_room_on_page
 }
 
 test "with margins, a search that found nothing has an empty page and no leads" {
-  expect answer_with((30, 0, 60), [], 5) == ("|", 0, "")
-}
-
-// Checks the whole answer against the plain version, and then the rules by themselves.
-fn expect_rules_saving(saved: Int, before: [Trip], page_size: PageSize) -> ArrangementWithSaved {
-  var columns = Columns.of(before)
-  got = columns.arranged_saving(saved, page_size)
-  expect got.arrangement.sources == plain_order(before, page_size, saved: saved)
-  _ = expect_common_rules(before, page_size, columns, got.arrangement)
-  expect_saved_rules(before, page_size, saved, got)
-  got
-}
-
-fn expect_rules_saving_with(
-  margins: Margins,
-  saved: Int,
-  before: [Trip],
-  page_size: PageSize,
-) -> ArrangementWithLeadsAndSaved {
-  var columns = Columns.of(before)
-  got = columns.arranged_saving_with(margins, saved, page_size)
-  arrangement = got.with_leads.arrangement
-  expect_lead_rules(before, page_size, margins, saved, columns, got.with_leads)
-  expect_saved_rules(before, page_size, saved, ArrangementWithSaved {
-    arrangement,
-    saved: got.saved,
-  })
-
-  expect got.saved is some(at) and (at < got.with_leads.leads) == (arrangement.layers[at] == 0)
-  got
-}
-
-// These rules hold with margins or without.
-fn expect_saved_rules(before: [Trip], page_size: PageSize, saved: Int, got: ArrangementWithSaved) {
-  Arrangement { sources, layers, shown } = got.arrangement
-  position = got.saved else panic("the answer has no position")
-  expect sources[position] == saved
-  expect not sources[..position].any(source => before[source] == before[saved])
-
-  // The trips that have kept places when nothing is saved still do.
-  best = plainly_kept(before, page_size).map(source => before[source])
-  page = sources[..shown].map(source => before[source])
-  expect best.all(trip => page.has(trip))
-
-  if position >= shown {
-    for at, trip in page { expect best.has(trip) or layers[at] < layers[position] }
-  }
-}
-
-// Returns the sources with a bar where the page ends, and the saved trip's position.
-fn answer_saving(saved: Int, rows: [(Int, Int, Int, Int)], page_size: PageSize) -> (Text, Int?) {
-  got = expect_rules_saving(saved, rows.map(row => trip_of(row.0, row.1, row.2, row.3)), page_size)
-  (sources_text(got.arrangement), got.saved)
-}
-
-// Also returns the number of leads, and the stand-ins.
-fn answer_saving_with(
-  sizes: (Int, Int, Int),
-  saved: Int,
-  rows: [(Int, Int, Int, Int)],
-  page_size: PageSize,
-) -> (Text, Int?, Int, Text) {
-  trips = rows.map(row => trip_of(row.0, row.1, row.2, row.3))
-  got = expect_rules_saving_with(margins_of(sizes.0, sizes.1, sizes.2), saved, trips, page_size)
-  ArrangementWithLeads { arrangement, leads: count, stand_ins: found } = got.with_leads
-  (sources_text(arrangement), got.saved, count, found.map(at => "{at}").join(" "))
+  expect answer([], 5, usual_margins) == "|"
 }
 
 test "whichever trip is saved, every rule holds of trips that often tie" (
@@ -490,14 +470,14 @@ test "whichever trip is saved, every rule holds of trips that often tie" (
   page_size: PageSize,
 ) {
   trips = trips_of(samples)
-  for saved in 0..trips.size {
-    _ = expect_rules_saving(saved, trips, page_size)
-    _ = expect_rules_saving_with(margins_of(sizes.0, sizes.1, sizes.2), saved, trips, page_size)
+  for saved_source in 0..trips.size {
+    _ = checked_call(trips, page_size, none, saved_source)
+    _ = checked_call(trips, page_size, margins_of(sizes.0, sizes.1, sizes.2), saved_source)
   }
 }
 
 // Nothing beats any of these, and row 5 is a copy of row 2.
-const nine_unbeaten: List<(Int, Int, Int, Int)> = [
+const nine_unbeaten: List<Counts> = [
   (200, 900, 2, 300),
   (500, 420, 0, 200),
   (300, 700, 1, 0),
@@ -511,26 +491,26 @@ const nine_unbeaten: List<(Int, Int, Int, Int)> = [
 
 test "the saved trip has a place, and uses just one if it's the best on a count" {
   expect answer(nine_unbeaten, 5) == "0 4 2 1 3 | 5 8 6 7"
-  expect answer_saving(8, nine_unbeaten, 5) == ("0 4 2 8 1 | 5 6 7 3", 3)
-  expect answer_saving(1, nine_unbeaten, 5) == ("0 4 2 1 3 | 5 8 6 7", 3)
+  expect answer(nine_unbeaten, 5, saved_source: 8) == "0 4 2 8 1 | 5 6 7 3; saved at 3"
+  expect answer(nine_unbeaten, 5, saved_source: 1) == "0 4 2 1 3 | 5 8 6 7; saved at 3"
 }
 
 test "the saved trip has no place if the best on each count fill the page" {
-  expect answer_saving(6, nine_unbeaten, 4) == ("0 2 6 1 | 4 5 8 7 3", 2)
-  expect answer_saving(6, nine_unbeaten, 3) == ("0 2 1 | 4 5 8 6 7 3", 6)
+  expect answer(nine_unbeaten, 4, saved_source: 6) == "0 2 6 1 | 4 5 8 7 3; saved at 2"
+  expect answer(nine_unbeaten, 3, saved_source: 6) == "0 2 1 | 4 5 8 6 7 3; saved at 6"
 }
 
 test "a saved copy counts as the first of its equals" {
-  expect answer_saving(5, nine_unbeaten, 4) == ("0 4 5 1 | 2 8 6 7 3", 2)
-  expect answer_saving_with((30, 0, 60), 5, nine_unbeaten, 4)
-    == ("0 4 5 1 | 6 2 8 7 3", 2, 5, "0 1 2 3 4 2 2 3 3")
+  expect answer(nine_unbeaten, 4, saved_source: 5) == "0 4 5 1 | 2 8 6 7 3; saved at 2"
+  expect answer(nine_unbeaten, 4, usual_margins, saved_source: 5)
+    == "0 4 5 1 | 6 2 8 7 3; saved at 2; leads 5; stand-ins 0 1 2 3 4 2 2 3 3"
 }
 
 test "the saved trip is a lead, whatever the page size" {
-  expect answer_saving_with((30, 0, 60), 7, nine_unbeaten, 5)
-    == ("0 4 2 1 7 | 6 5 8 3", 4, 6, "0 1 2 3 4 5 2 2 3")
-  expect answer_saving_with((30, 0, 60), 7, nine_unbeaten, 3)
-    == ("0 2 1 | 4 6 7 5 8 3", 5, 6, "0 1 2 3 4 5 1 1 2")
+  expect answer(nine_unbeaten, 5, usual_margins, saved_source: 7)
+    == "0 4 2 1 7 | 6 5 8 3; saved at 4; leads 6; stand-ins 0 1 2 3 4 5 2 2 3"
+  expect answer(nine_unbeaten, 3, usual_margins, saved_source: 7)
+    == "0 2 1 | 4 6 7 5 8 3; saved at 5; leads 6; stand-ins 0 1 2 3 4 5 1 1 2"
 }
 
 test "the other picks keep away from the saved trip" {
@@ -543,54 +523,54 @@ test "the other picks keep away from the saved trip" {
     (700, 300, 0, 0),
   ]
   expect answer(rows, 4) == "0 4 1 3 | 2 5"
-  expect answer_saving(2, rows, 4) == ("0 2 5 3 | 4 1", 1)
+  expect answer(rows, 4, saved_source: 2) == "0 2 5 3 | 4 1; saved at 1"
 }
 
 test "the saved trip stands in for another" {
   rows = [(100, 500, 1, 0), (200, 470, 1, 50), (300, 440, 1, 50), (900, 300, 0, 50)]
-  expect answer_with((30, 0, 0), rows, 3) == ("0 2 3 | 1", 3, "0 1 2 0")
-  expect answer_saving_with((30, 0, 0), 1, rows, 3) == ("0 1 3 | 2", 1, 3, "0 1 2 1")
+  expect answer(rows, 3, margins_of(30, 0, 0)) == "0 2 3 | 1; leads 3; stand-ins 0 1 2 0"
+  expect answer(rows, 3, margins_of(30, 0, 0), saved_source: 1)
+    == "0 1 3 | 2; saved at 1; leads 3; stand-ins 0 1 2 1"
 }
 
 // Row 1 beats row 7.
 test "a saved trip that's beaten waits for its layer, and isn't a lead" {
-  expect answer_saving(7, nine_trips, 5) == ("0 4 2 1 3 | 5 8 6 7", 8)
-  expect answer_saving_with((30, 0, 60), 7, nine_trips, 5)
-    == ("0 4 2 6 1 | 5 8 3 7", 8, 5, "0 1 2 3 4 2 2 4 4")
+  expect answer(nine_trips, 5, saved_source: 7) == "0 4 2 1 3 | 5 8 6 7; saved at 8"
+  expect answer(nine_trips, 5, usual_margins, saved_source: 7)
+    == "0 4 2 6 1 | 5 8 3 7; saved at 8; leads 5; stand-ins 0 1 2 3 4 2 2 4 4"
 }
 
 test "a saved trip can be on the page and not among the leads" {
   var rows = copy nine_unbeaten
   rows[5] = (301, 700, 1, 0)
-  (_, position, lead_count, _) = answer_saving_with((30, 0, 60), 5, rows, 9)
-  expect position == 8 and lead_count == 5
+  got = checked_call(rows.map(to_trip), 9, usual_margins, saved_source: 5)
+  expect got.saved_position == 8 and got.lead_count == 5
 }
 
 test "a saved position that isn't in the input is refused, and nothing moves" {
-  nine = Columns.of(nine_unbeaten.map(row => trip_of(row.0, row.1, row.2, row.3)))
-  (before, saved) = each((nine, 9), (nine, -1), (nine, Int.min_value()), (Columns.of([]), 0))
+  nine = Columns.of(nine_unbeaten.map(to_trip))
+  (before, saved_source) = each((nine, 9), (nine, -1), (nine, Int.min_value()), (Columns.of([]), 0))
   var columns = copy before
-  expect columns.arranged_saving(saved) fails :saved_not_in_input
-  expect columns.arranged_saving_with(margins_of(30, 0, 60), saved) fails :saved_not_in_input
-  expect columns.arranged_saving_with(margins_of(30, -1, 60), saved) fails :negative_margin
+  expect columns.arranged(2, none, saved_source) fails :saved_not_in_input
+  expect columns.arranged(2, usual_margins, saved_source) fails :saved_not_in_input
+  expect columns.arranged(2, margins_of(30, -1, 60), saved_source) fails :negative_margin
   expect columns == before
 }
 
 test "every other refusal comes before a saved position that isn't in the input" {
-  margins = margins_of(30, 0, 60)
-  var columns = nine_columns()
+  var columns = Columns.of(nine_trips.map(to_trip))
   columns.stops[6] = -1
-  expect columns.arranged_saving(9) fails :negative_count(6)
-  expect columns.arranged_saving_with(margins, 9) fails :negative_count(6)
+  expect columns.arranged(2, none, 9) fails :negative_count(6)
+  expect columns.arranged(2, usual_margins, 9) fails :negative_count(6)
 
   columns.gaps.push(0)
-  expect columns.arranged_saving(9) fails :uneven_columns
-  expect columns.arranged_saving_with(margins, 9) fails :uneven_columns
-  expect columns.arranged_saving(9, 0) fails :no_room_on_page
-  expect columns.arranged_saving_with(margins, 9, 0) fails :no_room_on_page
+  expect columns.arranged(2, none, 9) fails :uneven_columns
+  expect columns.arranged(2, usual_margins, 9) fails :uneven_columns
+  expect columns.arranged(0, none, 9) fails :no_room_on_page
+  expect columns.arranged(0, usual_margins, 9) fails :no_room_on_page
 }
 
-const six_trips: List<(Int, Int, Int, Int)> = [
+const six_trips: List<Counts> = [
   (100, 800, 0, 0),
   (300, 600, 0, 0),
   (400, 400, 0, 0),
@@ -601,36 +581,39 @@ const six_trips: List<(Int, Int, Int, Int)> = [
 
 test "saving a trip that's on the page pushes no other off it" {
   expect answer(six_trips, 4) == "0 1 2 5 | 3 4"
-  expect answer_saving(1, six_trips, 4) == ("0 1 2 5 | 3 4", 1)
-  expect answer_saving(2, six_trips, 4) == ("0 1 2 5 | 3 4", 2)
+  expect answer(six_trips, 4, saved_source: 1) == "0 1 2 5 | 3 4; saved at 1"
+  expect answer(six_trips, 4, saved_source: 2) == "0 1 2 5 | 3 4; saved at 2"
 }
 
 test "a saved trip that would miss the page has a place kept for it" {
-  expect answer_saving(3, six_trips, 4) == ("0 1 3 5 | 2 4", 2)
-  expect answer_saving(4, six_trips, 4) == ("0 2 4 5 | 1 3", 2)
+  expect answer(six_trips, 4, saved_source: 3) == "0 1 3 5 | 2 4; saved at 2"
+  expect answer(six_trips, 4, saved_source: 4) == "0 2 4 5 | 1 3; saved at 2"
 }
 
 test "saving a lead that's on the page pushes no other off it" {
-  expect answer_saving_with((30, 0, 60), 1, six_trips, 4) == ("0 1 2 5 | 3 4", 1, 6, "0 1 2 3 4 5")
+  expect answer(six_trips, 4, usual_margins, saved_source: 1)
+    == "0 1 2 5 | 3 4; saved at 1; leads 6; stand-ins 0 1 2 3 4 5"
 }
 
 test "saving a copy of a trip that's on the page only swaps the two" {
   rows = six_trips + [six_trips[1]]
   expect answer(rows, 4) == "0 1 2 5 | 6 3 4"
-  expect answer_saving(6, rows, 4) == ("0 6 2 5 | 1 3 4", 1)
-  expect answer_saving_with((30, 0, 60), 6, rows, 4) == ("0 6 2 5 | 3 4 1", 1, 6, "0 1 2 3 4 5 1")
+  expect answer(rows, 4, saved_source: 6) == "0 6 2 5 | 1 3 4; saved at 1"
+  expect answer(rows, 4, usual_margins, saved_source: 6)
+    == "0 6 2 5 | 3 4 1; saved at 1; leads 6; stand-ins 0 1 2 3 4 5 1"
 }
 
 test "saving a beaten trip that's on the page pushes no other off it" {
   rows = six_trips + [(50, 50, 0, 0)]
   expect answer(rows, 4) == "6 0 2 4 | 1 3 5"
-  expect answer_saving(2, rows, 4) == ("6 0 2 4 | 1 3 5", 2)
+  expect answer(rows, 4, saved_source: 2) == "6 0 2 4 | 1 3 5; saved at 2"
 }
 
 test "a trip that becomes a lead by being saved has a place, if it would miss the page as one" {
   rows = six_trips + [(420, 390, 0, 0)]
-  expect answer_with((30, 0, 60), rows, 4) == ("0 1 2 5 | 3 4 6", 6, "0 1 2 3 4 5 2")
-  expect answer_saving_with((30, 0, 60), 6, rows, 4) == ("0 1 6 5 | 2 3 4", 2, 7, "0 1 2 3 4 5 6")
+  expect answer(rows, 4, usual_margins) == "0 1 2 5 | 3 4 6; leads 6; stand-ins 0 1 2 3 4 5 2"
+  expect answer(rows, 4, usual_margins, saved_source: 6)
+    == "0 1 6 5 | 2 3 4; saved at 2; leads 7; stand-ins 0 1 2 3 4 5 6"
 }
 
 // This is the traveler's view, so it compares two calls and doesn't rely on the plain version.
@@ -646,21 +629,21 @@ test "saving a trip that's on the page, or its equal, changes no column" (
 
   var unsaved = Columns.of(trips), unsaved_with_margins = Columns.of(trips)
   page = page_of(unsaved.arranged(page_size)).map(source => trips[source])
-  got = unsaved_with_margins.arranged_with(margins, page_size)
-  page_with_margins = page_of(got.arrangement).map(source => trips[source])
-  lead_trips = got.arrangement.sources[..got.leads].map(source => trips[source])
+  got = unsaved_with_margins.arranged(page_size, margins)
+  page_with_margins = page_of(got).map(source => trips[source])
+  lead_trips = got.sources[..got.lead_count].map(source => trips[source])
 
-  for saved, trip in trips {
+  for saved_source, trip in trips {
     if page.has(trip) {
       var columns = Columns.of(trips)
-      _ = columns.arranged_saving(saved, page_size)
+      _ = columns.arranged(page_size, none, saved_source)
       expect columns == unsaved
     }
 
     becomes_lead = not lead_trips.has(trip) and not trips.any(other => plainly_beats(other, trip))
     if page_with_margins.has(trip) and not becomes_lead {
       var columns = Columns.of(trips)
-      _ = columns.arranged_saving_with(margins, saved, page_size)
+      _ = columns.arranged(page_size, margins, saved_source)
       expect columns == unsaved_with_margins
     }
   }
