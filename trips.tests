@@ -5,6 +5,8 @@ import ./model {
   trips_of,
 }
 
+// ---- Making a call, and checking its answer ----
+
 type Columns { prices: List<Int>, durations: List<Int>, stops: List<Int>, gaps: List<Int> }
 
 fn Columns.of(trips: [Trip]) -> Columns {
@@ -189,27 +191,56 @@ fn answer(
   text
 }
 
+// ---- Searches that several tests use ----
+
 const usual_margins = margins_of(30, 0, 60)
 
-type PageSize = Int where 1 <= it <= 12
+// Price trades against duration, so nothing beats any of these.
+const six_trips: List<Counts> = [
+  (100, 800, 0, 0),
+  (300, 600, 0, 0),
+  (400, 400, 0, 0),
+  (600, 300, 0, 0),
+  (800, 200, 0, 0),
+  (900, 100, 0, 0),
+]
 
-test "the columns move together" {
-  var columns = Columns {
-    prices: [400, 300, 100],
-    durations: [410, 90, 310],
-    stops: [2, 0, 1],
-    gaps: [60, 20, 30],
-  }
+const seven_unbeaten: List<Counts> = [
+  (200, 900, 2, 120),
+  (520, 430, 0, 60),
+  (450, 460, 0, 90),
+  (300, 700, 1, 0),
+  (1200, 440, 0, 30),
+  (210, 600, 1, 600),
+  (260, 800, 2, 20),
+]
 
-  expect columns.arranged() == Answer { sources: [2, 1, 0], layers: [0, 0, 1], shown: 2 }
-  expect columns.prices == [100, 300, 400] and columns.durations == [310, 90, 410]
-  expect columns.stops == [1, 0, 2] and columns.gaps == [30, 20, 60]
-}
+// Nothing beats any of these, and row 5 is a copy of row 2.
+const nine_unbeaten: List<Counts> = [
+  (200, 900, 2, 300),
+  (500, 420, 0, 200),
+  (300, 700, 1, 0),
+  (1100, 440, 0, 150),
+  (250, 760, 1, 400),
+  (300, 700, 1, 0),
+  (400, 560, 1, 100),
+  (520, 430, 0, 180),
+  (310, 680, 1, 40),
+]
 
-test "a search that found nothing isn't an error" {
-  var columns = Columns.of([])
-  expect columns.arranged() == Answer { sources: [], layers: [], shown: 0 }
-}
+// The same but for row 7, which row 1 beats.
+const nine_with_one_beaten: List<Counts> =
+  nine_unbeaten[..7].list() + [(1200, 450, 0, 160), nine_unbeaten[8]]
+
+// Each of the middle two is 30 faster than the trip before it.
+const four_with_small_gains: List<Counts> = [
+  (100, 500, 1, 0),
+  (200, 470, 1, 50),
+  (300, 440, 1, 50),
+  (900, 300, 0, 50),
+]
+
+// ---- Refusals ----
 
 test "a page with no room for the cheapest trip is refused, and nothing moves" {
   var columns = Columns.of([trip_of(2, 2, 2, 2), trip_of(1, 1, 1, 1)])
@@ -241,95 +272,65 @@ test "a negative count is refused by its row, and nothing moves" {
   expect columns == before
 }
 
-test "every rule holds of trips that often tie" (samples: List<Sample>, page_size: PageSize) {
-  trips = trips_of(samples)
-  after = rearranged(trips, checked_call(trips, page_size))
-  if after.size <= page_size { return }
-
-  layers = peeled_layers(after)
-  start = layers.count(layer => layer < layers[page_size])
-  end = layers.count(layer => layer <= layers[page_size])
-
-  // The earlier layers and the kept places weren't choices.
-  kept = plainly_kept(after, page_size)
-  on_page = List.filled_by(page_size, at => at)
-  given = on_page.filter(at => at < start or kept.has(at))
-  page = given + on_page.filter(at => not given.has(at))
-  expect is_well_spaced(page.map(at => after[at]), given.size, after[page_size..end])
+test "a negative margin is refused even with no trips, and nothing moves" {
+  margins = each(margins_of(30, -1, 60), margins_of(-1, 0, 0), margins_of(0, 0, Int.min_value()))
+  before = each(Columns.of(nine_with_one_beaten.map(to_trip)), Columns.of([]))
+  var columns = copy before
+  expect columns.arranged(2, margins) fails :negative_margin
+  expect columns == before
 }
 
-test "the order that trips come in doesn't change the columns" (
-  samples: List<Sample>,
-  page_size: PageSize,
-) {
-  trips = trips_of(samples)
-  reversed = trips.reversed()
-  expect rearranged(trips, checked_call(trips, page_size))
-    == rearranged(reversed, checked_call(reversed, page_size))
+test "a saved position that isn't in the input is refused, and nothing moves" {
+  nine = Columns.of(nine_unbeaten.map(to_trip))
+  (before, saved_source) = each((nine, 9), (nine, -1), (nine, Int.min_value()), (Columns.of([]), 0))
+  var columns = copy before
+  expect columns.arranged(2, none, saved_source) fails :saved_not_in_input
+  expect columns.arranged(2, usual_margins, saved_source) fails :saved_not_in_input
+  expect columns.arranged(2, margins_of(30, -1, 60), saved_source) fails :negative_margin
+  expect columns == before
 }
 
-type Count = Int where 0 <= it
+// Each step adds a fault that comes before all the others.
+test "a refusal names the first thing that's wrong" {
+  margins: Margins? = each(none, usual_margins, margins_of(30, -1, 60))
+  saved_source: Int? = each(none, 8, 9)
+  var columns = Columns.of(nine_with_one_beaten.map(to_trip))
+  columns.stops[6] = -1
+  before = columns
+  expect columns.arranged(2, margins, saved_source) fails :negative_count(6)
+  expect columns == before
 
-test "the rules hold of counts of any size" (
-  samples: List<(Count, Count, Count, Count)>,
-  page_size: PageSize,
-) {
-  _ = checked_call(samples.map(sample => to_trip(sample)), page_size)
+  columns.gaps.push(0)
+  expect columns.arranged(2, margins, saved_source) fails :uneven_columns
+  expect columns.arranged(0, margins, saved_source) fails :no_room_on_page
 }
 
-// Both middle trips are 0.8 from the kept ones, as 1/10 + 1/5 + 2/4 and as 4/10 + 2/5.
-test "of two trips that are exactly as far from the page, the cheaper is shown" {
-  expect answer([(0, 5, 0, 0), (1, 4, 0, 2), (4, 3, 0, 0), (10, 0, 0, 4)], 3) == "0 1 3 | 2"
+// ---- The columns and the page ----
+
+test "the columns move together" {
+  var columns = Columns {
+    prices: [400, 300, 100],
+    durations: [410, 90, 310],
+    stops: [2, 0, 1],
+    gaps: [60, 20, 30],
+  }
+
+  expect columns.arranged() == Answer { sources: [2, 1, 0], layers: [0, 0, 1], shown: 2 }
+  expect columns.prices == [100, 300, 400] and columns.durations == [310, 90, 410]
+  expect columns.stops == [1, 0, 2] and columns.gaps == [30, 20, 60]
 }
 
-test "the cheapest nonstop is shown before a nonstop that's farther from the page" {
-  expect answer([(0, 5, 1, 0), (5, 0, 1, 0), (6, 5, 0, 2), (10, 2, 0, 4)], 3) == "0 1 2 | 3"
+test "a search that found nothing isn't an error, and has an empty page and no leads" {
+  var columns = Columns.of([])
+  expect columns.arranged() == Answer { sources: [], layers: [], shown: 0 }
+  expect answer([], 5, usual_margins) == "|"
 }
-
-// Drawn lists seldom have a large layer, so here the price falls as the other counts rise. Ranges
-// that aren't powers of two make ties that rounding would miss, and the larger unit needs a Wide.
-fn draw_trade_offs(edit rng: random.Rng) -> (List<Trip>, Margins) {
-  limit = [4, 6, 11, 1000][rng.below(4)]
-  unit = [1, 1_000_000_000_000_037][rng.below(2)]
-  trips = List.filled_by(4 + rng.below(24), _ => {
-    (duration, stops, gap) = (rng.below(limit), rng.below(4), rng.below(limit))
-    price = 2 * limit + 3 - duration - stops - gap + rng.below(3)
-    trip_of(price * unit, duration * unit, stops, gap * unit)
-  })
-
-  (trips, margins_of(rng.below(limit / 2) * unit, rng.below(2), rng.below(limit / 2) * unit))
-}
-
-test "the rules hold of trade-offs, which crowd a layer" (seed: u64, page_size: PageSize) {
-  var rng = random.new(seed)
-  (trips, margins) = draw_trade_offs(edit rng)
-  _ = checked_call(trips, page_size)
-  _ = checked_call(trips, page_size, margins)
-
-  saved_source = rng.below(trips.size)
-  _ = checked_call(trips, page_size, none, saved_source)
-  _ = checked_call(trips, page_size, margins, saved_source)
-}
-
-const seven_unbeaten: List<Counts> = [
-  (200, 900, 2, 120),
-  (520, 430, 0, 60),
-  (450, 460, 0, 90),
-  (300, 700, 1, 0),
-  (1200, 440, 0, 30),
-  (210, 600, 1, 600),
-  (260, 800, 2, 20),
-]
 
 test "places are kept for price, duration, stops and departure gap, in that order" {
   expect answer(seven_unbeaten, 1) == "0 | 5 6 3 2 1 4"
   expect answer(seven_unbeaten, 2) == "0 1 | 5 6 3 2 4"
   expect answer(seven_unbeaten, 3) == "0 2 1 | 5 6 3 4"
   expect answer(seven_unbeaten, 4) == "0 3 2 1 | 5 6 4"
-}
-
-test "the next place goes to the trip that's farthest from all the kept ones" {
-  expect answer(seven_unbeaten, 5) == "0 5 3 2 1 | 6 4"
 }
 
 test "a tie for the best on a count goes to the cheaper, and then to the one that came first" {
@@ -355,76 +356,61 @@ test "the fastest trip gets its place, however like the cheapest it is" {
   expect answer(rows, 2) == "0 1 | 3 2"
 }
 
-test "one huge count mutes that count in the spacing" {
-  rows = [(100, 900, 0, 0), (110, 600, 0, 0), (400, 310, 0, 0), (500, 300, 0, 0)]
-  expect answer(rows, 3) == "0 1 3 | 2"
-  expect answer(rows.list() + [(99, Int.max_value(), 0, 0)], 4) == "4 0 2 3 | 1"
+test "the cheapest nonstop is shown before a nonstop that's farther from the page" {
+  expect answer([(0, 5, 1, 0), (5, 0, 1, 0), (6, 5, 0, 2), (10, 2, 0, 4)], 3) == "0 1 2 | 3"
 }
 
 test "a later layer gets no kept places" {
   expect answer([(100, 60, 0, 0), (110, 70, 0, 30), (900, 900, 3, 20)], 2) == "0 2 | 1"
 }
 
-test "with margins, every rule holds of trips that often tie" (
-  samples: List<Sample>,
-  sizes: (Few, Few, Few),
-  page_size: PageSize,
-) {
-  _ = checked_call(trips_of(samples), page_size, margins_of(sizes.0, sizes.1, sizes.2))
+test "the next place goes to the trip that's farthest from all the kept ones" {
+  expect answer(seven_unbeaten, 5) == "0 5 3 2 1 | 6 4"
 }
 
-test "the rules hold of counts and margins of any size" (
-  samples: List<(Count, Count, Count, Count)>,
-  sizes: (Count, Count, Count),
-  page_size: PageSize,
-) {
-  _ = checked_call(
-    samples.map(sample => to_trip(sample)),
-    page_size,
-    margins_of(sizes.0, sizes.1, sizes.2),
-  )
+// Both middle trips are 0.8 from the kept ones, as 1/10 + 1/5 + 2/4 and as 4/10 + 2/5.
+test "of two trips that are exactly as far from the page, the cheaper is shown" {
+  expect answer([(0, 5, 0, 0), (1, 4, 0, 2), (4, 3, 0, 0), (10, 0, 0, 4)], 3) == "0 1 3 | 2"
 }
 
-const nine_trips: List<Counts> = [
-  (200, 900, 2, 300),
-  (500, 420, 0, 200),
-  (300, 700, 1, 0),
-  (1100, 440, 0, 150),
-  (250, 760, 1, 400),
-  (300, 700, 1, 0),
-  (400, 560, 1, 100),
-  (1200, 450, 0, 160),
-  (310, 680, 1, 40),
-]
+test "one huge count mutes that count in the spacing" {
+  rows = [(100, 900, 0, 0), (110, 600, 0, 0), (400, 310, 0, 0), (500, 300, 0, 0)]
+  expect answer(rows, 3) == "0 1 3 | 2"
+  expect answer(rows.list() + [(99, Int.max_value(), 0, 0)], 4) == "4 0 2 3 | 1"
+}
+
+// ---- Margins ----
 
 test "a lead gets the place of a trip that costs far more for a small gain" {
-  expect answer(nine_trips, 5) == "0 4 2 1 3 | 5 8 6 7"
-  expect answer(nine_trips, 5, usual_margins)
+  expect answer(nine_with_one_beaten, 5) == "0 4 2 1 3 | 5 8 6 7"
+  expect answer(nine_with_one_beaten, 5, usual_margins)
     == "0 4 2 6 1 | 5 8 3 7; leads 5; stand-ins 0 1 2 3 4 2 2 4 4"
 }
 
 test "page two goes on with the leads that are left" {
-  expect answer(nine_trips, 4, usual_margins)
+  expect answer(nine_with_one_beaten, 4, usual_margins)
     == "0 4 2 1 | 6 5 8 3 7; leads 5; stand-ins 0 1 2 3 4 2 2 3 3"
 }
 
 test "once every lead has a place, the other rows follow them on the page" {
-  expect answer(nine_trips, 6, usual_margins)
+  expect answer(nine_with_one_beaten, 6, usual_margins)
     == "0 4 2 6 1 3 | 5 8 7; leads 5; stand-ins 0 1 2 3 4 4 2 2 4"
-  expect answer(nine_trips, 9, usual_margins)
+  expect answer(nine_with_one_beaten, 9, usual_margins)
     == "0 4 2 6 1 5 8 3 7 |; leads 5; stand-ins 0 1 2 3 4 2 2 4 4"
 }
 
 test "margins of 0 put a copy after all the different trips" {
-  expect answer(nine_trips, 5, margins_of(0, 0, 0))
+  expect answer(nine_with_one_beaten, 5, margins_of(0, 0, 0))
     == "0 4 2 1 3 | 8 6 5 7; leads 7; stand-ins 0 1 2 3 4 5 6 2 4"
 }
 
 test "a gain of just the margin is too small, and only a lead stands in" {
-  rows = [(100, 500, 1, 0), (200, 470, 1, 50), (300, 440, 1, 50), (900, 300, 0, 50)]
-  expect answer(rows, 3, margins_of(29, 0, 0)) == "0 2 3 | 1; leads 4; stand-ins 0 1 2 3"
-  expect answer(rows, 3, margins_of(30, 0, 0)) == "0 2 3 | 1; leads 3; stand-ins 0 1 2 0"
-  expect answer(rows, 3, margins_of(60, 0, 0)) == "0 3 2 | 1; leads 2; stand-ins 0 1 0 0"
+  expect answer(four_with_small_gains, 3, margins_of(29, 0, 0))
+    == "0 2 3 | 1; leads 4; stand-ins 0 1 2 3"
+  expect answer(four_with_small_gains, 3, margins_of(30, 0, 0))
+    == "0 2 3 | 1; leads 3; stand-ins 0 1 2 0"
+  expect answer(four_with_small_gains, 3, margins_of(60, 0, 0))
+    == "0 3 2 | 1; leads 2; stand-ins 0 1 0 0"
 }
 
 test "the fastest trip is a lead, and keeps its own copies" {
@@ -439,55 +425,7 @@ test "the largest margins are exact" {
   expect answer(rows, 2, margins_of(most, 0, most)) == "0 2 | 1; leads 3; stand-ins 0 1 2"
 }
 
-test "a negative margin is refused even with no trips, and nothing moves" {
-  margins = each(margins_of(30, -1, 60), margins_of(-1, 0, 0), margins_of(0, 0, Int.min_value()))
-  before = each(Columns.of(nine_trips.map(to_trip)), Columns.of([]))
-  var columns = copy before
-  expect columns.arranged(2, margins) fails :negative_margin
-  expect columns == before
-}
-
-test "every other refusal comes before a negative margin" {
-  margins = margins_of(30, each(-1, 0), 60)
-  var columns = Columns.of(nine_trips.map(to_trip))
-  columns.stops[6] = -1
-  before = columns
-  expect columns.arranged(2, margins) fails :negative_count(6)
-  expect columns == before
-
-  columns.gaps.push(0)
-  expect columns.arranged(2, margins) fails :uneven_columns
-  expect columns.arranged(0, margins) fails :no_room_on_page
-}
-
-test "with margins, a search that found nothing has an empty page and no leads" {
-  expect answer([], 5, usual_margins) == "|"
-}
-
-test "whichever trip is saved, every rule holds of trips that often tie" (
-  samples: ShortSearch,
-  sizes: (Few, Few, Few),
-  page_size: PageSize,
-) {
-  trips = trips_of(samples)
-  for saved_source in 0..trips.size {
-    _ = checked_call(trips, page_size, none, saved_source)
-    _ = checked_call(trips, page_size, margins_of(sizes.0, sizes.1, sizes.2), saved_source)
-  }
-}
-
-// Nothing beats any of these, and row 5 is a copy of row 2.
-const nine_unbeaten: List<Counts> = [
-  (200, 900, 2, 300),
-  (500, 420, 0, 200),
-  (300, 700, 1, 0),
-  (1100, 440, 0, 150),
-  (250, 760, 1, 400),
-  (300, 700, 1, 0),
-  (400, 560, 1, 100),
-  (520, 430, 0, 180),
-  (310, 680, 1, 40),
-]
+// ---- The saved trip's place ----
 
 test "the saved trip has a place, and uses just one if it's the best on a count" {
   expect answer(nine_unbeaten, 5) == "0 4 2 1 3 | 5 8 6 7"
@@ -495,22 +433,9 @@ test "the saved trip has a place, and uses just one if it's the best on a count"
   expect answer(nine_unbeaten, 5, saved_source: 1) == "0 4 2 1 3 | 5 8 6 7; saved at 3"
 }
 
-test "the saved trip has no place if the best on each count fill the page" {
-  expect answer(nine_unbeaten, 4, saved_source: 6) == "0 2 6 1 | 4 5 8 7 3; saved at 2"
-  expect answer(nine_unbeaten, 3, saved_source: 6) == "0 2 1 | 4 5 8 6 7 3; saved at 6"
-}
-
-test "a saved copy counts as the first of its equals" {
-  expect answer(nine_unbeaten, 4, saved_source: 5) == "0 4 5 1 | 2 8 6 7 3; saved at 2"
-  expect answer(nine_unbeaten, 4, usual_margins, saved_source: 5)
-    == "0 4 5 1 | 6 2 8 7 3; saved at 2; leads 5; stand-ins 0 1 2 3 4 2 2 3 3"
-}
-
-test "the saved trip is a lead, whatever the page size" {
-  expect answer(nine_unbeaten, 5, usual_margins, saved_source: 7)
-    == "0 4 2 1 7 | 6 5 8 3; saved at 4; leads 6; stand-ins 0 1 2 3 4 5 2 2 3"
-  expect answer(nine_unbeaten, 3, usual_margins, saved_source: 7)
-    == "0 2 1 | 4 6 7 5 8 3; saved at 5; leads 6; stand-ins 0 1 2 3 4 5 1 1 2"
+test "a saved trip that would miss the page has a place kept for it" {
+  expect answer(six_trips, 4, saved_source: 3) == "0 1 3 5 | 2 4; saved at 2"
+  expect answer(six_trips, 4, saved_source: 4) == "0 2 4 5 | 1 3; saved at 2"
 }
 
 test "the other picks keep away from the saved trip" {
@@ -526,58 +451,16 @@ test "the other picks keep away from the saved trip" {
   expect answer(rows, 4, saved_source: 2) == "0 2 5 3 | 4 1; saved at 1"
 }
 
-test "the saved trip stands in for another" {
-  rows = [(100, 500, 1, 0), (200, 470, 1, 50), (300, 440, 1, 50), (900, 300, 0, 50)]
-  expect answer(rows, 3, margins_of(30, 0, 0)) == "0 2 3 | 1; leads 3; stand-ins 0 1 2 0"
-  expect answer(rows, 3, margins_of(30, 0, 0), saved_source: 1)
-    == "0 1 3 | 2; saved at 1; leads 3; stand-ins 0 1 2 1"
+test "the saved trip has no place if the best on each count fill the page" {
+  expect answer(nine_unbeaten, 4, saved_source: 6) == "0 2 6 1 | 4 5 8 7 3; saved at 2"
+  expect answer(nine_unbeaten, 3, saved_source: 6) == "0 2 1 | 4 5 8 6 7 3; saved at 6"
 }
 
-// Row 1 beats row 7.
 test "a saved trip that's beaten waits for its layer, and isn't a lead" {
-  expect answer(nine_trips, 5, saved_source: 7) == "0 4 2 1 3 | 5 8 6 7; saved at 8"
-  expect answer(nine_trips, 5, usual_margins, saved_source: 7)
+  expect answer(nine_with_one_beaten, 5, saved_source: 7) == "0 4 2 1 3 | 5 8 6 7; saved at 8"
+  expect answer(nine_with_one_beaten, 5, usual_margins, saved_source: 7)
     == "0 4 2 6 1 | 5 8 3 7; saved at 8; leads 5; stand-ins 0 1 2 3 4 2 2 4 4"
 }
-
-test "a saved trip can be on the page and not among the leads" {
-  var rows = copy nine_unbeaten
-  rows[5] = (301, 700, 1, 0)
-  got = checked_call(rows.map(to_trip), 9, usual_margins, saved_source: 5)
-  expect got.saved_position == 8 and got.lead_count == 5
-}
-
-test "a saved position that isn't in the input is refused, and nothing moves" {
-  nine = Columns.of(nine_unbeaten.map(to_trip))
-  (before, saved_source) = each((nine, 9), (nine, -1), (nine, Int.min_value()), (Columns.of([]), 0))
-  var columns = copy before
-  expect columns.arranged(2, none, saved_source) fails :saved_not_in_input
-  expect columns.arranged(2, usual_margins, saved_source) fails :saved_not_in_input
-  expect columns.arranged(2, margins_of(30, -1, 60), saved_source) fails :negative_margin
-  expect columns == before
-}
-
-test "every other refusal comes before a saved position that isn't in the input" {
-  var columns = Columns.of(nine_trips.map(to_trip))
-  columns.stops[6] = -1
-  expect columns.arranged(2, none, 9) fails :negative_count(6)
-  expect columns.arranged(2, usual_margins, 9) fails :negative_count(6)
-
-  columns.gaps.push(0)
-  expect columns.arranged(2, none, 9) fails :uneven_columns
-  expect columns.arranged(2, usual_margins, 9) fails :uneven_columns
-  expect columns.arranged(0, none, 9) fails :no_room_on_page
-  expect columns.arranged(0, usual_margins, 9) fails :no_room_on_page
-}
-
-const six_trips: List<Counts> = [
-  (100, 800, 0, 0),
-  (300, 600, 0, 0),
-  (400, 400, 0, 0),
-  (600, 300, 0, 0),
-  (800, 200, 0, 0),
-  (900, 100, 0, 0),
-]
 
 test "saving a trip that's on the page pushes no other off it" {
   expect answer(six_trips, 4) == "0 1 2 5 | 3 4"
@@ -585,14 +468,23 @@ test "saving a trip that's on the page pushes no other off it" {
   expect answer(six_trips, 4, saved_source: 2) == "0 1 2 5 | 3 4; saved at 2"
 }
 
-test "a saved trip that would miss the page has a place kept for it" {
-  expect answer(six_trips, 4, saved_source: 3) == "0 1 3 5 | 2 4; saved at 2"
-  expect answer(six_trips, 4, saved_source: 4) == "0 2 4 5 | 1 3; saved at 2"
-}
-
 test "saving a lead that's on the page pushes no other off it" {
   expect answer(six_trips, 4, usual_margins, saved_source: 1)
     == "0 1 2 5 | 3 4; saved at 1; leads 6; stand-ins 0 1 2 3 4 5"
+}
+
+test "saving a beaten trip that's on the page pushes no other off it" {
+  rows = six_trips + [(50, 50, 0, 0)]
+  expect answer(rows, 4) == "6 0 2 4 | 1 3 5"
+  expect answer(rows, 4, saved_source: 2) == "6 0 2 4 | 1 3 5; saved at 2"
+}
+
+// ---- The saved trip and its equals ----
+
+test "a saved copy counts as the first of its equals" {
+  expect answer(nine_unbeaten, 4, saved_source: 5) == "0 4 5 1 | 2 8 6 7 3; saved at 2"
+  expect answer(nine_unbeaten, 4, usual_margins, saved_source: 5)
+    == "0 4 5 1 | 6 2 8 7 3; saved at 2; leads 5; stand-ins 0 1 2 3 4 2 2 3 3"
 }
 
 test "saving a copy of a trip that's on the page only swaps the two" {
@@ -603,10 +495,20 @@ test "saving a copy of a trip that's on the page only swaps the two" {
     == "0 6 2 5 | 3 4 1; saved at 1; leads 6; stand-ins 0 1 2 3 4 5 1"
 }
 
-test "saving a beaten trip that's on the page pushes no other off it" {
-  rows = six_trips + [(50, 50, 0, 0)]
-  expect answer(rows, 4) == "6 0 2 4 | 1 3 5"
-  expect answer(rows, 4, saved_source: 2) == "6 0 2 4 | 1 3 5; saved at 2"
+// ---- The saved trip as a lead ----
+
+test "the saved trip is a lead, whatever the page size" {
+  expect answer(nine_unbeaten, 5, usual_margins, saved_source: 7)
+    == "0 4 2 1 7 | 6 5 8 3; saved at 4; leads 6; stand-ins 0 1 2 3 4 5 2 2 3"
+  expect answer(nine_unbeaten, 3, usual_margins, saved_source: 7)
+    == "0 2 1 | 4 6 7 5 8 3; saved at 5; leads 6; stand-ins 0 1 2 3 4 5 1 1 2"
+}
+
+test "the saved trip stands in for another" {
+  expect answer(four_with_small_gains, 3, margins_of(30, 0, 0))
+    == "0 2 3 | 1; leads 3; stand-ins 0 1 2 0"
+  expect answer(four_with_small_gains, 3, margins_of(30, 0, 0), saved_source: 1)
+    == "0 1 3 | 2; saved at 1; leads 3; stand-ins 0 1 2 1"
 }
 
 test "a trip that becomes a lead by being saved has a place, if it would miss the page as one" {
@@ -614,6 +516,110 @@ test "a trip that becomes a lead by being saved has a place, if it would miss th
   expect answer(rows, 4, usual_margins) == "0 1 2 5 | 3 4 6; leads 6; stand-ins 0 1 2 3 4 5 2"
   expect answer(rows, 4, usual_margins, saved_source: 6)
     == "0 1 6 5 | 2 3 4; saved at 2; leads 7; stand-ins 0 1 2 3 4 5 6"
+}
+
+test "a saved trip can be on the page and not among the leads" {
+  var rows = copy nine_unbeaten
+  rows[5] = (301, 700, 1, 0)
+  got = checked_call(rows.map(to_trip), 9, usual_margins, saved_source: 5)
+  expect got.saved_position == 8 and got.lead_count == 5
+}
+
+// ---- Drawn searches ----
+
+type PageSize = Int where 1 <= it <= 12
+
+type Count = Int where 0 <= it
+
+// Drawn lists seldom have a large layer, so here the price falls as the other counts rise. Ranges
+// that aren't powers of two make ties that rounding would miss, and the larger unit needs a Wide.
+fn draw_trade_offs(edit rng: random.Rng) -> (List<Trip>, Margins) {
+  limit = [4, 6, 11, 1000][rng.below(4)]
+  unit = [1, 1_000_000_000_000_037][rng.below(2)]
+  trips = List.filled_by(4 + rng.below(24), _ => {
+    (duration, stops, gap) = (rng.below(limit), rng.below(4), rng.below(limit))
+    price = 2 * limit + 3 - duration - stops - gap + rng.below(3)
+    trip_of(price * unit, duration * unit, stops, gap * unit)
+  })
+
+  (trips, margins_of(rng.below(limit / 2) * unit, rng.below(2), rng.below(limit / 2) * unit))
+}
+
+test "every rule holds of trips that often tie" (samples: List<Sample>, page_size: PageSize) {
+  trips = trips_of(samples)
+  after = rearranged(trips, checked_call(trips, page_size))
+  if after.size <= page_size { return }
+
+  layers = peeled_layers(after)
+  start = layers.count(layer => layer < layers[page_size])
+  end = layers.count(layer => layer <= layers[page_size])
+
+  // The earlier layers and the kept places weren't choices.
+  kept = plainly_kept(after, page_size)
+  on_page = List.filled_by(page_size, at => at)
+  given = on_page.filter(at => at < start or kept.has(at))
+  page = given + on_page.filter(at => not given.has(at))
+  expect is_well_spaced(page.map(at => after[at]), given.size, after[page_size..end])
+}
+
+test "with margins, every rule holds of trips that often tie" (
+  samples: List<Sample>,
+  sizes: (Few, Few, Few),
+  page_size: PageSize,
+) {
+  _ = checked_call(trips_of(samples), page_size, margins_of(sizes.0, sizes.1, sizes.2))
+}
+
+test "whichever trip is saved, every rule holds of trips that often tie" (
+  samples: ShortSearch,
+  sizes: (Few, Few, Few),
+  page_size: PageSize,
+) {
+  trips = trips_of(samples)
+  for saved_source in 0..trips.size {
+    _ = checked_call(trips, page_size, none, saved_source)
+    _ = checked_call(trips, page_size, margins_of(sizes.0, sizes.1, sizes.2), saved_source)
+  }
+}
+
+test "the rules hold of counts of any size" (
+  samples: List<(Count, Count, Count, Count)>,
+  page_size: PageSize,
+) {
+  _ = checked_call(samples.map(sample => to_trip(sample)), page_size)
+}
+
+test "the rules hold of counts and margins of any size" (
+  samples: List<(Count, Count, Count, Count)>,
+  sizes: (Count, Count, Count),
+  page_size: PageSize,
+) {
+  _ = checked_call(
+    samples.map(sample => to_trip(sample)),
+    page_size,
+    margins_of(sizes.0, sizes.1, sizes.2),
+  )
+}
+
+test "the rules hold of trade-offs, which crowd a layer" (seed: u64, page_size: PageSize) {
+  var rng = random.new(seed)
+  (trips, margins) = draw_trade_offs(edit rng)
+  _ = checked_call(trips, page_size)
+  _ = checked_call(trips, page_size, margins)
+
+  saved_source = rng.below(trips.size)
+  _ = checked_call(trips, page_size, none, saved_source)
+  _ = checked_call(trips, page_size, margins, saved_source)
+}
+
+test "the order that trips come in doesn't change the columns" (
+  samples: List<Sample>,
+  page_size: PageSize,
+) {
+  trips = trips_of(samples)
+  reversed = trips.reversed()
+  expect rearranged(trips, checked_call(trips, page_size))
+    == rearranged(reversed, checked_call(reversed, page_size))
 }
 
 // This is the traveler's view, so it compares two calls and doesn't rely on the plain version.
