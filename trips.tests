@@ -240,6 +240,13 @@ const four_with_small_gains: List<Counts> = [
   (900, 300, 0, 50),
 ]
 
+const three_copies_and_one_beaten: List<Counts> = [
+  (100, 300, 0, 0),
+  (100, 300, 0, 0),
+  (100, 300, 0, 0),
+  (101, 300, 0, 0),
+]
+
 // ---- Refusals ----
 
 test "a page with no room for the cheapest trip is refused, and nothing moves" {
@@ -290,7 +297,7 @@ test "a saved position that isn't in the input is refused, and nothing moves" {
   expect columns == before
 }
 
-// Each step adds a fault that comes before all the others.
+// Each step adds a fault that comes before those that are there already.
 test "a refusal names the first thing that's wrong" {
   margins: Margins? = each(none, usual_margins, margins_of(30, -1, 60))
   saved_source: Int? = each(none, 8, 9)
@@ -404,6 +411,13 @@ test "margins of 0 put a copy after all the different trips" {
     == "0 4 2 1 3 | 8 6 5 7; leads 7; stand-ins 0 1 2 3 4 5 6 2 4"
 }
 
+test "a spare place goes by spacing alone" {
+  rows = [(100, 600, 0, 0), (110, 590, 0, 0), (9000, 580, 0, 0), (200, 300, 1, 0), (120, 610, 0, 0)]
+  expect answer(rows, 3, usual_margins) == "0 3 2 | 1 4; leads 2; stand-ins 0 1 0 0 0"
+  expect answer(rows, 3, usual_margins, saved_source: 1)
+    == "0 1 3 | 2 4; saved at 1; leads 3; stand-ins 0 1 2 0 0"
+}
+
 test "a gain of just the margin is too small, and only a lead stands in" {
   expect answer(four_with_small_gains, 3, margins_of(29, 0, 0))
     == "0 2 3 | 1; leads 4; stand-ins 0 1 2 3"
@@ -462,6 +476,22 @@ test "a saved trip that's beaten waits for its layer, and isn't a lead" {
     == "0 4 2 6 1 | 5 8 3 7; saved at 8; leads 5; stand-ins 0 1 2 3 4 2 2 4 4"
 }
 
+test "with margins, a beaten saved trip has a kept place in its own layer" {
+  rows = six_trips + [(50, 50, 0, 0)]
+  expect answer(rows, 4, usual_margins) == "6 0 2 4 | 1 3 5; leads 1; stand-ins 0 0 0 0 0 0 0"
+  expect answer(rows, 4, usual_margins, saved_source: 3)
+    == "6 0 3 5 | 1 2 4; saved at 2; leads 1; stand-ins 0 0 0 0 0 0 0"
+}
+
+test "a page that's exactly layer 0 has no room for a beaten saved trip" {
+  rows = six_trips + [(420, 390, 0, 0), (950, 900, 0, 0)]
+  expect answer(rows, 7, saved_source: 7) == "0 1 2 6 3 4 5 | 7; saved at 7"
+  expect answer(rows, 7, usual_margins, saved_source: 7)
+    == "0 1 2 3 4 5 6 | 7; saved at 7; leads 6; stand-ins 0 1 2 3 4 5 2 0"
+  expect answer(rows, Int.max_value(), usual_margins, saved_source: 7)
+    == "0 1 2 3 4 5 6 7 |; saved at 7; leads 6; stand-ins 0 1 2 3 4 5 2 0"
+}
+
 test "saving a trip that's on the page pushes no other off it" {
   expect answer(six_trips, 4) == "0 1 2 5 | 3 4"
   expect answer(six_trips, 4, saved_source: 1) == "0 1 2 5 | 3 4; saved at 1"
@@ -479,6 +509,25 @@ test "saving a beaten trip that's on the page pushes no other off it" {
   expect answer(rows, 4, saved_source: 2) == "6 0 2 4 | 1 3 5; saved at 2"
 }
 
+test "units make no difference to a saved trip" {
+  unit = 1_000_000_000_000_000
+  rows = six_trips.map(
+    ((price, duration, stops, gap)) => (price * unit + 7, duration * unit, stops, gap)
+  )
+  expect answer(rows, 4, saved_source: 1) == "0 1 2 5 | 3 4; saved at 1"
+  expect answer(rows, 4, saved_source: 3) == "0 1 3 5 | 2 4; saved at 2"
+  expect answer(rows, 4, saved_source: 4) == "0 2 4 5 | 1 3; saved at 2"
+}
+
+test "arranging an answer again moves nothing" {
+  expect answer(six_trips, 4, usual_margins, saved_source: 3)
+    == "0 1 3 5 | 2 4; saved at 2; leads 6; stand-ins 0 1 2 3 4 5"
+
+  again = [0, 1, 3, 5, 2, 4].map(source => six_trips[source])
+  expect answer(again, 4, usual_margins, saved_source: 2)
+    == "0 1 2 3 | 4 5; saved at 2; leads 6; stand-ins 0 1 2 3 4 5"
+}
+
 // ---- The saved trip and its equals ----
 
 test "a saved copy counts as the first of its equals" {
@@ -493,6 +542,17 @@ test "saving a copy of a trip that's on the page only swaps the two" {
   expect answer(rows, 4, saved_source: 6) == "0 6 2 5 | 1 3 4; saved at 1"
   expect answer(rows, 4, usual_margins, saved_source: 6)
     == "0 6 2 5 | 3 4 1; saved at 1; leads 6; stand-ins 0 1 2 3 4 5 1"
+}
+
+test "a saved copy of the cheapest trip is the first row" {
+  expect answer(three_copies_and_one_beaten, 1, saved_source: 2) == "2 | 0 1 3; saved at 0"
+  expect answer(three_copies_and_one_beaten, 1, usual_margins, saved_source: 2)
+    == "2 | 0 1 3; saved at 0; leads 1; stand-ins 0 0 0 0"
+}
+
+test "copies can fill the page ahead of a saved trip that they beat" {
+  expect answer(three_copies_and_one_beaten, 3, usual_margins, saved_source: 3)
+    == "0 1 2 | 3; saved at 3; leads 1; stand-ins 0 0 0 0"
 }
 
 // ---- The saved trip as a lead ----
@@ -516,6 +576,14 @@ test "a trip that becomes a lead by being saved has a place, if it would miss th
   expect answer(rows, 4, usual_margins) == "0 1 2 5 | 3 4 6; leads 6; stand-ins 0 1 2 3 4 5 2"
   expect answer(rows, 4, usual_margins, saved_source: 6)
     == "0 1 6 5 | 2 3 4; saved at 2; leads 7; stand-ins 0 1 2 3 4 5 6"
+}
+
+// A kept place would have given 0 1 6 5 | 2 3 4.
+test "a trip that becomes a lead by being saved may need no kept place" {
+  rows = six_trips + [(610, 280, 0, 0)]
+  expect answer(rows, 4, usual_margins) == "0 1 2 5 | 3 4 6; leads 6; stand-ins 0 1 2 3 4 5 4"
+  expect answer(rows, 4, usual_margins, saved_source: 6)
+    == "0 2 6 5 | 1 3 4; saved at 2; leads 7; stand-ins 0 1 2 3 4 5 6"
 }
 
 test "a saved trip can be on the page and not among the leads" {
