@@ -13,21 +13,21 @@ import (
 const leastLeak = 16
 
 // leakPerCall returns how many bytes of C's memory each call keeps, on average.
-func leakPerCall(call func()) int {
-	const calls = 2000
+func leakPerCall(run func()) int {
+	const repeats = 2000
 
 	// Each thread has its own cache of freed blocks, so fill one and stay with it.
 	runtime.LockOSThread()
 	defer runtime.UnlockOSThread()
-	for range calls {
-		call()
+	for range repeats {
+		run()
 	}
 
 	before := cmemory.InUse()
-	for range calls {
-		call()
+	for range repeats {
+		run()
 	}
-	return (cmemory.InUse() - before) / calls
+	return (cmemory.InUse() - before) / repeats
 }
 
 func TestALeakWouldBeSeen(t *testing.T) {
@@ -56,27 +56,21 @@ func TestNoCallLeaks(t *testing.T) {
 		{"a negative count", columnsOf(append(rows, row{-1})...), 20, NegativeCountError{Row: 300}},
 		{"overlapping columns", overlapping, 20, ErrStopped},
 	} {
-		leaked := leakPerCall(func() {
-			if _, err := Arrange(c.columns, c.pageSize); !errors.Is(err, c.want) {
-				t.Fatalf("%s: got %v, want %v", c.name, err, c.want)
-			}
-			if _, err := ArrangeWithMargins(c.columns, c.pageSize, usualMargins); !errors.Is(err, c.want) {
-				t.Fatalf("%s, with margins: got %v, want %v", c.name, err, c.want)
-			}
-
-			// With no trips, these two are refused.
+		for _, call := range calls {
+			// With no trips, there's none to save.
 			want := c.want
-			if len(c.columns.Prices) == 0 {
+			if call.takesSaved && len(c.columns.Prices) == 0 {
 				want = ErrSavedNotInInput
 			}
-			_, plainErr := ArrangeWithSaved(c.columns, c.pageSize, 7)
-			_, err := ArrangeWithMarginsAndSaved(c.columns, c.pageSize, usualMargins, 7)
-			if !errors.Is(plainErr, want) || !errors.Is(err, want) {
-				t.Fatalf("%s, with a saved trip: got %v and %v, want %v", c.name, plainErr, err, want)
+
+			leaked := leakPerCall(func() {
+				if _, err := call.run(c.columns, request{c.pageSize, usualMargins, 7}); !errors.Is(err, want) {
+					t.Fatalf("%s, with %s: got %v, want %v", call.name, c.name, err, want)
+				}
+			})
+			if leaked >= leastLeak {
+				t.Errorf("%s, with %s: each call leaks about %d bytes", call.name, c.name, leaked)
 			}
-		})
-		if leaked >= leastLeak {
-			t.Errorf("%s: each call leaks about %d bytes", c.name, leaked)
 		}
 	}
 }

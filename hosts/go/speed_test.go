@@ -42,8 +42,8 @@ var shapes = []struct {
 func TestThousandsOfTripsOfEachShape(t *testing.T) {
 	for _, shape := range shapes {
 		for _, pageSize := range []int{20, 4999} {
-			if err := brokenRule(shape.rows(5000), pageSize); err != nil {
-				t.Errorf("%s, with a page of %d: %v", shape.name, pageSize, err)
+			if err := brokenRule(plainCall, shape.rows(5000), request{pageSize: pageSize}); err != nil {
+				t.Errorf("%s: %v", shape.name, err)
 			}
 		}
 	}
@@ -105,8 +105,8 @@ func TestThousandsOfTripsOfEachShapeWithMargins(t *testing.T) {
 	for _, shape := range shapesWithMargins {
 		rows, margins := shape.make(2000)
 		for _, pageSize := range []int{20, 1999} {
-			if err := brokenRuleWith(margins, rows, pageSize); err != nil {
-				t.Errorf("%s, with a page of %d: %v", shape.name, pageSize, err)
+			if err := brokenRule(marginsCall, rows, request{pageSize: pageSize, margins: margins}); err != nil {
+				t.Errorf("%s: %v", shape.name, err)
 			}
 		}
 	}

@@ -1,7 +1,6 @@
 package trips
 
 import (
-	"errors"
 	"math/rand"
 	"slices"
 	"testing"
@@ -16,31 +15,26 @@ func TestAPageThatIsExactlyAHugeLayerIsQuick(t *testing.T) {
 		sources[i], layers[i] = i, i/pageSize
 	}
 
-	// All three take a few hundredths of a second, so this leaves room for a busy machine.
-	start := time.Now()
-	plain, plainErr := Arrange(columnsOf(rows...), pageSize)
-	saving, savingErr := ArrangeWithSaved(columnsOf(rows...), pageSize, size-1)
-	got, err := ArrangeWithMargins(columnsOf(rows...), pageSize, Margins{Duration: 1000})
-	if took := time.Since(start); took > 3*time.Second {
-		t.Errorf("the three calls took %v", took)
-	}
-	if err := errors.Join(plainErr, savingErr, err); err != nil {
-		t.Fatal(err)
-	}
-
-	for _, each := range []Arrangement{plain, saving.Arrangement, got.Arrangement} {
-		if each.Shown != pageSize || !slices.Equal(each.Layers, layers) {
-			t.Errorf("the layers are wrong, or the page of %d is", each.Shown)
+	for _, call := range calls {
+		// A call takes about a hundredth of a second, so this leaves room for a busy machine.
+		columns, start := columnsOf(rows...), time.Now()
+		got, err := call.run(columns, request{pageSize, Margins{Duration: 1000}, size - 1})
+		if took := time.Since(start); err != nil || took > time.Second {
+			t.Fatalf("%s took %v, and gave the error %v", call.name, took, err)
 		}
-	}
-	if !slices.Equal(plain.Sources, sources) || !slices.Equal(saving.Sources, sources) {
-		t.Error("the trips aren't in the order that they came")
-	}
-	if saving.Saved != size-1 {
-		t.Errorf("the saved trip is row %d", saving.Saved)
-	}
-	if got.Leads != 51 || slices.Max(got.Sources[:pageSize]) != pageSize-1 {
-		t.Errorf("the page has other trips, or %d leads is wrong", got.Leads)
+
+		if got.Shown != pageSize || !slices.Equal(got.Layers, layers) {
+			t.Errorf("%s: the layers are wrong, or the page of %d is", call.name, got.Shown)
+		}
+		if !call.takesMargins && !slices.Equal(got.Sources, sources) {
+			t.Errorf("%s: the trips aren't in the order that they came", call.name)
+		}
+		if call.takesMargins && (got.Leads != 51 || slices.Max(got.Sources[:pageSize]) != pageSize-1) {
+			t.Errorf("%s: the page has other trips, or %d leads is wrong", call.name, got.Leads)
+		}
+		if call.takesSaved && got.Saved != size-1 {
+			t.Errorf("%s: the saved trip is row %d", call.name, got.Saved)
+		}
 	}
 }
 
@@ -61,23 +55,12 @@ func TestAPageOfWholeLayersTakesAboutAsLongAsASmallOne(t *testing.T) {
 	for seed := range int64(6) {
 		rng := rand.New(rand.NewSource(seed))
 		rows, ends := drawLayers(rng)
-		margins, saved := Margins{Duration: 200 + rng.Int63n(1000)}, rng.Intn(len(rows))
-		for name, call := range map[string]func(Columns, int) (any, error){
-			"Arrange": func(c Columns, size int) (any, error) { return Arrange(c, size) },
-			"ArrangeWithMargins": func(c Columns, size int) (any, error) {
-				return ArrangeWithMargins(c, size, margins)
-			},
-			"ArrangeWithSaved": func(c Columns, size int) (any, error) {
-				return ArrangeWithSaved(c, size, saved)
-			},
-			"ArrangeWithMarginsAndSaved": func(c Columns, size int) (any, error) {
-				return ArrangeWithMarginsAndSaved(c, size, margins, saved)
-			},
-		} {
+		margins, savedSource := Margins{Duration: 200 + rng.Int63n(1000)}, rng.Intn(len(rows))
+		for _, call := range calls {
 			timeOf := func(pageSize int) time.Duration {
 				columns := columnsOf(rows...)
 				start := time.Now()
-				if _, err := call(columns, pageSize); err != nil {
+				if _, err := call.run(columns, request{pageSize, margins, savedSource}); err != nil {
 					t.Fatal(err)
 				}
 				return time.Since(start)
@@ -91,7 +74,7 @@ func TestAPageOfWholeLayersTakesAboutAsLongAsASmallOne(t *testing.T) {
 				}
 				if whole > 2*small {
 					t.Fatalf("%s, seed %d: a page of %d took %v, and one of 20 took %v",
-						name, seed, pageSize, whole, small)
+						call.name, seed, pageSize, whole, small)
 				}
 			}
 		}
