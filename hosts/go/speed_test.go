@@ -3,47 +3,81 @@ package trips
 import (
 	"errors"
 	"fmt"
+	"math/rand"
+	"slices"
 	"testing"
 	"time"
 )
 
-// Each shape of input is the hardest for some part of the library, apart from the first.
-var shapes = []struct {
-	name string
-	rows func(size int) []row
-}{
-	{"search", func(size int) []row { return search(size, 1) }},
-	{"all-equal", func(size int) []row {
-		return rowsOf(size, func(int64) row { return row{1, 1, 1, 1} })
-	}},
-	{"a-layer-each", func(size int) []row {
-		return rowsOf(size, func(i int64) row { return row{i, i, 0, i} })
-	}},
-	{"price-against-duration", func(size int) []row {
-		return rowsOf(size, func(i int64) row { return row{i, int64(size) - i, 0, 0} })
-	}},
-	{"duration-against-gap", func(size int) []row {
-		return rowsOf(size, func(i int64) row { return row{i, i, 0, int64(size) - i} })
-	}},
-	// Each of these goes at the front of a staircase, where those above go at the end.
-	{"gap-against-duration", func(size int) []row {
-		return rowsOf(size, func(i int64) row { return row{i, int64(size) - i, 0, i} })
-	}},
-	// These ranges are too large for a distance to fit in 64 bits.
-	{"huge-counts", func(size int) []row {
-		return rowsOf(size, func(i int64) row { return row{i << 40, (int64(size) - i) << 40, 0, 0} })
-	}},
-	// No real search has so many different numbers of stops. This takes quadratic time.
-	{"duration-against-stops", func(size int) []row {
-		return rowsOf(size, func(i int64) row { return row{i, i, int64(size) - i, 0} })
-	}},
+func TestAPageThatIsExactlyAHugeLayerIsQuick(t *testing.T) {
+	const size, pageSize = 100_000, 50_000
+	rows := rowsOf(size, func(i int64) row { return row{i, pageSize - i%pageSize, 0, 0} })
+	sources, layers := make([]int, size), make([]int, size)
+	for i := range size {
+		sources[i], layers[i] = i, i/pageSize
+	}
+
+	for _, call := range calls {
+		// A call takes about a hundredth of a second, so this leaves room for a busy machine.
+		columns, start := columnsOf(rows...), time.Now()
+		got, err := call.run(columns, request{pageSize, Margins{Duration: 1000}, size - 1})
+		if took := time.Since(start); err != nil || took > time.Second {
+			t.Fatalf("%s took %v, and gave the error %v", call.name, took, err)
+		}
+
+		if got.Shown != pageSize || !slices.Equal(got.Layers, layers) {
+			t.Errorf("%s: the layers are wrong, or the page of %d is", call.name, got.Shown)
+		}
+		if !call.takesMargins && !slices.Equal(got.Sources, sources) {
+			t.Errorf("%s: the trips aren't in the order that they came", call.name)
+		}
+		if call.takesMargins && (got.Leads != 51 || slices.Max(got.Sources[:pageSize]) != pageSize-1) {
+			t.Errorf("%s: the page has other trips, or %d leads is wrong", call.name, got.Leads)
+		}
+		if call.takesSaved && got.Saved != size-1 {
+			t.Errorf("%s: the saved trip is row %d", call.name, got.Saved)
+		}
+	}
 }
 
-func TestThousandsOfTripsOfEachShape(t *testing.T) {
-	for _, shape := range shapes {
-		for _, pageSize := range []int{20, 4999} {
-			if err := brokenRule(plainCall, shape.rows(5000), request{pageSize: pageSize}); err != nil {
-				t.Errorf("%s: %v", shape.name, err)
+// drawLayers returns shuffled trips in a few layers of thousands, and where each layer ends.
+func drawLayers(rng *rand.Rand) (rows []row, ends []int) {
+	for layer := range 2 + rng.Int63n(3) {
+		size, least := 4000+rng.Int63n(6000), 10_000*layer
+		rows = append(rows, rowsOf(int(size), func(i int64) row {
+			return row{least + i, least + size - i, 0, 0}
+		})...)
+		ends = append(ends, len(rows))
+	}
+	rng.Shuffle(len(rows), func(i, j int) { rows[i], rows[j] = rows[j], rows[i] })
+	return rows, ends
+}
+
+func TestAPageOfWholeLayersTakesAboutAsLongAsASmallOne(t *testing.T) {
+	for seed := range int64(6) {
+		rng := rand.New(rand.NewSource(seed))
+		rows, ends := drawLayers(rng)
+		margins, savedSource := Margins{Duration: 200 + rng.Int63n(1000)}, rng.Intn(len(rows))
+		for _, call := range calls {
+			timeOf := func(pageSize int) time.Duration {
+				columns := columnsOf(rows...)
+				start := time.Now()
+				if _, err := call.run(columns, request{pageSize, margins, savedSource}); err != nil {
+					t.Fatal(err)
+				}
+				return time.Since(start)
+			}
+
+			for _, pageSize := range ends {
+				// The two take turns, and the best times count, so that a busy machine matters little.
+				small, whole := timeOf(20), timeOf(pageSize)
+				for try := 0; try < 20 && whole > 2*small; try++ {
+					small, whole = min(small, timeOf(20)), min(whole, timeOf(pageSize))
+				}
+				if whole > 2*small {
+					t.Fatalf("%s, seed %d: a page of %d took %v, and one of 20 took %v",
+						call.name, seed, pageSize, whole, small)
+				}
 			}
 		}
 	}
@@ -51,9 +85,9 @@ func TestThousandsOfTripsOfEachShape(t *testing.T) {
 
 func BenchmarkArrange(b *testing.B) {
 	for _, shape := range shapes {
-		for _, size := range []int{1000, 10_000} {
+		for _, size := range []int64{1000, 10_000} {
 			b.Run(fmt.Sprintf("%s/%d", shape.name, size), func(b *testing.B) {
-				rows := shape.rows(size)
+				rows, _ := shape.make(size)
 				for range b.N {
 					b.StopTimer()
 					columns := columnsOf(rows...)
@@ -67,54 +101,9 @@ func BenchmarkArrange(b *testing.B) {
 	}
 }
 
-// Each of these has a few dozen leads. In the last three, nearly every row needs the last of them.
-var shapesWithMargins = []struct {
-	name string
-	make func(size int64) ([]row, Margins)
-}{
-	{"search", func(size int64) ([]row, Margins) {
-		return search(int(size), 1), Margins{Duration: 15, DepartureGap: 30}
-	}},
-	{"price-against-duration", func(size int64) ([]row, Margins) {
-		rows := rowsOf(int(size), func(i int64) row { return row{i, size - i, 0, 0} })
-		return rows, Margins{Duration: size / 48}
-	}},
-	{"copies", func(size int64) ([]row, Margins) {
-		return afterLeads(size, func(int64) row { return row{47, 0, 0, size} }), Margins{}
-	}},
-	{"a-layer-each", func(size int64) ([]row, Margins) {
-		return afterLeads(size, func(i int64) row { return row{i, i, 0, size} }), Margins{}
-	}},
-	{"small-gains", func(size int64) ([]row, Margins) {
-		rows := afterLeads(size, func(i int64) row { return row{i, 0, 0, size - i} })
-		return rows, Margins{DepartureGap: size}
-	}},
-}
-
-// afterLeads begins with 48 trips that each gain far more than a margin on the one before.
-func afterLeads(size int64, at func(i int64) row) []row {
-	return rowsOf(int(size), func(i int64) row {
-		if i < 48 {
-			return row{i, 0, 0, size + 2*size*(47-i)}
-		}
-		return at(i)
-	})
-}
-
-func TestThousandsOfTripsOfEachShapeWithMargins(t *testing.T) {
-	for _, shape := range shapesWithMargins {
-		rows, margins := shape.make(2000)
-		for _, pageSize := range []int{20, 1999} {
-			if err := brokenRule(marginsCall, rows, request{pageSize: pageSize, margins: margins}); err != nil {
-				t.Errorf("%s: %v", shape.name, err)
-			}
-		}
-	}
-}
-
 // Calls with and without margins take turns, so that a busy machine slows them alike.
 func BenchmarkMargins(b *testing.B) {
-	for _, shape := range shapesWithMargins {
+	for _, shape := range shapes {
 		for _, size := range []int64{1000, 10_000, 100_000} {
 			b.Run(fmt.Sprintf("%s/%d", shape.name, size), func(b *testing.B) {
 				rows, margins := shape.make(size)
