@@ -3,7 +3,7 @@
 must not panic
 
 import ./first_page
-import ./layering { Row, has_each_once, is_layered }
+import ./layering { Row }
 import ./lead_rules { has_right_leads, has_right_stand_ins }
 import ./leads
 import ./margins { Margins }
@@ -21,22 +21,15 @@ pub data Arrangement {
   sources: List<Int>,
   // Each row's layer. Nothing beats a trip in layer 0.
   layers: List<Int>,
-  // How many of the leading rows make the first page.
+  // How many of the first rows make the first page.
   shown: Int,
-}
-
-// Also says which trips are worth showing, and which of those each row belongs under.
-pub data ArrangementWithLeads {
-  arrangement: Arrangement,
   // How many of the first rows are leads. There may be more or fewer than the page has.
-  leads: Int,
-  // The position of each row's stand-in, in the rearranged columns.
+  lead_count: Int,
+  // With margins, the position of each row's stand-in, in the rearranged columns.
   stand_ins: List<Int>,
+  // Where the saved trip is in the rearranged columns, if the call named one.
+  saved_position: Int?,
 }
-
-// Also says where the saved trip is in the rearranged columns, if the call named one.
-pub data ArrangementWithSaved { arrangement: Arrangement, saved: Int? }
-pub data ArrangementWithLeadsAndSaved { with_leads: ArrangementWithLeads, saved: Int? }
 
 // `negative_count` holds the first row that has one.
 pub type Problem =
@@ -50,32 +43,49 @@ pub type Problem =
 // `page_size` rows are a varied page that begins with a cheapest trip. The page has the best on
 // each count, as far as it has room. Lower is better on every count. A call that fails changes
 // nothing.
+//
+// With `margins`, the leads come first, and get the page's places before any other row. A trip in
+// layer 0 is a lead if it's the best on a count or the saved trip, or if no earlier lead by price
+// can stand in for it.
+//
+// `saved_source` is the position that the saved trip has before the call. That trip counts as the
+// first of its equals. If it would miss the page, a place is kept for it after those for the best
+// on each count. If it's beaten, it only has a place if the page reaches its layer.
+//
+// Each of Go's four calls is this one, with or without those two.
 export fn arrange(
   edit prices: [Int],
   edit durations: [Int],
   edit stops: [Int],
   edit departure_gaps: [Int],
   page_size: Int,
+  margins: Margins?,
+  saved_source: Int?,
 ) -> Arrangement fails Problem {
   spec before = old Table { prices, durations, stops, departure_gaps }
+  spec is_valid = page_size >= 1 and before.is_valid()
+  spec has_bad_margin =
+    margins is some(given) and min(given.duration, min(given.stops, given.departure_gap)) < 0
+  spec has_bad_position = saved_source is some(at) and (at < 0 or at >= before.prices.size)
 
   claim never panics
   claim terminates
 
   // Only bad input is refused, and then nothing moves.
-  claim succeeds == (page_size >= 1 and before.is_valid())
+  claim succeeds == (is_valid and not has_bad_margin and not has_bad_position)
   claim if fails { Table { prices, durations, stops, departure_gaps } == before }
 
   // A refusal names the first thing that's wrong.
   claim (fails :no_room_on_page) == (page_size < 1)
   claim (fails :uneven_columns) == (page_size >= 1 and not before.is_even())
-  claim never (fails :negative_margin)
-  claim never (fails :saved_not_in_input)
   claim if fails :negative_count(row) {
     0 <= row < prices.size
       and before.is_negative_at(row)
       and every at in 0..row { not before.is_negative_at(at) }
   }
+
+  claim (fails :negative_margin) == (is_valid and has_bad_margin)
+  claim (fails :saved_not_in_input) == (is_valid and not has_bad_margin and has_bad_position)
 
   // The columns move together into their layers, and no row is lost or duplicated.
   claim if succeeds {
@@ -91,375 +101,96 @@ export fn arrange(
     every price in before.prices { prices[0] <= price }
   }
 
-  // The page has the best on each count, or as many of them as fit.
+  // The saved trip's position is that of the very row that was named.
   claim if succeeds {
-    after =
-      Table { prices, durations, stops, departure_gaps }.rows(result.sources, result.layers, none)
-    has_best_on_each_count(after, page_size) and has_as_many_best_as_fit(after, page_size)
+    is_new_position(result.saved_position, saved_source, result.sources)
   }
 
-  // Its other places are picked farthest first. Each layer is in order of price and then the other
-  // counts, both on the page and after it.
-  claim if succeeds {
-    after =
-      Table { prices, durations, stops, departure_gaps }.rows(result.sources, result.layers, none)
-    has_right_page(after, page_size, 0) and has_each_group_in_order(after, page_size, 0)
-  }
-
-  // Equal trips stay in the order that they came, and don't crowd a different one off the page.
-  claim if succeeds {
-    after =
-      Table { prices, durations, stops, departure_gaps }.rows(result.sources, result.layers, none)
-    has_equal_trips_in_order(after) and has_no_needless_repeat(after, page_size)
-  }
-
-  arrange_with_saved(
-    edit prices,
-    edit durations,
-    edit stops,
-    edit departure_gaps,
-    page_size,
-    none,
-  ).arrangement
-}
-
-// Does as `arrange` does, but puts the leads first, and gives them the page's places before any
-// other row. A trip in layer 0 is a lead if it's the best on a count, or if no earlier lead by
-// price can stand in for it, within the margins.
-export fn arrange_with_margins(
-  edit prices: [Int],
-  edit durations: [Int],
-  edit stops: [Int],
-  edit departure_gaps: [Int],
-  page_size: Int,
-  margins: Margins,
-) -> ArrangementWithLeads fails Problem {
-  spec before = old Table { prices, durations, stops, departure_gaps }
-  spec has_bad_margin = min(margins.duration, min(margins.stops, margins.departure_gap)) < 0
-
-  claim never panics
-  claim terminates
-
-  // Only bad input is refused, and then nothing moves.
-  claim succeeds == (page_size >= 1 and before.is_valid() and not has_bad_margin)
-  claim if fails { Table { prices, durations, stops, departure_gaps } == before }
-
-  // A refusal names the first thing that's wrong, and a margin comes last.
-  claim (fails :no_room_on_page) == (page_size < 1)
-  claim (fails :uneven_columns) == (page_size >= 1 and not before.is_even())
-  claim (fails :negative_margin) == (page_size >= 1 and before.is_valid() and has_bad_margin)
-  claim never (fails :saved_not_in_input)
-  claim if fails :negative_count(row) {
-    0 <= row < prices.size
-      and before.is_negative_at(row)
-      and every at in 0..row { not before.is_negative_at(at) }
-  }
-
-  // The columns move together into their layers, and the page is full and begins with a cheapest
-  // trip.
+  // The page keeps places for the best on each count, and then for the saved trip if it needs one.
+  // It gives the others to any leads first, and farthest first. Each group of a layer is in order,
+  // and equal trips neither change their order nor crowd a different one off the page.
   claim if succeeds {
     after = Table { prices, durations, stops, departure_gaps }
-    after.is_reordering_of(before, result.arrangement.sources)
-      and after.has_layers(result.arrangement.layers)
-      and after.has_no_trip_ahead_of_a_better()
-      and result.arrangement.shown == min(page_size, prices.size)
-      and every price in before.prices { prices[0] <= price }
+    rows = after.rows(result.sources, result.layers, saved_source)
+    has_best_on_each_count(rows, page_size)
+      and has_as_many_best_as_fit(rows, page_size)
+      and (if result.saved_position is some(at) { has_place_for(at, rows, page_size) })
+      and has_right_page(rows, page_size, result.lead_count)
+      and has_each_group_in_order(rows, page_size, result.lead_count)
+      and has_equal_trips_in_order(rows)
+      and has_no_needless_repeat(rows, page_size)
   }
 
-  // The first rows are the leads, and each row has the right one as its stand-in.
-  claim if succeeds {
-    after = Table { prices, durations, stops, departure_gaps }.rows(
-      result.arrangement.sources, result.arrangement.layers, none,
-    )
-    has_right_leads(after, result.leads, margins)
-      and has_right_stand_ins(after, result.leads, margins, result.stand_ins)
-  }
-
-  // A traveler who sees only the leads misses nothing that matters.
-  claim if succeeds {
-    Table { prices, durations, stops, departure_gaps }.hides_nothing_behind(result.leads, margins)
-  }
-
-  // The page keeps its places, and gives the others to the leads first, and farthest first.
-  claim if succeeds {
-    after = Table { prices, durations, stops, departure_gaps }.rows(
-      result.arrangement.sources, result.arrangement.layers, none,
-    )
-    has_best_on_each_count(after, page_size)
-      and has_as_many_best_as_fit(after, page_size)
-      and has_right_page(after, page_size, result.leads)
-      and has_each_group_in_order(after, page_size, result.leads)
-      and has_equal_trips_in_order(after)
-      and has_no_needless_repeat(after, page_size)
-  }
-
-  arrange_with_margins_and_saved(
-    edit prices,
-    edit durations,
-    edit stops,
-    edit departure_gaps,
-    page_size,
-    margins,
-    none,
-  ).with_leads
-}
-
-// Does as `arrange` does, but if the trip at the position `saved` would miss the page, keeps a
-// place for it after those for the best on each count. That trip counts as the first of its equals.
-// If it's beaten, it only has a place if the page reaches its layer.
-export fn arrange_with_saved(
-  edit prices: [Int],
-  edit durations: [Int],
-  edit stops: [Int],
-  edit departure_gaps: [Int],
-  page_size: Int,
-  saved: Int?,
-) -> ArrangementWithSaved fails Problem {
-  spec before = old Table { prices, durations, stops, departure_gaps }
-  spec has_bad_position = saved is some(at) and (at < 0 or at >= before.prices.size)
-
-  claim never panics
-  claim terminates
-
-  // Only bad input is refused, and then nothing moves.
-  claim succeeds == (page_size >= 1 and before.is_valid() and not has_bad_position)
-  claim if fails { Table { prices, durations, stops, departure_gaps } == before }
-
-  // A refusal names the first thing that's wrong, and the position comes last.
-  claim (fails :no_room_on_page) == (page_size < 1)
-  claim (fails :uneven_columns) == (page_size >= 1 and not before.is_even())
-  claim never (fails :negative_margin)
-  claim (fails :saved_not_in_input) == (page_size >= 1 and before.is_valid() and has_bad_position)
-  claim if fails :negative_count(row) {
-    0 <= row < prices.size
-      and before.is_negative_at(row)
-      and every at in 0..row { not before.is_negative_at(at) }
-  }
-
-  // The columns move together into their layers, and the page is full and begins with a cheapest
-  // trip.
-  claim if succeeds {
+  // With margins, the first rows are the leads, and each row has the right one as its stand-in. A
+  // traveler who sees only the leads misses nothing that matters. The saved trip is one of them
+  // unless it's beaten.
+  claim if succeeds and margins is some(given) {
     after = Table { prices, durations, stops, departure_gaps }
-    after.is_reordering_of(before, result.arrangement.sources)
-      and after.has_layers(result.arrangement.layers)
-      and after.has_no_trip_ahead_of_a_better()
-      and result.arrangement.shown == min(page_size, prices.size)
-      and every price in before.prices { prices[0] <= price }
+    rows = after.rows(result.sources, result.layers, saved_source)
+    has_right_leads(rows, result.lead_count, given)
+      and has_right_stand_ins(rows, result.lead_count, given, result.stand_ins)
+      and after.hides_nothing_behind(result.lead_count, given)
+      and if result.saved_position is some(at) {
+        (at < result.lead_count) == (result.layers[at] == 0)
+      }
   }
 
-  // The position is that of the very row that was named.
-  claim if succeeds {
-    is_new_position(result.saved, saved, result.arrangement.sources)
-  }
-
-  // The page keeps its places, and the last is for the saved trip if it needs one. It gives the
-  // others farthest first.
-  claim if succeeds {
-    after = Table { prices, durations, stops, departure_gaps }.rows(
-      result.arrangement.sources, result.arrangement.layers, saved,
-    )
-    has_best_on_each_count(after, page_size)
-      and has_as_many_best_as_fit(after, page_size)
-      and (if result.saved is some(at) { has_place_for(at, after, page_size) })
-      and has_right_page(after, page_size, 0)
-      and has_each_group_in_order(after, page_size, 0)
-      and has_equal_trips_in_order(after)
-      and has_no_needless_repeat(after, page_size)
-  }
+  // Without margins, there are no leads.
+  claim if succeeds and margins is none { result.lead_count == 0 and result.stand_ins.is_empty() }
 
   if page_size < 1 { fail :no_room_on_page }
   trips = read_trips(prices, durations, stops, departure_gaps)
-  check_saved(saved, trips)
+  if margins is some(given) and given.has_negative() { fail :negative_margin }
+  if saved_source is some(at) and not (0 <= at < trips.size) { fail :saved_not_in_input }
 
-  var rows = layering.into_layers(trips, saved)
-  first_page.bring_forward(edit rows, page_size)
-  proof page_rules.right_page_does_no_harm(rows, page_size, 0)
-  proof page_rules.right_page_has_the_best(rows, page_size, 0)
-  proof page_rules.right_page_has_the_saved(rows, page_size, 0)
-  proof rules.no_row_is_lost(rows, trips, saved)
-  write_answer(rows, page_size, saved, edit prices, edit durations, edit stops, edit departure_gaps)
-}
-
-// Does as `arrange_with_margins` does, and treats the saved trip as `arrange_with_saved` does. It's
-// also a lead, unless it's beaten.
-export fn arrange_with_margins_and_saved(
-  edit prices: [Int],
-  edit durations: [Int],
-  edit stops: [Int],
-  edit departure_gaps: [Int],
-  page_size: Int,
-  margins: Margins,
-  saved: Int?,
-) -> ArrangementWithLeadsAndSaved fails Problem {
-  spec before = old Table { prices, durations, stops, departure_gaps }
-  spec has_bad_margin = min(margins.duration, min(margins.stops, margins.departure_gap)) < 0
-  spec has_bad_position = saved is some(at) and (at < 0 or at >= before.prices.size)
-  spec is_valid = page_size >= 1 and before.is_valid()
-
-  claim never panics
-  claim terminates
-
-  // Only bad input is refused, and then nothing moves.
-  claim succeeds == (is_valid and not has_bad_margin and not has_bad_position)
-  claim if fails { Table { prices, durations, stops, departure_gaps } == before }
-
-  // A refusal names the first thing that's wrong, and the position comes last.
-  claim (fails :no_room_on_page) == (page_size < 1)
-  claim (fails :uneven_columns) == (page_size >= 1 and not before.is_even())
-  claim (fails :negative_margin) == (is_valid and has_bad_margin)
-  claim (fails :saved_not_in_input) == (is_valid and not has_bad_margin and has_bad_position)
-  claim if fails :negative_count(row) {
-    0 <= row < prices.size
-      and before.is_negative_at(row)
-      and every at in 0..row { not before.is_negative_at(at) }
+  var rows = layering.into_layers(trips, saved_source)
+  var lead_count = 0, found = List<Int>()
+  if margins is some(given) {
+    lead_count = leads.put_first(edit rows, given)
+    spec with_leads_first = rows
+    first_page.bring_forward(edit rows, page_size, lead_count)
+    proof lead_rules.leads_stay_right(with_leads_first, rows, lead_count, given)
+    proof lead_rules.right_leads_do_no_harm(rows, lead_count, given)
+    found = stand_ins.find(rows, lead_count, given)
+  } else {
+    first_page.bring_forward(edit rows, page_size)
   }
 
-  // The columns move together into their layers, and the page is full and begins with a cheapest
-  // trip. A traveler who sees only the leads misses nothing that matters.
-  claim if succeeds {
-    after = Table { prices, durations, stops, departure_gaps }
-    got = result.with_leads
-    after.is_reordering_of(before, got.arrangement.sources)
-      and after.has_layers(got.arrangement.layers)
-      and after.has_no_trip_ahead_of_a_better()
-      and got.arrangement.shown == min(page_size, prices.size)
-      and after.hides_nothing_behind(got.leads, margins)
-      and every price in before.prices { prices[0] <= price }
-  }
-
-  // The position is that of the very row that was named, which is a lead unless it's beaten.
-  claim if succeeds {
-    got = result.with_leads
-    is_new_position(result.saved, saved, got.arrangement.sources)
-      and if result.saved is some(at) { (at < got.leads) == (got.arrangement.layers[at] == 0) }
-  }
-
-  // The first rows are the leads, and each row has the right one as its stand-in.
-  claim if succeeds {
-    got = result.with_leads
-    after = Table { prices, durations, stops, departure_gaps }.rows(
-      got.arrangement.sources, got.arrangement.layers, saved,
-    )
-    has_right_leads(after, got.leads, margins)
-      and has_right_stand_ins(after, got.leads, margins, got.stand_ins)
-  }
-
-  // The page keeps its places, and the last is for the saved trip if it needs one. It gives the
-  // others to the leads first, and farthest first.
-  claim if succeeds {
-    got = result.with_leads
-    after = Table { prices, durations, stops, departure_gaps }.rows(
-      got.arrangement.sources, got.arrangement.layers, saved,
-    )
-    has_best_on_each_count(after, page_size)
-      and has_as_many_best_as_fit(after, page_size)
-      and (if result.saved is some(at) { has_place_for(at, after, page_size) })
-      and has_right_page(after, page_size, got.leads)
-      and has_each_group_in_order(after, page_size, got.leads)
-      and has_equal_trips_in_order(after)
-      and has_no_needless_repeat(after, page_size)
-  }
-
-  if page_size < 1 { fail :no_room_on_page }
-  trips = read_trips(prices, durations, stops, departure_gaps)
-  if margins.has_negative() { fail :negative_margin }
-  check_saved(saved, trips)
-
-  var rows = layering.into_layers(trips, saved)
-  lead_count = leads.put_first(edit rows, margins)
-  spec with_leads_first = rows
-  first_page.bring_forward(edit rows, page_size, lead_count)
-  proof lead_rules.leads_stay_right(with_leads_first, rows, lead_count, margins)
-  proof lead_rules.right_leads_do_no_harm(rows, lead_count, margins)
   proof page_rules.right_page_does_no_harm(rows, page_size, lead_count)
   proof page_rules.right_page_has_the_best(rows, page_size, lead_count)
   proof page_rules.right_page_has_the_saved(rows, page_size, lead_count)
-  proof rules.no_row_is_lost(rows, trips, saved)
+  proof rules.no_row_is_lost(rows, trips, saved_source)
 
-  prove every at, row in rows {
-    if row.is_saved() { (at < lead_count) == (row.layer == 0) }
-  }
+  (sources, saved_position) = true_sources(rows, saved_source)
+  layers = rows.map(row => row.layer)
 
-  found = stand_ins.find(rows, lead_count, margins)
-  ArrangementWithSaved { arrangement, saved: position } = write_answer(
-    rows,
-    page_size,
-    saved,
-    edit prices,
-    edit durations,
-    edit stops,
-    edit departure_gaps,
-  )
-  proof rules.leads_carry_over(
-    rows,
-    Table { prices, durations, stops, departure_gaps },
-    lead_count,
-    margins,
-  )
-  ArrangementWithLeadsAndSaved {
-    with_leads: ArrangementWithLeads { arrangement, leads: lead_count, stand_ins: found },
-    saved: position,
-  }
-}
-
-// This has to be a call's last step.
-fn write_answer(
-  rows: [Row],
-  page_size: Int,
-  saved: Int?,
-  edit prices: [Int],
-  edit durations: [Int],
-  edit stops: [Int],
-  edit departure_gaps: [Int],
-) -> ArrangementWithSaved {
-  proved require is_layered(rows), prices.size == rows.size
-  proved require Table { prices, durations, stops, departure_gaps }.is_even()
-  proved require rows.all_distinct(row => row.source), every row in rows { saved != row.source }
-  proved require saved is none or any row in rows { row.is_saved() }
-  claim is_new_position(result.saved, saved, result.arrangement.sources)
-  proved require every row in rows { row.true_source(saved) >= 0 }
-  claim if result.saved is some(at) { rows[at].is_saved() }
-  claim result.arrangement.layers == rows.map(row => row.layer)
-  claim result.arrangement.sources == rows.map(row => row.true_source(saved))
-    and result.arrangement.shown == min(page_size, rows.size)
-  claim every at, row in rows {
-    Table { prices, durations, stops, departure_gaps }.trip(at) == row.trip
-  }
-
-  claim Table { prices, durations, stops, departure_gaps }.has_layers(result.arrangement.layers)
-  claim Table { prices, durations, stops, departure_gaps }.rows(
-    result.arrangement.sources, result.arrangement.layers, saved,
-  ) == rows
-
-  // Nothing may allocate once the columns start to change, or running out of memory would fail a
-  // call that had moved them. test/out_of_memory.c checks that.
-  var arrangement = Arrangement {
-    sources: rows.map(row => row.source),
-    layers: rows.map(row => row.layer),
-    shown: min(page_size, rows.size),
-  }
-
-  var position: Int? = none
-  if saved is some(source) {
-    at = rows.find_where(row => row.is_saved()) else never
-    arrangement.sources[at] = source
-    position = at
-  }
-
+  // This has to be the last step. Nothing may allocate once the columns start to change, or running
+  // out of memory would fail a call that had moved them. test/out_of_memory.c checks that.
   write_rows(rows, edit prices, edit durations, edit stops, edit departure_gaps)
 
   // What's known of the rows now holds of the columns.
-  proof rules.layers_carry_over(
-    rows,
-    Table { prices, durations, stops, departure_gaps },
-    arrangement.layers,
-  )
+  spec after = Table { prices, durations, stops, departure_gaps }
+  proof rules.layers_carry_over(rows, after, layers)
+  prove after.rows(sources, layers, saved_source) == rows
+  proof if margins is some(given) { rules.leads_carry_over(rows, after, lead_count, given) }
 
-  ArrangementWithSaved { arrangement, saved: position }
+  shown = min(page_size, rows.size)
+  Arrangement { sources, layers, shown, lead_count, stand_ins: found, saved_position }
 }
 
-fn check_saved(saved: Int?, trips: [Trip]) {
-  if saved is some(at) and not (0 <= at < trips.size) { fail Problem.saved_not_in_input }
+// Returns the position that each row really had in the input, and where the saved trip's row is.
+fn true_sources(rows: [Row], saved_source: Int?) -> (List<Int>, Int?) {
+  proved require rows.all_distinct(row => row.source)
+  proved require saved_source is none or any row in rows { row.is_saved() }
+  claim result.0 == rows.map(row => row.true_source(saved_source))
+  claim is_new_position(result.1, saved_source, result.0)
+  claim if result.1 is some(at) { rows[at].is_saved() }
+
+  var sources = rows.map(row => row.source)
+  source = saved_source else return (sources, none)
+  position = rows.find_where(row => row.is_saved()) else never
+  sources[position] = source
+  (sources, position)
 }
 
 fn read_trips(prices: [Int], durations: [Int], stops: [Int], departure_gaps: [Int]) -> List<Trip> {

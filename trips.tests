@@ -18,78 +18,22 @@ fn Columns.of(trips: [Trip]) -> Columns {
   }
 }
 
-// What any of the four calls says.
-type Answer {
-  sources: List<Int>,
-  layers: List<Int>,
-  shown: Int,
-  lead_count: Int = 0,
-  stand_ins: List<Int> = [],
-  saved_position: Int? = none,
-}
-
-fn Answer.of(got: Arrangement) -> Answer {
-  Answer { sources: got.sources, layers: got.layers, shown: got.shown }
-}
-
-fn Answer.with_leads(got: ArrangementWithLeads) -> Answer {
-  Answer { ..Answer.of(got.arrangement), lead_count: got.leads, stand_ins: got.stand_ins }
-}
-
 fn Columns.arranged(
   edit self,
   page_size: Int = 2,
   margins: Margins? = none,
   saved_source: Int? = none,
-) -> Answer {
-  if margins is some(given) {
-    if saved_source is none {
-      return Answer.with_leads(
-        arrange_with_margins(
-          edit @prices,
-          edit @durations,
-          edit @stops,
-          edit @gaps,
-          page_size,
-          given,
-        )
-      )
-    }
-
-    got = arrange_with_margins_and_saved(
-      edit @prices,
-      edit @durations,
-      edit @stops,
-      edit @gaps,
-      page_size,
-      given,
-      saved_source,
-    )
-    return Answer { ..Answer.with_leads(got.with_leads), saved_position: got.saved }
-  }
-
-  if saved_source is none {
-    return Answer.of(arrange(edit @prices, edit @durations, edit @stops, edit @gaps, page_size))
-  }
-
-  got = arrange_with_saved(
-    edit @prices,
-    edit @durations,
-    edit @stops,
-    edit @gaps,
-    page_size,
-    saved_source,
-  )
-  Answer { ..Answer.of(got.arrangement), saved_position: got.saved }
+) -> Arrangement {
+  arrange(edit @prices, edit @durations, edit @stops, edit @gaps, page_size, margins, saved_source)
 }
 
 // Returns the trips in their new order.
-fn rearranged(before: [Trip], got: Answer) -> List<Trip> {
+fn rearranged(before: [Trip], got: Arrangement) -> List<Trip> {
   got.sources.map(source => before[source])
 }
 
 // Says which rows are on the page, whatever their order.
-fn page_of(got: Answer) -> List<Int> { got.sources[..got.shown].sorted() }
+fn page_of(got: Arrangement) -> List<Int> { got.sources[..got.shown].sorted() }
 
 // Makes a call, and checks the whole answer against the plain version, and then against the rules
 // by themselves.
@@ -98,7 +42,7 @@ fn checked_call(
   page_size: Int,
   margins: Margins? = none,
   saved_source: Int? = none,
-) -> Answer {
+) -> Arrangement {
   var columns = Columns.of(before)
   got = columns.arranged(page_size, margins, saved_source)
   lead_sources = margins.map(given => plain_leads(before, given, saved_source)) else []
@@ -124,7 +68,7 @@ fn checked_call(
   got
 }
 
-fn expect_layers_and_page(before: [Trip], page_size: Int, got: Answer) {
+fn expect_layers_and_page(before: [Trip], page_size: Int, got: Arrangement) {
   after = rearranged(before, got)
   expect got.sources.sorted() == List.filled_by(before.size, i => i)
   expect got.layers == peeled_layers(after)
@@ -141,7 +85,7 @@ fn expect_layers_and_page(before: [Trip], page_size: Int, got: Answer) {
   }
 }
 
-fn expect_stand_ins(before: [Trip], margins: Margins, saved_source: Int?, got: Answer) {
+fn expect_stand_ins(before: [Trip], margins: Margins, saved_source: Int?, got: Arrangement) {
   expected = plain_stand_ins(before, margins, saved_source)
   expect got.stand_ins.map(at => got.sources[at]) == got.sources.map(source => expected[source])
 
@@ -151,7 +95,7 @@ fn expect_stand_ins(before: [Trip], margins: Margins, saved_source: Int?, got: A
   }
 }
 
-fn expect_saved_trip(before: [Trip], page_size: Int, saved_source: Int, got: Answer) {
+fn expect_saved_trip(before: [Trip], page_size: Int, saved_source: Int, got: Arrangement) {
   after = rearranged(before, got)
   position = got.saved_position else panic("the answer has no position")
   expect got.sources[position] == saved_source
@@ -322,14 +266,30 @@ test "the columns move together" {
     gaps: [60, 20, 30],
   }
 
-  expect columns.arranged() == Answer { sources: [2, 1, 0], layers: [0, 0, 1], shown: 2 }
+  expect columns.arranged() == Arrangement {
+    sources: [2, 1, 0],
+    layers: [0, 0, 1],
+    shown: 2,
+    lead_count: 0,
+    stand_ins: [],
+    saved_position: none,
+  }
+
   expect columns.prices == [100, 300, 400] and columns.durations == [310, 90, 410]
   expect columns.stops == [1, 0, 2] and columns.gaps == [30, 20, 60]
 }
 
 test "a search that found nothing isn't an error, and has an empty page and no leads" {
   var columns = Columns.of([])
-  expect columns.arranged() == Answer { sources: [], layers: [], shown: 0 }
+  expect columns.arranged() == Arrangement {
+    sources: [],
+    layers: [],
+    shown: 0,
+    lead_count: 0,
+    stand_ins: [],
+    saved_position: none,
+  }
+
   expect answer([], 5, usual_margins) == "|"
 }
 

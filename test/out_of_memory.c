@@ -18,15 +18,16 @@ typedef enum { scattered, repeated, one_layer, a_layer_each, huge_counts, shape_
 
 static Shape shape;
 static int size, page_size;
-static const trips_Margins *margins;  // NULL for a call without margins.
-static trips_IntOrNone saved;
+static trips_MarginsOrNone margins;
+static trips_IntOrNone saved_source;
 static int64_t before[4][most_rows], columns[4][most_rows];
 static int allocations_left, blocks_held, requests_seen;
 
 static void expect(bool holds, const char *rule) {
   if (holds) return;
   fprintf(stderr, "with %d rows of shape %d, a page of %d, %s and %s: %s\n", size, shape, page_size,
-          margins ? "margins" : "no margins", saved.is_some ? "a saved trip" : "none saved", rule);
+          margins.is_some ? "margins" : "no margins",
+          saved_source.is_some ? "a saved trip" : "none saved", rule);
   exit(1);
 }
 
@@ -65,33 +66,9 @@ static trips_MutableIntSlice column(int at) { return (trips_MutableIntSlice){col
 static bool arranges(trips_Heap *heap) {
   for (int at = 0; at < 4; at++) memcpy(columns[at], before[at], size * sizeof(int64_t));
 
-  if (margins && saved.is_some) {
-    trips_ArrangementWithLeadsAndSavedOrProblem result;
-    bool returned = trips_RETURNED == trips_try_arrange_with_margins_and_saved(
-      heap, column(0), column(1), column(2), column(3), page_size, margins, saved, &result);
-    if (returned && !heap) trips_drop_ArrangementWithLeadsAndSaved(&result.ok);
-    return returned;
-  }
-
-  if (saved.is_some) {
-    trips_ArrangementWithSavedOrProblem result;
-    bool returned = trips_RETURNED == trips_try_arrange_with_saved(
-      heap, column(0), column(1), column(2), column(3), page_size, saved, &result);
-    if (returned && !heap) trips_drop_ArrangementWithSaved(&result.ok);
-    return returned;
-  }
-
-  if (margins) {
-    trips_ArrangementWithLeadsOrProblem result;
-    bool returned = trips_RETURNED == trips_try_arrange_with_margins(
-      heap, column(0), column(1), column(2), column(3), page_size, margins, &result);
-    if (returned && !heap) trips_drop_ArrangementWithLeads(&result.ok);
-    return returned;
-  }
-
   trips_ArrangementOrProblem result;
-  bool returned = trips_RETURNED
-    == trips_try_arrange(heap, column(0), column(1), column(2), column(3), page_size, &result);
+  bool returned = trips_RETURNED == trips_try_arrange(
+    heap, column(0), column(1), column(2), column(3), page_size, margins, saved_source, &result);
   if (returned && !heap) trips_drop_Arrangement(&result.ok);
   return returned;
 }
@@ -162,11 +139,11 @@ static void test_search(int rows, int page) {
   // Wide margins leave few leads. Narrow ones leave many, which is slow in the largest search.
   int64_t unit = shape == huge_counts ? 1LL << 40 : 1;
   const trips_Margins wide = {.duration = rows / 4 * unit, .stops = unit}, narrow = {0};
-  const trips_Margins *choices[] = {NULL, &wide, &narrow};
+  const trips_MarginsOrNone choices[] = {{.is_some = false}, {true, wide}, {true, narrow}};
   for (int choice = 0; choice < (rows < most_rows ? 3 : 2); choice++) {
     margins = choices[choice];
     for (int is_saved = 0; is_saved < 2; is_saved++) {
-      saved = (trips_IntOrNone){.is_some = is_saved, .value = page * 7 % rows};
+      saved_source = (trips_IntOrNone){.is_some = is_saved, .value = page * 7 % rows};
       fail_each_allocation();
       watch_each_request();
     }

@@ -111,21 +111,8 @@ func (e NegativeCountError) Error() string {
 //
 // Any number of goroutines may call it at once, each with columns of its own.
 func Arrange(columns Columns, pageSize int) (Arrangement, error) {
-	return withHeap(func(heap *C.trips_Heap) (Arrangement, error) {
-		var result C.trips_ArrangementOrProblem
-		status := C.trips_try_arrange(heap, lend(columns.Prices), lend(columns.Durations),
-			lend(columns.Stops), lend(columns.DepartureGaps), C.int64_t(pageSize), &result)
-		if status != C.trips_RETURNED {
-			return Arrangement{}, whyStopped()
-		}
-
-		// cgo shows a C union as bytes, in the field anon0.
-		if result.kind == C.trips_ArrangementOrProblem_failed {
-			return Arrangement{}, toError((*C.trips_Problem)(unsafe.Pointer(&result.anon0)))
-		}
-
-		return toArrangement((*C.trips_Arrangement)(unsafe.Pointer(&result.anon0))), nil
-	})
+	arranged, err := arrange(columns, pageSize, nil, nil)
+	return arranged.Arrangement, err
 }
 
 // ArrangeWithMargins does as Arrange does, but puts the leads first, and gives them the page's
@@ -136,95 +123,61 @@ func Arrange(columns Columns, pageSize int) (Arrangement, error) {
 func ArrangeWithMargins(
 	columns Columns, pageSize int, margins Margins,
 ) (ArrangementWithLeads, error) {
-	return withHeap(func(heap *C.trips_Heap) (ArrangementWithLeads, error) {
-		given := fromMargins(margins)
-		var result C.trips_ArrangementWithLeadsOrProblem
-		status := C.trips_try_arrange_with_margins(heap, lend(columns.Prices), lend(columns.Durations),
-			lend(columns.Stops), lend(columns.DepartureGaps), C.int64_t(pageSize), &given, &result)
-		if status != C.trips_RETURNED {
-			return ArrangementWithLeads{}, whyStopped()
-		}
-		if result.kind == C.trips_ArrangementWithLeadsOrProblem_failed {
-			return ArrangementWithLeads{}, toError((*C.trips_Problem)(unsafe.Pointer(&result.anon0)))
-		}
-
-		arranged := (*C.trips_ArrangementWithLeads)(unsafe.Pointer(&result.anon0))
-		return toArrangementWithLeads(arranged), nil
-	})
+	arranged, err := arrange(columns, pageSize, &margins, nil)
+	return arranged.ArrangementWithLeads, err
 }
 
-// ArrangeWithSaved does as Arrange does, but if the trip at the position saved would miss the page,
-// keeps a place for it after those for the best on each count. That trip counts as the first of any
-// that equal it. If another trip beats it, it only has a place if the page reaches its layer. A
-// call succeeds whether or not the trip has a place.
-func ArrangeWithSaved(columns Columns, pageSize int, saved int) (ArrangementWithSaved, error) {
-	return withHeap(func(heap *C.trips_Heap) (ArrangementWithSaved, error) {
-		var result C.trips_ArrangementWithSavedOrProblem
-		status := C.trips_try_arrange_with_saved(heap, lend(columns.Prices), lend(columns.Durations),
-			lend(columns.Stops), lend(columns.DepartureGaps), C.int64_t(pageSize), some(saved), &result)
-		if status != C.trips_RETURNED {
-			return ArrangementWithSaved{}, whyStopped()
-		}
-		if result.kind == C.trips_ArrangementWithSavedOrProblem_failed {
-			return ArrangementWithSaved{}, toError((*C.trips_Problem)(unsafe.Pointer(&result.anon0)))
-		}
-
-		arranged := (*C.trips_ArrangementWithSaved)(unsafe.Pointer(&result.anon0))
-		return ArrangementWithSaved{
-			Arrangement: toArrangement(&arranged.arrangement),
-			Saved:       int(arranged.saved.value),
-		}, nil
-	})
+// ArrangeWithSaved does as Arrange does, but if the saved trip would miss the page, keeps a place
+// for it after those for the best on each count. savedSource is that trip's position before the
+// call. It counts as the first of any trips that equal it. If another trip beats it, it only has a
+// place if the page reaches its layer. A call succeeds whether or not the trip has a place.
+func ArrangeWithSaved(columns Columns, pageSize int, savedSource int) (ArrangementWithSaved, error) {
+	arranged, err := arrange(columns, pageSize, nil, &savedSource)
+	return ArrangementWithSaved{Arrangement: arranged.Arrangement, Saved: arranged.Saved}, err
 }
 
 // ArrangeWithMarginsAndSaved does as ArrangeWithMargins does, and treats the saved trip as
 // ArrangeWithSaved does. That trip is also a lead, unless another trip beats it.
 func ArrangeWithMarginsAndSaved(
-	columns Columns, pageSize int, margins Margins, saved int,
+	columns Columns, pageSize int, margins Margins, savedSource int,
 ) (ArrangementWithLeadsAndSaved, error) {
-	return withHeap(func(heap *C.trips_Heap) (ArrangementWithLeadsAndSaved, error) {
-		given := fromMargins(margins)
-		var result C.trips_ArrangementWithLeadsAndSavedOrProblem
-		status := C.trips_try_arrange_with_margins_and_saved(heap, lend(columns.Prices),
-			lend(columns.Durations), lend(columns.Stops), lend(columns.DepartureGaps),
-			C.int64_t(pageSize), &given, some(saved), &result)
-		if status != C.trips_RETURNED {
-			return ArrangementWithLeadsAndSaved{}, whyStopped()
-		}
-		if result.kind == C.trips_ArrangementWithLeadsAndSavedOrProblem_failed {
-			problem := (*C.trips_Problem)(unsafe.Pointer(&result.anon0))
-			return ArrangementWithLeadsAndSaved{}, toError(problem)
-		}
-
-		arranged := (*C.trips_ArrangementWithLeadsAndSaved)(unsafe.Pointer(&result.anon0))
-		return ArrangementWithLeadsAndSaved{
-			ArrangementWithLeads: toArrangementWithLeads(&arranged.with_leads),
-			Saved:                int(arranged.saved.value),
-		}, nil
-	})
+	return arrange(columns, pageSize, &margins, &savedSource)
 }
 
-// withHeap gives one call of the library a heap, which lasts until the call's result is copied.
-func withHeap[Result any](call func(*C.trips_Heap) (Result, error)) (Result, error) {
+// arrange makes each of the four calls. It takes nil for no margins, or for no saved trip, and then
+// leaves that part of the answer empty.
+func arrange(
+	columns Columns, pageSize int, margins *Margins, savedSource *int,
+) (ArrangementWithLeadsAndSaved, error) {
+	var none ArrangementWithLeadsAndSaved
+
 	// The reason that a call stopped is kept by the thread, so stay on one.
 	runtime.LockOSThread()
 	defer runtime.UnlockOSThread()
 
 	// The library keeps pointers to its heap, so that has to be in C's memory. Freeing the heap
-	// frees the result's lists too.
+	// frees the result's lists too, so they are copied first.
 	heap := (*C.trips_Heap)(C.calloc(1, C.sizeof_trips_Heap))
 	if heap == nil {
-		var none Result
 		return none, fmt.Errorf("%w: out of memory", ErrStopped)
 	}
 	defer C.free(unsafe.Pointer(heap))
 	defer C.trips_free_heap(heap)
 
-	return call(heap)
-}
+	var result C.trips_ArrangementOrProblem
+	status := C.trips_try_arrange(heap, lend(columns.Prices), lend(columns.Durations),
+		lend(columns.Stops), lend(columns.DepartureGaps), C.int64_t(pageSize),
+		fromMargins(margins), fromPosition(savedSource), &result)
+	if status != C.trips_RETURNED {
+		return none, fmt.Errorf("%w: %s", ErrStopped, C.GoString(C.trips_stopped()))
+	}
 
-func whyStopped() error {
-	return fmt.Errorf("%w: %s", ErrStopped, C.GoString(C.trips_stopped()))
+	// cgo shows a C union as bytes, in the field anon0.
+	union := unsafe.Pointer(&result.anon0)
+	if result.kind == C.trips_ArrangementOrProblem_failed {
+		return none, toError((*C.trips_Problem)(union))
+	}
+	return toArrangement((*C.trips_Arrangement)(union)), nil
 }
 
 func lend(column []int64) C.trips_MutableIntSlice {
@@ -232,32 +185,35 @@ func lend(column []int64) C.trips_MutableIntSlice {
 	return C.trips_MutableIntSlice{data: data, size: C.size_t(len(column))}
 }
 
-func fromMargins(margins Margins) C.trips_Margins {
-	return C.trips_Margins{
+func fromMargins(margins *Margins) C.trips_MarginsOrNone {
+	if margins == nil {
+		return C.trips_MarginsOrNone{}
+	}
+	return C.trips_MarginsOrNone{is_some: true, value: C.trips_Margins{
 		duration:      C.int64_t(margins.Duration),
 		stops:         C.int64_t(margins.Stops),
 		departure_gap: C.int64_t(margins.DepartureGap),
-	}
+	}}
 }
 
-func some(position int) C.trips_IntOrNone {
-	return C.trips_IntOrNone{is_some: true, value: C.int64_t(position)}
+func fromPosition(position *int) C.trips_IntOrNone {
+	if position == nil {
+		return C.trips_IntOrNone{}
+	}
+	return C.trips_IntOrNone{is_some: true, value: C.int64_t(*position)}
 }
 
-func toArrangement(arranged *C.trips_Arrangement) Arrangement {
-	return Arrangement{
-		Sources: toInts(arranged.sources),
-		Layers:  toInts(arranged.layers),
-		Shown:   int(arranged.shown),
+func toArrangement(arranged *C.trips_Arrangement) ArrangementWithLeadsAndSaved {
+	var to ArrangementWithLeadsAndSaved
+	to.Sources = toInts(arranged.sources)
+	to.Layers = toInts(arranged.layers)
+	to.Shown = int(arranged.shown)
+	to.Leads = int(arranged.lead_count)
+	to.StandIns = toInts(arranged.stand_ins)
+	if arranged.saved_position.is_some {
+		to.Saved = int(arranged.saved_position.value)
 	}
-}
-
-func toArrangementWithLeads(arranged *C.trips_ArrangementWithLeads) ArrangementWithLeads {
-	return ArrangementWithLeads{
-		Arrangement: toArrangement(&arranged.arrangement),
-		Leads:       int(arranged.leads),
-		StandIns:    toInts(arranged.stand_ins),
-	}
+	return to
 }
 
 func toInts(list C.trips_IntList) []int {
