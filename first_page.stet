@@ -2,25 +2,18 @@
 
 import ./distance { Ranges }
 import ./kept
+import ./kept_rules { not_kept, rank, saved_rank }
 import ./layering { Row, is_layered }
+import ./lead_rules { has_leads_in_front }
+import ./moving { is_ahead, move_to_front }
 import ./page_rules {
-  are_right_picks, explains_page, has_each_group_in_order, has_right_page, is_best_left, is_best_on,
-  not_kept, page_rank, passes_over_saved, rank, saved_rank,
+  are_right_picks, explains_page, has_each_group_in_order, has_right_page, is_best_left, page_rank,
+  passes_over_saved,
 }
 import ./spacing { Picks, are_positions, is_farthest }
 import ./trip { Trip }
 
 part proofs/first_page
-
-// True if the rows are as `into_layers` leaves them, but for any `leads` of layer 0 that have moved
-// to the front. If there are any, they include each row of layer 0 that has a kept place.
-pub spec fn has_leads_in_front(rows: [Row], leads: Int) -> Bool {
-  0 <= leads <= rows.size
-    and has_each_group_in_order(rows, 0, leads)
-    and every at in 0..leads { rows[at].layer == 0 }
-    and (leads == 0
-      or every at in leads..rows.size { rows[at].layer > 0 or rank(rows[at], rows) == not_kept })
-}
 
 // Takes rows as `into_layers` leaves them, but with any `leads` in front. The page gets whole
 // layers while they fit, and then well-spaced members of the layer that doesn't, which move to the
@@ -104,7 +97,7 @@ pub fn bring_forward(edit rows: [Row], page_size: Int, leads: Int = 0) {
   proof leads_are_picked_first(given, trips, ranges, leads, picks)
   move_to_front(edit rows[start..end], is_picked[start..end])
 
-  proof layers_survive_moves_within_one(old rows, rows)
+  proof layering.layers_survive_moves_within_one(old rows, rows)
   proof order_survives_the_move(old rows, rows, start, page_size, end)
   proof leads_survive_the_move(old rows, rows, start, page_size, end, leads, is_picked)
   proof picks_explain_page(
@@ -119,47 +112,4 @@ pub fn bring_forward(edit rows: [Row], page_size: Int, leads: Int = 0) {
     picks,
     unaided,
   )
-}
-
-// True if wherever these two are in the list, the first is ahead of the second.
-pub spec fn is_ahead(first: Row, second: Row, rows: [Row]) -> Bool {
-  every i in 0..rows.size {
-    every j in 0..rows.size {
-      if rows[i] == first and rows[j] == second { i < j }
-    }
-  }
-}
-
-// Puts the picked rows of a layer ahead of the others, and keeps each group in order.
-pub inline fn move_to_front(edit rows: [Row], is_picked: [Bool]) {
-  spec picked = is_picked.count(each => each)
-
-  require is_picked.size == rows.size
-  proved require rows.all_distinct(row => row.source)
-  claim is_permutation(rows, old rows)
-  claim every to in 0..rows.size {
-    every from in 0..rows.size {
-      if rows[to] == (old rows)[from] { is_picked[from] == (to < picked) }
-    }
-  }
-
-  claim every j in 0..rows.size {
-    every i in 0..j {
-      if j < picked or i >= picked { is_ahead(rows[i], rows[j], old rows) }
-    }
-  }
-
-  var picked_sources = Set<Int>()
-  for at, row in rows {
-    invariant every i in 0..rows.size {
-      picked_sources.has(rows[i].source) == (i < at and is_picked[i])
-    }
-
-    if is_picked[at] { picked_sources.add(row.source) }
-  }
-
-  prove rows.map(row => picked_sources.has(row.source)) == is_picked
-  rows.sort_by_int(row => if picked_sources.has(row.source) { 0 } else { 1 })
-  proof trues_lead(rows.map(row => picked_sources.has(row.source)))
-  prove every at in 0..rows.size { picked_sources.has(rows[at].source) == (at < picked) }
 }

@@ -1,7 +1,7 @@
 // Finds the rows that have a place kept for them, because travelers look for them.
 
+import ./kept_rules { rank, saved_rank }
 import ./layering { Row }
-import ./page_rules { rank, saved_rank }
 import ./spacing { are_positions }
 import ./trip { Trip }
 

@@ -171,3 +171,20 @@ fn assign_layers(edit rows: [Row]) {
     rows[at].layer = layer
   }
 }
+
+pub proof fn layer_0_beats(row: Row, rows: [Row]) {
+  require is_layered(rows), rows.has(row), row.layer > 0
+  decreases row.layer
+  claim any best in rows { best.layer == 0 and best.trip.beats(row.trip) }
+
+  if rows.first_where(each => each.layer == row.layer - 1 and each.trip.beats(row.trip))
+      is some(better) {
+    if better.layer > 0 { layer_0_beats(better, rows) }
+  }
+}
+
+pub proof fn layers_survive_moves_within_one(before: [Row], after: [Row]) {
+  require is_layered(before), is_permutation(after, before), after.size == before.size > 0
+  require after[0] == before[0], every at, row in after { row.layer == before[at].layer }
+  claim is_layered(after)
+}

@@ -1,10 +1,10 @@
 // Says which rows are leads, and which lead stands in for each row. Only claims use these. The
 // first `leads` rows are the leads.
 
-import ./first_page
+import ./kept_rules { not_kept, rank }
 import ./layering { Row, is_layered }
 import ./margins { Margins }
-import ./page_rules { are_first_copies, not_kept, rank }
+import ./page_rules { are_first_copies, has_each_group_in_order }
 
 part proofs/lead_rules
 
@@ -18,6 +18,16 @@ pub spec fn has_right_leads(rows: [Row], leads: Int, margins: Margins) -> Bool {
 
     (at < leads) == (row.layer == 0 and (rank(row, rows) < not_kept or not is_needless))
   }
+}
+
+// True if the rows are as `into_layers` leaves them, but for any `leads` of layer 0 that have moved
+// to the front. If there are any, they include each row of layer 0 that has a kept place.
+pub spec fn has_leads_in_front(rows: [Row], leads: Int) -> Bool {
+  0 <= leads <= rows.size
+    and has_each_group_in_order(rows, 0, leads)
+    and every at in 0..leads { rows[at].layer == 0 }
+    and (leads == 0
+      or every at in leads..rows.size { rows[at].layer > 0 or rank(rows[at], rows) == not_kept })
 }
 
 pub spec fn has_right_stand_ins(

@@ -1,12 +1,13 @@
 // Finds the leads, which are the trips that are worth showing when small gains don't matter.
 
-import ./first_page { has_leads_in_front, move_to_front }
 import ./frontier { Frontier }
 import ./kept { is_in_order }
+import ./kept_rules { not_kept, rank }
 import ./layering { Row, has_each_layer_in_order, is_layered }
-import ./lead_rules { has_right_leads }
+import ./lead_rules { has_leads_in_front, has_right_leads }
 import ./margins { Margins }
-import ./page_rules { not_kept, rank }
+import ./moving { move_to_front }
+import ./page_rules
 import ./trip { Trip }
 
 part proofs/leads
@@ -28,7 +29,7 @@ pub fn put_first(edit rows: [Row], margins: Margins) -> Int {
   prove every at in end..rows.size { rows[at] == (old rows)[at] }
   prove is_permutation(rows, old rows)
   prove is_lead[0] and rows[0] == (old rows)[0]
-  proof first_page.layers_survive_moves_within_one(old rows, rows)
+  proof layering.layers_survive_moves_within_one(old rows, rows)
   proof marked_rows_are_the_leads(old rows, rows, is_lead, leads, margins)
   proof marked_rows_keep_their_order(old rows, rows, is_lead, leads)
   leads
@@ -76,7 +77,7 @@ fn mark_leads(unbeaten: [Row], margins: Margins) -> List<Bool> {
       prove every i in 0..at {
         if unbeaten[i].trip == row.trip { rank(row, unbeaten) == not_kept }
       } by {
-        page_rules.later_copy_is_not_kept(unbeaten[i], row, unbeaten)
+        kept_rules.later_copy_is_not_kept(unbeaten[i], row, unbeaten)
       }
     }
 

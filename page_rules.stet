@@ -3,7 +3,8 @@
 // which puts it first among its equals.
 
 import ./distance { Ranges }
-import ./layering { Row, is_layered, saved_source }
+import ./kept_rules { is_best_on, not_kept, rank, saved_rank }
+import ./layering { Row, is_layered }
 
 part proofs/page_rules
 
@@ -19,40 +20,6 @@ pub spec fn has_each_group_in_order(rows: [Row], page_size: Int, leads: Int) -> 
       }
     }
   }
-}
-
-// The counts are numbered in the order that they get places.
-pub spec fn count_of(row: Row, count: Int) -> Int {
-  match count {
-    0 => row.trip.price
-    1 => row.trip.duration
-    2 => row.trip.stops
-    else => row.trip.departure_gap
-  }
-}
-
-// True if the row is the lowest on this count, and comes first of those that are as low.
-pub spec fn is_best_on(count: Int, row: Row, rows: [Row]) -> Bool {
-  every other in rows {
-    other == row
-      or count_of(row, count) < count_of(other, count)
-      or (count_of(row, count) == count_of(other, count) and row.precedes(other))
-  }
-}
-
-pub const saved_rank = 4
-pub const not_kept = 5
-
-// The first count that the row is best on, and after those comes the saved trip. A lower rank gets
-// its place first.
-pub spec fn rank(row: Row, rows: [Row]) -> Int {
-  opaque
-
-  if is_best_on(0, row, rows) { return 0 }
-  if is_best_on(1, row, rows) { return 1 }
-  if is_best_on(2, row, rows) { return 2 }
-  if is_best_on(3, row, rows) { return 3 }
-  if row.source == saved_source { saved_rank } else { not_kept }
 }
 
 // A row's rank in picking a page, which may or may not keep a place for the saved trip.

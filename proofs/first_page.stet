@@ -2,20 +2,6 @@
 
 part of first_page
 
-proof fn trues_lead(flags: [Bool]) {
-  require every j in 0..flags.size {
-    every i in 0..j { flags[i] or not flags[j] }
-  }
-
-  claim every at, flag in flags { flag == (at < flags.count(each => each)) }
-}
-
-pub proof fn layers_survive_moves_within_one(before: [Row], after: [Row]) {
-  require is_layered(before), is_permutation(after, before), after.size == before.size > 0
-  require after[0] == before[0], every at, row in after { row.layer == before[at].layer }
-  claim is_layered(after)
-}
-
 proof fn whole_layers_make_right_page(rows: [Row], page_size: Int, leads: Int) {
   require 1 <= page_size < rows.size, rows[page_size - 1].layer < rows[page_size].layer
   require is_layered(rows), has_leads_in_front(rows, leads), rows.all_distinct(row => row.source)
@@ -122,7 +108,7 @@ proof fn best_rows_keep_their_ranks(
   prove every at in 0..contenders {
     rank(rows[at], rows[..contenders]) == rank(rows[at], rows)
   } by {
-    unkept_rows_change_no_rank(rows[at], rows, contenders)
+    kept_rules.unkept_rows_change_no_rank(rows[at], rows, contenders)
   }
 }
 
@@ -175,29 +161,6 @@ proof fn saved_row_starts_right(
   }
 
   prove every turn in 0..given.size { (given + [saved])[..turn] == given[..turn] }
-}
-
-pub proof fn unkept_rows_change_no_rank(row: Row, rows: [Row], end: Int) {
-  require rows.all_distinct(each => each.source), 0 <= end <= rows.size, rows[..end].has(row)
-  require every at in end..rows.size { rank(rows[at], rows) >= saved_rank }
-  claim rank(row, rows[..end]) == rank(row, rows)
-
-  prove every count in 0..4 {
-    is_best_on(count, row, rows[..end]) == is_best_on(count, row, rows)
-  } by {
-    page_rules.some_row_is_best(count, rows)
-  }
-}
-
-pub proof fn layer_0_beats(row: Row, rows: [Row]) {
-  require is_layered(rows), rows.has(row), row.layer > 0
-  decreases row.layer
-  claim any best in rows { best.layer == 0 and best.trip.beats(row.trip) }
-
-  if rows.first_where(each => each.layer == row.layer - 1 and each.trip.beats(row.trip))
-      is some(better) {
-    if better.layer > 0 { layer_0_beats(better, rows) }
-  }
 }
 
 proof fn leads_are_picked_first(
@@ -294,7 +257,7 @@ proof fn front_stays(before: [Row], after: [Row], size: Int) {
 
   front = before[..size]
   prove before[size..].count(row => front.has(row)) == 0
-  trues_lead(after.map(row => front.has(row)))
+  moving.trues_lead(after.map(row => front.has(row)))
 }
 
 proof fn picks_are_right(

@@ -10,7 +10,7 @@ pub proof fn right_leads_do_no_harm(rows: [Row], leads: Int, margins: Margins) {
   prove every row in rows {
     any lead in rows[..leads] { margins.allow(lead.trip, row.trip) }
   } by {
-    if row.layer > 0 { first_page.layer_0_beats(row, rows) }
+    if row.layer > 0 { layering.layer_0_beats(row, rows) }
   }
 
   prove every at in 0..leads {
@@ -18,7 +18,7 @@ pub proof fn right_leads_do_no_harm(rows: [Row], leads: Int, margins: Margins) {
       if other.trip == rows[at].trip { rows[at].source <= other.source }
     }
   } by {
-    page_rules.later_copy_is_not_kept(other, rows[at], rows)
+    kept_rules.later_copy_is_not_kept(other, rows[at], rows)
   }
 }
 

@@ -32,13 +32,13 @@ proof fn marked_rows_are_the_leads(
 
   end = is_lead.size
   prove every row in before { rank(row, before) == rank(row, after) } by {
-    page_rules.same_rows_give_same_rank(row, before, after)
+    kept_rules.same_rows_give_same_rank(row, before, after)
   }
 
-  prove every at in end..before.size { rank(before[at], before) >= page_rules.saved_rank }
+  prove every at in end..before.size { rank(before[at], before) >= kept_rules.saved_rank }
 
   prove every at in 0..end { rank(before[at], before[..end]) == rank(before[at], before) } by {
-    first_page.unkept_rows_change_no_rank(before[at], before, end)
+    kept_rules.unkept_rows_change_no_rank(before[at], before, end)
   }
 }
 
@@ -46,9 +46,7 @@ proof fn marked_rows_keep_their_order(before: [Row], after: [Row], is_lead: [Boo
   require are_moved(before, after, is_lead, leads), has_each_layer_in_order(before)
   require every j in 0..is_lead.size {
     every i in 0..j {
-      if j < leads or i >= leads {
-        first_page.is_ahead(after[i], after[j], before[..is_lead.size])
-      }
+      if j < leads or i >= leads { moving.is_ahead(after[i], after[j], before[..is_lead.size]) }
     }
   }
 

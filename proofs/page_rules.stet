@@ -93,29 +93,13 @@ proof fn picks_make_no_needless_repeat(
   } by {
     shown = picks[..turn].map(row => row.trip)
     prove is_best_left(pick, picks[..turn], rows, leads, rows[page_size].layer, ranges, keeps_saved)
-    later_copy_is_not_kept(first, pick, rows)
+    kept_rules.later_copy_is_not_kept(first, pick, rows)
     prove not leads.has(pick)
     prove picks[..turn].has(first)
     ranges.zero_means_shown(pick.trip, shown)
     ranges.zero_means_shown(rows[at].trip, shown)
     prove shown.has(rows[at].trip)
   }
-}
-
-pub proof fn later_copy_is_not_kept(first: Row, later: Row, rows: [Row]) {
-  claim if rows.has(first) and first.trip == later.trip and first.source < later.source {
-    rank(later, rows) == not_kept
-  }
-}
-
-pub proof fn beaten_row_is_not_best(row: Row, rows: [Row]) {
-  require is_layered(rows), rows.has(row), row.layer > 0
-  claim rank(row, rows) >= saved_rank
-}
-
-pub proof fn same_rows_give_same_rank(row: Row, a: [Row], b: [Row]) {
-  require every each in a { b.has(each) }, every each in b { a.has(each) }
-  claim rank(row, a) == rank(row, b)
 }
 
 pub proof fn right_page_has_the_best(rows: [Row], page_size: Int, leads: Int) {
@@ -144,7 +128,7 @@ pub proof fn right_page_has_the_best(rows: [Row], page_size: Int, leads: Int) {
     prove every count in 0..min(page_size, 4) {
       any shown in rows[..min(page_size, rows.size)] { is_best_on(count, shown, rows) }
     } by {
-      some_row_is_best(count, rows)
+      kept_rules.some_row_is_best(count, rows)
       if rows.size > page_size { best_row_is_shown(count, rows, page_size) }
     }
   }
@@ -168,7 +152,7 @@ proof fn picks_have_as_many_best_as_fit(
       if rank(rows[at], rows) < saved_rank { rank(picks[turn], rows) < rank(rows[at], rows) }
     }
   } by {
-    if rows[at].layer > 0 { beaten_row_is_not_best(rows[at], rows) }
+    if rows[at].layer > 0 { kept_rules.beaten_row_is_not_best(rows[at], rows) }
     prove rows[page_size].layer == 0
     prove is_best_left(picks[turn], picks[..turn], rows, leads, 0, ranges, keeps_saved)
     prove not picks[..turn].has(rows[at])
@@ -233,13 +217,6 @@ proof fn picks_have_the_saved(
       )
     }
   }
-}
-
-pub proof fn some_row_is_best(count: Int, rows: [Row]) {
-  require rows.size > 0, rows.all_distinct(row => row.source)
-  claim any row in rows { is_best_on(count, row, rows) }
-
-  if rows.size > 1 { some_row_is_best(count, rows[..rows.size - 1]) }
 }
 
 // Otherwise the first `count + 1` places would go to the best on only `count` counts.
