@@ -2,10 +2,10 @@ import ./leads
 import ./model { Few, Sample, ShortSearch, margins_of, plain_leads, plain_order, trip_of, trips_of }
 import ./trip { Trip }
 
-fn sources(trips: [Trip], page_size: Int, saved: Int? = none) -> List<Int> {
-  var rows = layering.into_layers(trips, saved)
+fn sources(trips: [Trip], page_size: Int, saved_source: Int? = none) -> List<Int> {
+  var rows = layering.into_layers(trips, saved_source)
   bring_forward(edit rows, page_size)
-  rows.map(row => if saved is some(at) and row.is_saved() { at } else { row.source })
+  rows.map(row => if saved_source is some(at) and row.is_saved() { at } else { row.source })
 }
 
 fn trade_offs() -> List<Trip> { List.filled_by(5, at => trip_of(100 + at, 100 - at, 0, 0)) }
@@ -50,20 +50,21 @@ test "with leads in front, the order is that of the plain version" (
 }
 
 test "the saved trip has its place after the best on each count, and goes by price" {
-  expect sources(trade_offs(), 2, saved: 1) == [0, 4, 1, 2, 3]
-  expect sources(trade_offs(), 3, saved: 1) == [0, 1, 4, 2, 3]
+  expect sources(trade_offs(), 2, saved_source: 1) == [0, 4, 1, 2, 3]
+  expect sources(trade_offs(), 3, saved_source: 1) == [0, 1, 4, 2, 3]
 }
 
 test "a beaten trip that's saved has a place once the layers before it have theirs" {
   trips = trade_offs() + [trip_of(90, 100, 0, 0), trip_of(100, 90, 0, 0)]
-  expect sources(trips, 2, saved: 1) == [5, 6, 0, 1, 2, 3, 4]
-  expect sources(trips, 3, saved: 1) == [5, 6, 1, 0, 2, 3, 4]
+  expect sources(trips, 2, saved_source: 1) == [5, 6, 0, 1, 2, 3, 4]
+  expect sources(trips, 3, saved_source: 1) == [5, 6, 1, 0, 2, 3, 4]
 }
 
 test "whichever trip is saved, the order is that of the plain version" (samples: ShortSearch) {
   trips = trips_of(samples)
   page_size = each(1..8)
-  for saved in 0..trips.size {
-    expect sources(trips, page_size, saved) == plain_order(trips, page_size, saved: saved)
+  for saved_source in 0..trips.size {
+    expect sources(trips, page_size, saved_source)
+      == plain_order(trips, page_size, saved_source: saved_source)
   }
 }

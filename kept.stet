@@ -1,6 +1,6 @@
 // Finds the rows that have a place kept for them, because travelers look for them.
 
-import ./kept_rules { rank, saved_rank }
+import ./kept_rules { reason_to_keep, saved_reason }
 import ./layering { Row }
 import ./spacing { are_positions }
 import ./trip { Trip }
@@ -11,10 +11,13 @@ import ./trip { Trip }
 pub fn best_on_each_count(unbeaten: [Row]) -> List<Int> {
   proved require unbeaten.size > 0, is_in_order(unbeaten)
   claim are_positions(result, unbeaten.size) and result.size > 0 and result[0] == 0
-  claim every at, row in unbeaten { result.has(at) == (rank(row, unbeaten) < saved_rank) }
+  claim every at, row in unbeaten {
+    result.has(at) == (reason_to_keep(row, unbeaten) < saved_reason)
+  }
+
   claim every j in 0..result.size {
     every i in 0..j {
-      rank(unbeaten[result[i]], unbeaten) < rank(unbeaten[result[j]], unbeaten)
+      reason_to_keep(unbeaten[result[i]], unbeaten) < reason_to_keep(unbeaten[result[j]], unbeaten)
     }
   }
 

@@ -1,6 +1,6 @@
 // Says which rows may have a place kept for them, and why. Only claims use these.
 
-import ./layering { Row, is_layered, saved_source }
+import ./layering { Row, is_layered, saved_mark }
 
 part proofs/kept_rules
 
@@ -23,17 +23,17 @@ pub spec fn is_best_on(count: Int, row: Row, rows: [Row]) -> Bool {
   }
 }
 
-pub const saved_rank = 4
+pub const saved_reason = 4
 pub const not_kept = 5
 
-// The first count that the row is best on, and after those comes the saved trip. A lower rank gets
-// its place first.
-pub spec fn rank(row: Row, rows: [Row]) -> Int {
+// The first count that the row is best on, or else `saved_reason` for the saved trip, or else
+// `not_kept`. This says nothing about a page: `place_rank` says which row gets its place first.
+pub spec fn reason_to_keep(row: Row, rows: [Row]) -> Int {
   opaque
 
   if is_best_on(0, row, rows) { return 0 }
   if is_best_on(1, row, rows) { return 1 }
   if is_best_on(2, row, rows) { return 2 }
   if is_best_on(3, row, rows) { return 3 }
-  if row.source == saved_source { saved_rank } else { not_kept }
+  if row.source == saved_mark { saved_reason } else { not_kept }
 }

@@ -7,12 +7,12 @@ import ./trip { Trip }
 // A trip, with the position that it came from and the layer that it belongs to.
 pub data Row { trip: Trip, source: Source, layer: Int }
 
-// The saved trip counts as the first in the input, so its row has this source until the answer is
-// written. A field of its own would make every row larger, and every call slower.
-pub const saved_source = -1
-pub type Source = Int where saved_source <= it
+// The saved trip counts as the first in the input, so its row has this in place of its source until
+// the answer is written. A field of its own would make every row larger, and every call slower.
+pub const saved_mark = -1
+pub type Source = Int where saved_mark <= it
 
-pub fn Row.is_saved(self) -> Bool { @source == saved_source }
+pub fn Row.is_saved(self) -> Bool { @source == saved_mark }
 
 // The order within a layer. It's spelled out, so that it doesn't rely on `sort_key`.
 pub spec fn Row.precedes(self, other: Row) -> Bool {
@@ -42,19 +42,20 @@ pub spec fn has_right_layers(rows: [Row]) -> Bool {
 }
 
 // The position that the row really had in the input.
-pub spec fn Row.true_source(self, saved: Int?) -> Int {
-  if saved is some(at) and @is_saved() { at } else { @source }
+pub spec fn Row.true_source(self, saved_source: Int?) -> Int {
+  if saved_source is some(at) and @is_saved() { at } else { @source }
 }
 
 // True if each trip has exactly one row, and the saved trip's is marked.
-pub spec fn has_each_once(rows: [Row], trips: [Trip], saved: Int?) -> Bool {
+pub spec fn has_each_once(rows: [Row], trips: [Trip], saved_source: Int?) -> Bool {
   rows.size == trips.size and rows.all_distinct(row => row.source) and every row in rows {
-    source = row.true_source(saved)
-    0 <= source < trips.size and row.trip == trips[source] and saved != row.source
+    source = row.true_source(saved_source)
+    0 <= source < trips.size and row.trip == trips[source] and saved_source != row.source
   }
 }
 
-// True if the rows are in their right layers, the layers are in order, and a cheapest trip leads.
+// True if the rows are in their right layers, the layers are in order, and a cheapest trip is
+// first.
 pub spec fn is_layered(rows: [Row]) -> Bool {
   has_right_layers(rows)
     and rows.sorted((a, b) => a.layer < b.layer)
@@ -62,24 +63,24 @@ pub spec fn is_layered(rows: [Row]) -> Bool {
 }
 
 // Returns a row for each trip, in order of layer. In a layer, the rows are in order of `sort_key`,
-// and equal trips keep the order that they came in, but with the `saved` one first.
-pub fn into_layers(trips: [Trip], saved: Int? = none) -> List<Row> {
-  proved require if saved is some(at) { 0 <= at < trips.size }
-  claim has_each_once(result, trips, saved)
+// and equal trips keep the order that they came in, but with the saved trip first.
+pub fn into_layers(trips: [Trip], saved_source: Int? = none) -> List<Row> {
+  proved require if saved_source is some(at) { 0 <= at < trips.size }
+  claim has_each_once(result, trips, saved_source)
   claim is_layered(result)
   claim has_each_layer_in_order(result)
 
   var rows = List.filled_by(trips.size, source => Row { trip: trips[source], source, layer: 0 })
-  if saved is some(at) {
+  if saved_source is some(at) {
     _ = rows.remove(at)
-    rows.insert(0, Row { trip: trips[at], source: saved_source, layer: 0 })
+    rows.insert(0, Row { trip: trips[at], source: saved_mark, layer: 0 })
   }
 
   prove every j in 0..rows.size {
     every i in 0..j { rows[i].source < rows[j].source }
   }
 
-  prove has_each_once(rows, trips, saved)
+  prove has_each_once(rows, trips, saved_source)
   rows.sort_by(row => row.trip.sort_key())
   prove every j in 0..rows.size {
     every i in 0..j { rows[i].precedes(rows[j]) }

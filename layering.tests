@@ -33,18 +33,22 @@ test "equal trips share a layer, in the order that they came" {
 test "the saved trip is the first of its equals, and passes no other trip" {
   twin = trip_of(5, 5, 5, 5)
   rows = into_layers([twin, trip_of(4, 6, 5, 5), twin, twin, twin], 3)
-  expect rows.map(row => row.source) == [1, saved_source, 0, 2, 4]
+  expect rows.map(row => row.source) == [1, saved_mark, 0, 2, 4]
 }
 
 test "whichever trip is saved, the order is that of the plain version" (samples: List<Sample>) {
   trips = trips_of(samples)
   layers = peeled_layers(trips)
-  for saved in 0..trips.size {
-    expected = by_price(trips, saved).sorted_by(i => layers[i]).map(i => {
-      Row { trip: trips[i], source: if i == saved { saved_source } else { i }, layer: layers[i] }
+  for saved_source in 0..trips.size {
+    expected = by_price(trips, saved_source).sorted_by(i => layers[i]).map(i => {
+      Row {
+        trip: trips[i],
+        source: if i == saved_source { saved_mark } else { i },
+        layer: layers[i],
+      }
     })
 
-    expect into_layers(trips, saved) == expected
+    expect into_layers(trips, saved_source) == expected
   }
 }
 

@@ -2,7 +2,7 @@
 
 import ./frontier { Frontier }
 import ./kept { is_in_order }
-import ./kept_rules { not_kept, rank }
+import ./kept_rules { not_kept, reason_to_keep }
 import ./layering { Row, has_each_layer_in_order, is_layered }
 import ./lead_rules { has_leads_in_front, has_right_leads }
 import ./margins { Margins }
@@ -24,15 +24,15 @@ pub fn put_first(edit rows: [Row], margins: Margins) -> Int {
   end = rows.partition_point(row => row.layer == 0)
   is_lead = mark_leads(rows[..end], margins)
   move_to_front(edit rows[..end], is_lead)
-  leads = is_lead.count(each => each)
+  lead_count = is_lead.count(each => each)
 
   prove every at in end..rows.size { rows[at] == (old rows)[at] }
   prove is_permutation(rows, old rows)
   prove is_lead[0] and rows[0] == (old rows)[0]
   proof layering.layers_survive_moves_within_one(old rows, rows)
-  proof marked_rows_are_the_leads(old rows, rows, is_lead, leads, margins)
-  proof marked_rows_keep_their_order(old rows, rows, is_lead, leads)
-  leads
+  proof marked_rows_are_the_leads(old rows, rows, is_lead, lead_count, margins)
+  proof marked_rows_keep_their_order(old rows, rows, is_lead, lead_count)
+  lead_count
 }
 
 // True if the rule gives these marks to the first rows of layer 0.
@@ -44,7 +44,7 @@ spec fn are_right_marks(is_lead: [Bool], unbeaten: [Row], margins: Margins) -> B
       is_lead[earlier] and margins.allow(unbeaten[earlier].trip, unbeaten[at].trip)
     }
 
-    is_lead[at] == (rank(unbeaten[at], unbeaten) < not_kept or not is_needless)
+    is_lead[at] == (reason_to_keep(unbeaten[at], unbeaten) < not_kept or not is_needless)
   }
 }
 
@@ -57,11 +57,11 @@ fn mark_leads(unbeaten: [Row], margins: Margins) -> List<Bool> {
   claim result.size == unbeaten.size and are_right_marks(result, unbeaten, margins)
 
   best = kept.best_on_each_count(unbeaten)
-  var is_lead = List<Bool>(), leads = Frontier.new()
+  var is_lead = List<Bool>(), frontier = Frontier.new()
   for at, row in unbeaten {
     invariant is_lead.size == at and are_right_marks(is_lead, unbeaten, margins)
     invariant every other: Trip {
-      leads.reaches(other) == any i in 0..at { is_lead[i] and unbeaten[i].trip.covers(other) }
+      frontier.reaches(other) == any i in 0..at { is_lead[i] and unbeaten[i].trip.covers(other) }
     }
 
     // No earlier lead costs more, so only the other counts matter.
@@ -70,18 +70,18 @@ fn mark_leads(unbeaten: [Row], margins: Margins) -> List<Bool> {
       unbeaten[i].trip.covers(worst) == margins.allow(unbeaten[i].trip, row.trip)
     }
 
-    is_needed = best.has(at) or row.is_saved() or not leads.covers(worst)
+    is_needed = best.has(at) or row.is_saved() or not frontier.covers(worst)
 
     // A row with a kept place is the first of its equals, so no earlier lead covers it.
-    prove if is_needed { not leads.reaches(row.trip) } by {
+    prove if is_needed { not frontier.reaches(row.trip) } by {
       prove every i in 0..at {
-        if unbeaten[i].trip == row.trip { rank(row, unbeaten) == not_kept }
+        if unbeaten[i].trip == row.trip { reason_to_keep(row, unbeaten) == not_kept }
       } by {
         kept_rules.later_copy_is_not_kept(unbeaten[i], row, unbeaten)
       }
     }
 
-    if is_needed { leads.add(row.trip) }
+    if is_needed { frontier.add(row.trip) }
     is_lead.push(is_needed)
   }
 

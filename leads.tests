@@ -1,11 +1,11 @@
-import ./layering { saved_source }
+import ./layering { saved_mark }
 import ./model { Few, Sample, margins_of, plain_leads, trip_of, trips_of }
 import ./trip { Trip }
 
-fn leads_of(trips: [Trip], margins: Margins, saved: Int? = none) -> List<Int> {
-  var rows = layering.into_layers(trips, saved)
-  leads = put_first(edit rows, margins)
-  rows[..leads].map(row => row.source)
+fn leads_of(trips: [Trip], margins: Margins, saved_source: Int? = none) -> List<Int> {
+  var rows = layering.into_layers(trips, saved_source)
+  lead_count = put_first(edit rows, margins)
+  rows[..lead_count].map(row => row.source)
 }
 
 test "no trips have no leads" { expect leads_of([], margins_of(30, 0, 60)).is_empty() }
@@ -30,12 +30,12 @@ test "small gains add up, since only a lead stands in" {
 
 test "the saved trip is a lead, and the gains after it are measured from it" {
   trips = List.filled_by(8, at => trip_of(at, 100 - 10 * at, 0, 0))
-  expect leads_of(trips, margins_of(25, 0, 0), saved: 1) == [0, saved_source, 4, 7]
+  expect leads_of(trips, margins_of(25, 0, 0), saved_source: 1) == [0, saved_mark, 4, 7]
 }
 
 test "a saved trip that's beaten isn't a lead" {
   trips = [trip_of(1, 9, 0, 0), trip_of(2, 9, 0, 0), trip_of(9, 1, 0, 0)]
-  expect leads_of(trips, margins_of(0, 0, 0), saved: 1) == [0, 2]
+  expect leads_of(trips, margins_of(0, 0, 0), saved_source: 1) == [0, 2]
 }
 
 test "margins of 0 make one lead of each different trip in layer 0" {
@@ -50,10 +50,10 @@ test "the leads are those of the plain version, and the other rows keep their or
 ) {
   trips = trips_of(samples)
   margins = margins_of(sizes.0, sizes.1, sizes.2)
-  leads = plain_leads(trips, margins)
+  lead_sources = plain_leads(trips, margins)
   var rows = layering.into_layers(trips)
-  others = rows.map(row => row.source).filter(source => not leads.has(source))
+  others = rows.map(row => row.source).filter(source => not lead_sources.has(source))
 
-  expect put_first(edit rows, margins) == leads.size
-  expect rows.map(row => row.source) == leads + others
+  expect put_first(edit rows, margins) == lead_sources.size
+  expect rows.map(row => row.source) == lead_sources + others
 }

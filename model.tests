@@ -37,8 +37,8 @@ pub fn plainly_beats(a: Trip, b: Trip) -> Bool {
 }
 
 // Orders the trips' positions by price. Of equal trips, the saved one counts as the first.
-pub fn by_price(trips: [Trip], saved: Int?) -> List<Int> {
-  List.filled_by(trips.size, i => i).sorted_by(i => (counts(trips[i]), saved != i, i))
+pub fn by_price(trips: [Trip], saved_source: Int?) -> List<Int> {
+  List.filled_by(trips.size, i => i).sorted_by(i => (counts(trips[i]), saved_source != i, i))
 }
 
 // Returns each trip's layer, by peeling off the unbeaten trips until none are left.
@@ -79,10 +79,10 @@ fn distance_to_page(trip: Trip, page: [Trip], ranges: [Int]) -> Integer {
 }
 
 // Returns the positions of the best on each count, of the whole search, for as many as fit.
-pub fn plainly_kept(trips: [Trip], page_size: Int, saved: Int? = none) -> List<Int> {
+pub fn plainly_kept(trips: [Trip], page_size: Int, saved_source: Int? = none) -> List<Int> {
   var page = List<Int>()
   for k in 0..4 {
-    ranked = by_price(trips, saved).sorted_by(i => counts(trips[i])[k])
+    ranked = by_price(trips, saved_source).sorted_by(i => counts(trips[i])[k])
     if ranked.first() is some(best) and not page.has(best) and page.size < page_size {
       page.push(best)
     }
@@ -97,25 +97,28 @@ pub fn plainly_stands_in(a: Trip, b: Trip, margins: Margins) -> Bool {
 }
 
 // Returns the positions of the leads, by price.
-pub fn plain_leads(trips: [Trip], margins: Margins, saved: Int? = none) -> List<Int> {
+pub fn plain_leads(trips: [Trip], margins: Margins, saved_source: Int? = none) -> List<Int> {
   layers = peeled_layers(trips)
-  best = plainly_kept(trips, 4, saved)
-  var leads = List<Int>()
-  for i in by_price(trips, saved) {
-    has_stand_in = leads.any(lead => plainly_stands_in(trips[lead], trips[i], margins))
-    if layers[i] == 0 and (best.has(i) or saved == i or not has_stand_in) { leads.push(i) }
+  best = plainly_kept(trips, 4, saved_source)
+  var lead_sources = List<Int>()
+  for i in by_price(trips, saved_source) {
+    has_stand_in = lead_sources.any(lead => plainly_stands_in(trips[lead], trips[i], margins))
+    if layers[i] == 0 and (best.has(i) or saved_source == i or not has_stand_in) {
+      lead_sources.push(i)
+    }
   }
 
-  leads
+  lead_sources
 }
 
 // Returns the position of each trip's stand-in, among the trips as they came.
-pub fn plain_stand_ins(trips: [Trip], margins: Margins, saved: Int? = none) -> List<Int> {
-  leads = plain_leads(trips, margins, saved)
+pub fn plain_stand_ins(trips: [Trip], margins: Margins, saved_source: Int? = none) -> List<Int> {
+  lead_sources = plain_leads(trips, margins, saved_source)
   List.filled_by(trips.size, i => {
-    if leads.has(i) { return i }
-    as_good = leads.filter(lead => trips[lead] == trips[i] or plainly_beats(trips[lead], trips[i]))
-    near_enough = leads.filter(lead => plainly_stands_in(trips[lead], trips[i], margins))
+    if lead_sources.has(i) { return i }
+    as_good =
+      lead_sources.filter(lead => trips[lead] == trips[i] or plainly_beats(trips[lead], trips[i]))
+    near_enough = lead_sources.filter(lead => plainly_stands_in(trips[lead], trips[i], margins))
     (as_good + near_enough)[0]
   })
 }
@@ -126,20 +129,20 @@ pub fn plain_stand_ins(trips: [Trip], margins: Margins, saved: Int? = none) -> L
 fn plain_page(
   trips: [Trip],
   page_size: Int,
-  leads: [Int],
-  saved: Int?,
+  lead_sources: [Int],
+  saved_source: Int?,
   keeps_saved: Bool,
 ) -> List<Int> {
   layers = peeled_layers(trips)
-  order = by_price(trips, saved).sorted_by(i => layers[i])
-  var page = plainly_kept(trips, page_size, saved)
+  order = by_price(trips, saved_source).sorted_by(i => layers[i])
+  var page = plainly_kept(trips, page_size, saved_source)
   var left = order.filter(i => not page.has(i))
   while page.size < page_size and not left.is_empty() {
     layer = layers[left[0]]
     ranges = ranges_of(order.filter(i => layers[i] <= layer).map(i => trips[i]))
     shown = page.map(i => trips[i])
-    var rivals = left.filter(i => keeps_saved and saved == i and layers[i] == layer)
-    if rivals.is_empty() { rivals = left.filter(i => leads.has(i)) }
+    var rivals = left.filter(i => keeps_saved and saved_source == i and layers[i] == layer)
+    if rivals.is_empty() { rivals = left.filter(i => lead_sources.has(i)) }
     if rivals.is_empty() { rivals = left.filter(i => layers[i] == layer) }
     var best = rivals[0]
     for i in rivals {
@@ -158,21 +161,21 @@ fn plain_page(
 pub fn plain_order(
   trips: [Trip],
   page_size: Int,
-  leads: [Int] = [],
-  saved: Int? = none,
+  lead_sources: [Int] = [],
+  saved_source: Int? = none,
 ) -> List<Int> {
-  var page = plain_page(trips, page_size, leads, saved, keeps_saved: false)
-  if saved is some(at) and not page.has(at) {
-    page = plain_page(trips, page_size, leads, saved, keeps_saved: true)
+  var page = plain_page(trips, page_size, lead_sources, saved_source, keeps_saved: false)
+  if saved_source is some(at) and not page.has(at) {
+    page = plain_page(trips, page_size, lead_sources, saved_source, keeps_saved: true)
   }
 
   layers = peeled_layers(trips)
-  order = by_price(trips, saved).sorted_by(i => layers[i])
+  order = by_price(trips, saved_source).sorted_by(i => layers[i])
   left = order.filter(i => not page.has(i))
-  order.filter(i => page.has(i) and leads.has(i))
-    + order.filter(i => page.has(i) and not leads.has(i))
-    + left.filter(i => leads.has(i))
-    + left.filter(i => not leads.has(i))
+  order.filter(i => page.has(i) and lead_sources.has(i))
+    + order.filter(i => page.has(i) and not lead_sources.has(i))
+    + left.filter(i => lead_sources.has(i))
+    + left.filter(i => not lead_sources.has(i))
 }
 
 // True if no trip that's left out is farther from the page than a choice is from the rest of it.

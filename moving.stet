@@ -41,11 +41,11 @@ pub inline fn move_to_front(edit rows: [Row], is_picked: [Bool]) {
 
   prove rows.map(row => picked_sources.has(row.source)) == is_picked
   rows.sort_by_int(row => if picked_sources.has(row.source) { 0 } else { 1 })
-  proof trues_lead(rows.map(row => picked_sources.has(row.source)))
+  proof trues_come_first(rows.map(row => picked_sources.has(row.source)))
   prove every at in 0..rows.size { picked_sources.has(rows[at].source) == (at < picked) }
 }
 
-pub proof fn trues_lead(flags: [Bool]) {
+pub proof fn trues_come_first(flags: [Bool]) {
   require every j in 0..flags.size {
     every i in 0..j { flags[i] or not flags[j] }
   }

@@ -1,44 +1,49 @@
-// Says which trips make the first page, and in what order. Only claims use these. The first `leads`
-// rows are the leads, and a call without margins has none. The saved trip's row has `saved_source`,
-// which puts it first among its equals.
+// Says which trips make the first page, and in what order. Only claims use these. The first
+// `lead_count` rows are the leads, and a call without margins has none. The saved trip's row has
+// `saved_mark`, which puts it first among its equals.
 
 import ./distance { Ranges }
-import ./kept_rules { is_best_on, not_kept, rank, saved_rank }
+import ./kept_rules { is_best_on, not_kept, reason_to_keep, saved_reason }
 import ./layering { Row, is_layered }
 
 part proofs/page_rules
 
 // True if each layer is in order, but for starting again where the page ends, and where the leads
 // do.
-pub spec fn has_each_group_in_order(rows: [Row], page_size: Int, leads: Int) -> Bool {
+pub spec fn has_each_group_in_order(rows: [Row], page_size: Int, lead_count: Int) -> Bool {
   every j in 0..rows.size {
     every i in 0..j {
       if rows[i].layer == rows[j].layer
           and (j < page_size or i >= page_size)
-          and (j < leads or i >= leads) {
+          and (j < lead_count or i >= lead_count) {
         rows[i].precedes(rows[j])
       }
     }
   }
 }
 
-// A row's rank in picking a page, which may or may not keep a place for the saved trip.
-pub spec fn page_rank(row: Row, rows: [Row], keeps_saved: Bool) -> Int {
-  if keeps_saved or rank(row, rows) < saved_rank { rank(row, rows) } else { not_kept }
+// A lower rank gets its place first. It's the row's reason to be kept, except that being saved
+// only counts if this page keeps a place for the saved trip.
+pub spec fn place_rank(row: Row, rows: [Row], keeps_saved: Bool) -> Int {
+  if keeps_saved or reason_to_keep(row, rows) < saved_reason {
+    reason_to_keep(row, rows)
+  } else {
+    not_kept
+  }
 }
 
 // True if the page is what comes of picking the best row that's left, again and again. A place is
 // kept for the saved trip just if the `unaided` picks, which keep none for it, pass it over.
-pub spec fn has_right_page(rows: [Row], page_size: Int, leads: Int) -> Bool {
-  require page_size >= 1, 0 <= leads <= rows.size
+pub spec fn has_right_page(rows: [Row], page_size: Int, lead_count: Int) -> Bool {
+  require page_size >= 1, 0 <= lead_count <= rows.size
 
   rows.size <= page_size or any ranges: Ranges {
     any unaided: List<Row> {
       any picks: List<Row> {
         keeps_saved = passes_over_saved(unaided, rows, page_size)
-        are_right_picks(unaided, rows, page_size, rows[..leads], ranges, false)
+        are_right_picks(unaided, rows, page_size, rows[..lead_count], ranges, false)
           and (keeps_saved or picks == unaided)
-          and explains_page(rows, page_size, rows[..leads], ranges, picks, keeps_saved)
+          and explains_page(rows, page_size, rows[..lead_count], ranges, picks, keeps_saved)
       }
     }
   }
@@ -58,7 +63,7 @@ pub spec fn passes_over_saved(picks: [Row], rows: [Row], page_size: Int) -> Bool
 pub spec fn explains_page(
   rows: [Row],
   page_size: Int,
-  leads: [Row],
+  lead_rows: [Row],
   ranges: Ranges,
   picks: [Row],
   keeps_saved: Bool,
@@ -69,7 +74,7 @@ pub spec fn explains_page(
   ranges.are_those_of(rows.filter(row => row.layer <= split_layer).map(row => row.trip))
     and every pick in picks { rows[..page_size].has(pick) }
     and every row in rows[..page_size] { picks.has(row) }
-    and are_right_picks(picks, rows, page_size, leads, ranges, keeps_saved)
+    and are_right_picks(picks, rows, page_size, lead_rows, ranges, keeps_saved)
 }
 
 // True if these are enough different rows to fill the page, and each is the best left in its turn.
@@ -77,7 +82,7 @@ pub spec fn are_right_picks(
   picks: [Row],
   rows: [Row],
   page_size: Int,
-  leads: [Row],
+  lead_rows: [Row],
   ranges: Ranges,
   keeps_saved: Bool,
 ) -> Bool {
@@ -86,7 +91,15 @@ pub spec fn are_right_picks(
   picks.size == page_size and every turn, pick in picks {
     rows.has(pick)
       and not picks[..turn].has(pick)
-      and is_best_left(pick, picks[..turn], rows, leads, rows[page_size].layer, ranges, keeps_saved)
+      and is_best_left(
+        pick,
+        picks[..turn],
+        rows,
+        lead_rows,
+        rows[page_size].layer,
+        ranges,
+        keeps_saved,
+      )
   }
 }
 
@@ -97,7 +110,7 @@ pub spec fn is_best_left(
   pick: Row,
   page: [Row],
   rows: [Row],
-  leads: [Row],
+  lead_rows: [Row],
   split_layer: Int,
   ranges: Ranges,
   keeps_saved: Bool,
@@ -105,15 +118,15 @@ pub spec fn is_best_left(
   shown = page.map(row => row.trip)
   every other in rows {
     farther_by = ranges.to_page(pick.trip, shown) - ranges.to_page(other.trip, shown)
-    higher_by = page_rank(pick, rows, keeps_saved) - page_rank(other, rows, keeps_saved)
+    higher_by = place_rank(pick, rows, keeps_saved) - place_rank(other, rows, keeps_saved)
     if other == pick or page.has(other) {
       true
     } else if pick.layer != other.layer {
       pick.layer < other.layer
     } else if pick.layer == split_layer and higher_by != 0 {
       higher_by < 0
-    } else if leads.has(pick) != leads.has(other) {
-      leads.has(pick)
+    } else if lead_rows.has(pick) != lead_rows.has(other) {
+      lead_rows.has(pick)
     } else if pick.layer == split_layer and farther_by != 0 {
       farther_by > 0
     } else {
@@ -123,8 +136,8 @@ pub spec fn is_best_left(
 }
 
 // True if no lead is a later copy of another row.
-pub spec fn are_first_copies(leads: [Row], rows: [Row]) -> Bool {
-  every lead in leads {
+pub spec fn are_first_copies(lead_rows: [Row], rows: [Row]) -> Bool {
+  every lead in lead_rows {
     every other in rows {
       if other.trip == lead.trip { lead.source <= other.source }
     }

@@ -1,6 +1,6 @@
-// The words that `arrange` makes its promises in. Only claims use them.
+// Says what each of Go's four calls promises about the caller's columns. Only claims use these.
 
-import ./layering { Row, has_each_once, is_layered, saved_source }
+import ./layering { Row, has_each_once, is_layered, saved_mark }
 import ./lead_rules { has_a_lead_for_each }
 import ./margins { Margins }
 import ./trip { Trip }
@@ -17,8 +17,8 @@ pub spec fn Table.trip(self, at: Int) -> Trip {
   }
 }
 
-// The row that came from the position `saved` counts as the first in the input.
-pub spec fn Table.rows(self, sources: [Int], layers: [Int], saved: Int?) -> [Row] {
+// The row that came from the position `saved_source` counts as the first in the input.
+pub spec fn Table.rows(self, sources: [Int], layers: [Int], saved_source: Int?) -> [Row] {
   require @is_even(),
     sources.size == layers.size == @prices.size,
     every source in sources { source >= 0 }
@@ -26,7 +26,7 @@ pub spec fn Table.rows(self, sources: [Int], layers: [Int], saved: Int?) -> [Row
 
   range_list(0, @prices.size).map(at => Row {
     trip: @trip(at),
-    source: if saved == sources[at] { saved_source } else { sources[at] },
+    source: if saved_source == sources[at] { saved_mark } else { sources[at] },
     layer: layers[at],
   })
 }
@@ -56,8 +56,12 @@ pub spec fn Table.is_reordering_of(self, before: Table, sources: [Int]) -> Bool 
 }
 
 // There's a position just if a trip was saved, and the row there came from that trip's.
-pub spec fn is_new_position(position: Int?, saved: Int?, sources: [Int]) -> Bool {
-  if position is some(at) { 0 <= at < sources.size and saved == sources[at] } else { saved is none }
+pub spec fn is_new_position(saved_position: Int?, saved_source: Int?, sources: [Int]) -> Bool {
+  if saved_position is some(at) {
+    0 <= at < sources.size and saved_source == sources[at]
+  } else {
+    saved_source is none
+  }
 }
 
 // The layers are in order, and each trip is in the first one after all that beat it.
@@ -86,11 +90,11 @@ pub spec fn Table.has_no_trip_ahead_of_a_better(self) -> Bool {
   }
 }
 
-// This is the traveler's view too. Whichever trip they don't see, one of the first `leads` rows
-// costs no more, and loses no more than the margin on any other count.
-pub spec fn Table.hides_nothing_behind(self, leads: Int, margins: Margins) -> Bool {
-  0 <= leads <= @prices.size and every at in 0..@prices.size {
-    any lead in 0..leads {
+// This is the traveler's view too. Whichever trip they don't see, one of the first `lead_count`
+// rows costs no more, and loses no more than the margin on any other count.
+pub spec fn Table.hides_nothing_behind(self, lead_count: Int, margins: Margins) -> Bool {
+  0 <= lead_count <= @prices.size and every at in 0..@prices.size {
+    any lead in 0..lead_count {
       @prices[lead] <= @prices[at]
         and @durations[lead] - @durations[at] <= margins.duration
         and @stops[lead] - @stops[at] <= margins.stops
@@ -109,26 +113,33 @@ pub proof fn layers_carry_over(rows: [Row], table: Table, layers: [Int]) {
   claim table.has_layers(layers)
 }
 
-pub proof fn leads_carry_over(rows: [Row], table: Table, leads: Int, margins: Margins) {
+pub proof fn leads_carry_over(rows: [Row], table: Table, lead_count: Int, margins: Margins) {
   require table.is_even(), table.prices.size == rows.size
   require every at, row in rows { table.trip(at) == row.trip }
-  require 0 <= leads <= rows.size, has_a_lead_for_each(rows, leads, margins)
-  claim table.hides_nothing_behind(leads, margins)
+  require 0 <= lead_count <= rows.size, has_a_lead_for_each(rows, lead_count, margins)
+  claim table.hides_nothing_behind(lead_count, margins)
 }
 
-pub proof fn no_row_is_lost(rows: [Row], trips: [Trip], saved: Int?) {
-  require is_layered(rows), has_each_once(rows, trips, saved)
-  claim rows.all_distinct(row => row.true_source(saved))
-  claim if saved is some(at) and 0 <= at < trips.size {
+pub proof fn no_row_is_lost(rows: [Row], trips: [Trip], saved_source: Int?) {
+  require has_each_once(rows, trips, saved_source)
+  claim rows.all_distinct(row => row.true_source(saved_source))
+  claim if saved_source is some(at) and 0 <= at < trips.size {
     any row in rows { row.is_saved() }
   }
 
+  // Each of the old rows is among the new ones.
+  pigeonhole_in_range(rows, row => row.true_source(saved_source), 0, rows.size)
+
+  if saved_source is some(at) and 0 <= at < trips.size {
+    prove any row in rows {
+      row.true_source(saved_source) == at and row.trip == trips[at]
+    }
+  }
+}
+
+pub proof fn first_row_is_cheapest(rows: [Row], trips: [Trip], saved_source: Int?) {
+  require is_layered(rows), has_each_once(rows, trips, saved_source)
   claim every trip in trips { rows[0].trip.price <= trip.price }
 
-  // Each of the old rows is among the new ones.
-  pigeonhole_in_range(rows, row => row.true_source(saved), 0, rows.size)
-
-  if saved is some(at) and 0 <= at < trips.size {
-    prove any row in rows { row.true_source(saved) == at and row.trip == trips[at] }
-  }
+  pigeonhole_in_range(rows, row => row.true_source(saved_source), 0, rows.size)
 }

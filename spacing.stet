@@ -24,13 +24,13 @@ pub spec fn are_positions(positions: [Int], size: Int) -> Bool {
 }
 
 // True if `next` is the earliest of the trips that are farthest from those picked before it. One of
-// the first `leads` trips wins against any of the others.
+// the first `lead_count` trips wins against any of the others.
 pub spec fn is_farthest(
   next: Int,
   before: [Int],
   trips: [Trip],
   ranges: Ranges,
-  leads: Int,
+  lead_count: Int,
 ) -> Bool {
   require 0 <= next < trips.size, every at in before { 0 <= at < trips.size }
 
@@ -38,8 +38,8 @@ pub spec fn is_farthest(
   not before.has(next) and every other in 0..trips.size {
     farther_by = ranges.to_page(trips[next], page) - ranges.to_page(trips[other], page)
     before.has(other)
-      or if (next < leads) != (other < leads) {
-        next < leads
+      or if (next < lead_count) != (other < lead_count) {
+        next < lead_count
       } else {
         farther_by > 0 or (farther_by == 0 and next <= other)
       }
@@ -48,19 +48,26 @@ pub spec fn is_farthest(
 
 // Says which `wanted` trips to show. Those at the `given` positions are shown in any case, and each
 // of the others is the one that's farthest from its nearest neighbor among those picked before it.
-// The earlier trip wins a tie. While any of the first `leads` trips is left, only those compete.
-pub fn pick(trips: [Trip], ranges: Ranges, given: [Int], wanted: Int, leads: Int = 0) -> Picks {
-  require 1 <= given.size <= wanted <= trips.size, 0 <= leads <= trips.size
+// The earlier trip wins a tie. While any of the first `lead_count` trips is left, only those
+// compete.
+pub fn pick(
+  trips: [Trip],
+  ranges: Ranges,
+  given: [Int],
+  wanted: Int,
+  lead_count: Int = 0,
+) -> Picks {
+  require 1 <= given.size <= wanted <= trips.size, 0 <= lead_count <= trips.size
   proved require are_positions(given, trips.size), ranges.are_those_of(trips)
   claim result.are_complete(trips.size, given, wanted)
   claim every turn in given.size..wanted {
-    is_farthest(result.order[turn], result.order[..turn], trips, ranges, leads)
+    is_farthest(result.order[turn], result.order[..turn], trips, ranges, lead_count)
   }
 
   if ranges.fit_an_int() {
-    pick_farthest(trips, Ruler<Int>.new(ranges), given, wanted, leads)
+    pick_farthest(trips, Ruler<Int>.new(ranges), given, wanted, lead_count)
   } else {
-    pick_farthest(trips, Ruler<Wide>.new(ranges), given, wanted, leads)
+    pick_farthest(trips, Ruler<Wide>.new(ranges), given, wanted, lead_count)
   }
 }
 
@@ -69,9 +76,9 @@ fn pick_farthest<L: Length>(
   ruler: Ruler<L>,
   given: [Int],
   wanted: Int,
-  leads: Int,
+  lead_count: Int,
 ) -> Picks {
-  require 1 <= given.size <= wanted <= trips.size, 0 <= leads <= trips.size
+  require 1 <= given.size <= wanted <= trips.size, 0 <= lead_count <= trips.size
   proved require are_positions(given, trips.size)
   proved require every a in trips {
     every b in trips { ruler.ranges.span(a, b) }
@@ -79,7 +86,7 @@ fn pick_farthest<L: Length>(
 
   claim result.are_complete(trips.size, given, wanted)
   claim every turn in given.size..wanted {
-    is_farthest(result.order[turn], result.order[..turn], trips, ruler.ranges, leads)
+    is_farthest(result.order[turn], result.order[..turn], trips, ruler.ranges, lead_count)
   }
 
   // Whole layers may be given, and it would take quadratic time to keep their distances. If the
@@ -98,7 +105,7 @@ fn pick_farthest<L: Length>(
 
     // Each of the others was the farthest in its turn.
     invariant every each in given.size..turn {
-      is_farthest(order[each], order[..each], trips, ruler.ranges, leads)
+      is_farthest(order[each], order[..each], trips, ruler.ranges, lead_count)
     }
 
     // The distances are up to date.
@@ -108,17 +115,17 @@ fn pick_farthest<L: Length>(
 
     next = if turn < given.size {
       given[turn]
-    } else if is_picked[..leads].has(false) {
-      farthest(to_nearest_pick[..leads], is_picked[..leads])
+    } else if is_picked[..lead_count].has(false) {
+      farthest(to_nearest_pick[..lead_count], is_picked[..lead_count])
     } else {
       farthest(to_nearest_pick, is_picked)
     }
 
     prove not is_picked[next]
-    prove if turn >= given.size { is_farthest(next, order, trips, ruler.ranges, leads) } by {
+    prove if turn >= given.size { is_farthest(next, order, trips, ruler.ranges, lead_count) } by {
       prove every other in 0..trips.size { is_picked[other] or other >= skipped }
-      spec rivals = if next < leads { leads } else { trips.size }
-      prove (next < leads) == is_picked[..leads].has(false)
+      spec rivals = if next < lead_count { lead_count } else { trips.size }
+      prove (next < lead_count) == is_picked[..lead_count].has(false)
       prove every other in skipped..rivals {
         farther_by = to_nearest_pick[next].value() - to_nearest_pick[other].value()
         order.has(other) or farther_by > 0 or (farther_by == 0 and next <= other)

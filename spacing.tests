@@ -1,8 +1,8 @@
 import random
 import ./model { Sample, is_well_spaced, trip_of, trips_of }
 
-fn picks(trips: [Trip], given: [Int], wanted: Int, leads: Int = 0) -> List<Int> {
-  is_picked = pick(trips, Ranges.of(trips), given, wanted, leads).is_picked
+fn picks(trips: [Trip], given: [Int], wanted: Int, lead_count: Int = 0) -> List<Int> {
+  is_picked = pick(trips, Ranges.of(trips), given, wanted, lead_count).is_picked
   List.filled_by(trips.size, at => at).filter(at => is_picked[at])
 }
 
@@ -64,9 +64,9 @@ test "the given trips may be anywhere, in any order" {
 
 test "the leads are picked first, and the others keep away from all of them" {
   trips = [0, 1, 6, 10, 7, 3].map(price => trip_of(price, 0, 0, 0))
-  expect picks(trips, [0], 2, leads: 3) == [0, 2]
-  expect picks(trips, [0], 3, leads: 3) == [0, 1, 2]
-  expect picks(trips, [0], 5, leads: 3) == [0, 1, 2, 3, 5]
+  expect picks(trips, [0], 2, lead_count: 3) == [0, 2]
+  expect picks(trips, [0], 3, lead_count: 3) == [0, 1, 2]
+  expect picks(trips, [0], 5, lead_count: 3) == [0, 1, 2, 3, 5]
 }
 
 test "equal trips fill the page when there's nothing else" {

@@ -17,38 +17,43 @@ pub fn find(rows: [Row], lead_count: Int, margins: Margins) -> List<Int> {
   claim has_right_stand_ins(rows, lead_count, margins, result)
 
   // The leads on the page come first, but the page mustn't affect the choice.
-  var leads = List.filled_by(lead_count, at => Lead { trip: rows[at].trip, position: at })
-  leads.sort_by(lead => lead.trip.sort_key())
-  prove every lead in leads {
+  var candidates = List.filled_by(lead_count, at => Lead { trip: rows[at].trip, position: at })
+  candidates.sort_by(lead => lead.trip.sort_key())
+  prove every lead in candidates {
     0 <= lead.position < lead_count and lead.trip == rows[lead.position].trip
   }
 
-  prove every at in 0..lead_count { leads.has(Lead { trip: rows[at].trip, position: at }) }
+  prove every at in 0..lead_count { candidates.has(Lead { trip: rows[at].trip, position: at }) }
 
   List.filled_by(rows.size, at => {
-    if at < lead_count { at } else { leads[choose(leads, rows[at].trip, margins)].position }
+    if at < lead_count {
+      at
+    } else {
+      candidates[choose(candidates, rows[at].trip, margins)].position
+    }
   })
 }
 
 // Returns the index of the first lead that equals or beats the trip, or else of the first that can
 // stand in for it.
-fn choose(leads: [Lead], trip: Trip, margins: Margins) -> Int {
-  proved require not margins.has_negative(), any lead in leads { margins.allow(lead.trip, trip) }
-  claim 0 <= result < leads.size and margins.allow(leads[result].trip, trip)
-  claim if leads[result].trip.equals_or_beats(trip) {
-    every at in 0..result { not leads[at].trip.equals_or_beats(trip) }
+fn choose(candidates: [Lead], trip: Trip, margins: Margins) -> Int {
+  proved require not margins.has_negative(),
+    any lead in candidates { margins.allow(lead.trip, trip) }
+  claim 0 <= result < candidates.size and margins.allow(candidates[result].trip, trip)
+  claim if candidates[result].trip.equals_or_beats(trip) {
+    every at in 0..result { not candidates[at].trip.equals_or_beats(trip) }
   } else {
-    every at, lead in leads {
+    every at, lead in candidates {
       not lead.trip.equals_or_beats(trip) and (at >= result or not margins.allow(lead.trip, trip))
     }
   }
 
   worst = margins.worst_stand_in(trip)
-  first = leads.find_where(lead => lead.trip.equals_or_beats(worst)) else never
+  first = candidates.find_where(lead => lead.trip.equals_or_beats(worst)) else never
 
   // A lead that equals or beats the trip can stand in for it too, so it can't be an earlier one.
-  for at in first..leads.size {
-    if leads[at].trip.equals_or_beats(trip) { return at }
+  for at in first..candidates.size {
+    if candidates[at].trip.equals_or_beats(trip) { return at }
   }
 
   first

@@ -150,16 +150,20 @@ export fn arrange(
     spec with_leads_first = rows
     first_page.bring_forward(edit rows, page_size, lead_count)
     proof lead_rules.leads_stay_right(with_leads_first, rows, lead_count, given)
-    proof lead_rules.right_leads_do_no_harm(rows, lead_count, given)
+    proof lead_rules.right_leads_stand_in_for_every_row(rows, lead_count, given)
+    proof lead_rules.right_leads_are_first_copies(rows, lead_count, given)
     found = stand_ins.find(rows, lead_count, given)
   } else {
     first_page.bring_forward(edit rows, page_size)
   }
 
-  proof page_rules.right_page_does_no_harm(rows, page_size, lead_count)
+  proof page_rules.right_page_has_equals_in_order_and_no_needless_repeat(
+    rows, page_size, lead_count,
+  )
   proof page_rules.right_page_has_the_best(rows, page_size, lead_count)
   proof page_rules.right_page_has_the_saved(rows, page_size, lead_count)
   proof rules.no_row_is_lost(rows, trips, saved_source)
+  proof rules.first_row_is_cheapest(rows, trips, saved_source)
 
   (sources, saved_position) = true_sources(rows, saved_source)
   layers = rows.map(row => row.layer)

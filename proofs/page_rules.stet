@@ -1,28 +1,33 @@
-// Shows that a page which is picked by the rules does no harm.
+// Shows that a page which is picked by the rules has what the traveler's five rules ask for.
 
 part of page_rules
 
-pub proof fn right_page_does_no_harm(rows: [Row], page_size: Int, leads: Int) {
+pub proof fn right_page_has_equals_in_order_and_no_needless_repeat(
+  rows: [Row],
+  page_size: Int,
+  lead_count: Int,
+) {
   require page_size >= 1,
-    0 <= leads <= rows.size,
+    0 <= lead_count <= rows.size,
     is_layered(rows),
     rows.all_distinct(row => row.source)
-  require has_right_page(rows, page_size, leads), has_each_group_in_order(rows, page_size, leads)
-  require are_first_copies(rows[..leads], rows)
+  require has_right_page(rows, page_size, lead_count),
+    has_each_group_in_order(rows, page_size, lead_count)
+  require are_first_copies(rows[..lead_count], rows)
   claim has_equal_trips_in_order(rows) and has_no_needless_repeat(rows, page_size)
 
   if rows.size > page_size {
     prove every ranges: Ranges {
       every picks: List<Row> {
         every keeps_saved: Bool {
-          if explains_page(rows, page_size, rows[..leads], ranges, picks, keeps_saved) {
+          if explains_page(rows, page_size, rows[..lead_count], ranges, picks, keeps_saved) {
             has_equal_trips_in_order(rows) and has_no_needless_repeat(rows, page_size)
           }
         }
       }
     } by {
-      picks_keep_equal_trips_in_order(rows, page_size, leads, ranges, picks, keeps_saved)
-      picks_make_no_needless_repeat(rows, page_size, rows[..leads], ranges, picks, keeps_saved)
+      picks_keep_equal_trips_in_order(rows, page_size, lead_count, ranges, picks, keeps_saved)
+      picks_make_no_needless_repeat(rows, page_size, rows[..lead_count], ranges, picks, keeps_saved)
     }
   }
 }
@@ -30,7 +35,7 @@ pub proof fn right_page_does_no_harm(rows: [Row], page_size: Int, leads: Int) {
 proof fn picks_keep_equal_trips_in_order(
   rows: [Row],
   page_size: Int,
-  leads: Int,
+  lead_count: Int,
   ranges: Ranges,
   picks: [Row],
   keeps_saved: Bool,
@@ -42,15 +47,17 @@ proof fn picks_keep_equal_trips_in_order(
     }
   }
 
-  require 0 <= leads <= rows.size, are_first_copies(rows[..leads], rows)
-  require explains_page(rows, page_size, rows[..leads], ranges, picks, keeps_saved)
-  require has_each_group_in_order(rows, page_size, leads)
+  require 0 <= lead_count <= rows.size, are_first_copies(rows[..lead_count], rows)
+  require explains_page(rows, page_size, rows[..lead_count], ranges, picks, keeps_saved)
+  require has_each_group_in_order(rows, page_size, lead_count)
   claim has_equal_trips_in_order(rows)
 
   prove every j in page_size..rows.size { not picks.has(rows[j]) }
   prove every a in rows {
     every b in rows {
-      if a.trip == b.trip and a.source < b.source { rank(a, rows) <= rank(b, rows) }
+      if a.trip == b.trip and a.source < b.source {
+        reason_to_keep(a, rows) <= reason_to_keep(b, rows)
+      }
     }
   }
 
@@ -64,7 +71,7 @@ proof fn picks_keep_equal_trips_in_order(
 proof fn picks_make_no_needless_repeat(
   rows: [Row],
   page_size: Int,
-  leads: [Row],
+  lead_rows: [Row],
   ranges: Ranges,
   picks: [Row],
   keeps_saved: Bool,
@@ -77,8 +84,8 @@ proof fn picks_make_no_needless_repeat(
     }
   }
 
-  require explains_page(rows, page_size, leads, ranges, picks, keeps_saved),
-    are_first_copies(leads, rows)
+  require explains_page(rows, page_size, lead_rows, ranges, picks, keeps_saved),
+    are_first_copies(lead_rows, rows)
   claim has_no_needless_repeat(rows, page_size)
 
   prove every at in page_size..rows.size { not picks.has(rows[at]) }
@@ -92,9 +99,17 @@ proof fn picks_make_no_needless_repeat(
     }
   } by {
     shown = picks[..turn].map(row => row.trip)
-    prove is_best_left(pick, picks[..turn], rows, leads, rows[page_size].layer, ranges, keeps_saved)
+    prove is_best_left(
+      pick,
+      picks[..turn],
+      rows,
+      lead_rows,
+      rows[page_size].layer,
+      ranges,
+      keeps_saved,
+    )
     kept_rules.later_copy_is_not_kept(first, pick, rows)
-    prove not leads.has(pick)
+    prove not lead_rows.has(pick)
     prove picks[..turn].has(first)
     ranges.zero_means_shown(pick.trip, shown)
     ranges.zero_means_shown(rows[at].trip, shown)
@@ -102,25 +117,32 @@ proof fn picks_make_no_needless_repeat(
   }
 }
 
-pub proof fn right_page_has_the_best(rows: [Row], page_size: Int, leads: Int) {
+pub proof fn right_page_has_the_best(rows: [Row], page_size: Int, lead_count: Int) {
   require page_size >= 1,
-    0 <= leads <= rows.size,
+    0 <= lead_count <= rows.size,
     is_layered(rows),
     rows.all_distinct(row => row.source)
-  require has_right_page(rows, page_size, leads)
+  require has_right_page(rows, page_size, lead_count)
   claim has_best_on_each_count(rows, page_size) and has_as_many_best_as_fit(rows, page_size)
 
   if rows.size > page_size {
     prove every ranges: Ranges {
       every picks: List<Row> {
         every keeps_saved: Bool {
-          if explains_page(rows, page_size, rows[..leads], ranges, picks, keeps_saved) {
+          if explains_page(rows, page_size, rows[..lead_count], ranges, picks, keeps_saved) {
             has_as_many_best_as_fit(rows, page_size)
           }
         }
       }
     } by {
-      picks_have_as_many_best_as_fit(rows, page_size, rows[..leads], ranges, picks, keeps_saved)
+      picks_have_as_many_best_as_fit(
+        rows,
+        page_size,
+        rows[..lead_count],
+        ranges,
+        picks,
+        keeps_saved,
+      )
     }
   }
 
@@ -137,35 +159,37 @@ pub proof fn right_page_has_the_best(rows: [Row], page_size: Int, leads: Int) {
 proof fn picks_have_as_many_best_as_fit(
   rows: [Row],
   page_size: Int,
-  leads: [Row],
+  lead_rows: [Row],
   ranges: Ranges,
   picks: [Row],
   keeps_saved: Bool,
 ) {
   require 1 <= page_size < rows.size, is_layered(rows), rows.all_distinct(row => row.source)
-  require explains_page(rows, page_size, leads, ranges, picks, keeps_saved)
+  require explains_page(rows, page_size, lead_rows, ranges, picks, keeps_saved)
   claim has_as_many_best_as_fit(rows, page_size)
 
   prove every at in page_size..rows.size { not picks.has(rows[at]) }
   prove every at in page_size..rows.size {
     every turn in 0..page_size {
-      if rank(rows[at], rows) < saved_rank { rank(picks[turn], rows) < rank(rows[at], rows) }
+      if reason_to_keep(rows[at], rows) < saved_reason {
+        reason_to_keep(picks[turn], rows) < reason_to_keep(rows[at], rows)
+      }
     }
   } by {
     if rows[at].layer > 0 { kept_rules.beaten_row_is_not_best(rows[at], rows) }
     prove rows[page_size].layer == 0
-    prove is_best_left(picks[turn], picks[..turn], rows, leads, 0, ranges, keeps_saved)
+    prove is_best_left(picks[turn], picks[..turn], rows, lead_rows, 0, ranges, keeps_saved)
     prove not picks[..turn].has(rows[at])
-    prove rank(picks[turn], rows) != rank(rows[at], rows)
+    prove reason_to_keep(picks[turn], rows) != reason_to_keep(rows[at], rows)
   }
 }
 
-pub proof fn right_page_has_the_saved(rows: [Row], page_size: Int, leads: Int) {
+pub proof fn right_page_has_the_saved(rows: [Row], page_size: Int, lead_count: Int) {
   require page_size >= 1,
-    0 <= leads <= rows.size,
+    0 <= lead_count <= rows.size,
     is_layered(rows),
     rows.all_distinct(row => row.source)
-  require has_right_page(rows, page_size, leads)
+  require has_right_page(rows, page_size, lead_count)
   claim every at, row in rows {
     if row.is_saved() { has_place_for(at, rows, page_size) }
   }
@@ -174,14 +198,14 @@ pub proof fn right_page_has_the_saved(rows: [Row], page_size: Int, leads: Int) {
     prove every ranges: Ranges {
       every picks: List<Row> {
         every keeps_saved: Bool {
-          if explains_page(rows, page_size, rows[..leads], ranges, picks, keeps_saved)
+          if explains_page(rows, page_size, rows[..lead_count], ranges, picks, keeps_saved)
               and (keeps_saved or not passes_over_saved(picks, rows, page_size)) {
             has_place_for(at, rows, page_size)
           }
         }
       }
     } by {
-      picks_have_the_saved(at, rows, page_size, rows[..leads], ranges, picks, keeps_saved)
+      picks_have_the_saved(at, rows, page_size, rows[..lead_count], ranges, picks, keeps_saved)
     }
   }
 }
@@ -190,27 +214,27 @@ proof fn picks_have_the_saved(
   at: Int,
   rows: [Row],
   page_size: Int,
-  leads: [Row],
+  lead_rows: [Row],
   ranges: Ranges,
   picks: [Row],
   keeps_saved: Bool,
 ) {
   require 1 <= page_size < rows.size, is_layered(rows), rows.all_distinct(row => row.source)
   require 0 <= at < rows.size, rows[at].is_saved()
-  require explains_page(rows, page_size, leads, ranges, picks, keeps_saved)
+  require explains_page(rows, page_size, lead_rows, ranges, picks, keeps_saved)
   require keeps_saved or not passes_over_saved(picks, rows, page_size)
   claim has_place_for(at, rows, page_size)
 
   if at >= page_size {
     prove not picks.has(rows[at])
     prove every turn, pick in picks {
-      pick.layer < rows[at].layer or rank(pick, rows) < saved_rank
+      pick.layer < rows[at].layer or reason_to_keep(pick, rows) < saved_reason
     } by {
       prove is_best_left(
         pick,
         picks[..turn],
         rows,
-        leads,
+        lead_rows,
         rows[page_size].layer,
         ranges,
         keeps_saved,
@@ -226,6 +250,6 @@ proof fn best_row_is_shown(count: Int, rows: [Row], page_size: Int) {
   claim every hidden in rows[page_size..] { not is_best_on(count, hidden, rows) }
 
   if any hidden in rows[page_size..] { is_best_on(count, hidden, rows) } {
-    pigeonhole_in_range(rows[..count + 1], row => rank(row, rows), 0, count)
+    pigeonhole_in_range(rows[..count + 1], row => reason_to_keep(row, rows), 0, count)
   }
 }

@@ -40,7 +40,7 @@ type Arrangement struct {
 	Sources []int
 	// Layers is each row's layer. Nothing beats a trip in layer 0.
 	Layers []int
-	// Shown is how many of the leading rows make the first page. It is the page size, unless there
+	// Shown is how many of the first rows make the first page. It is the page size, unless there
 	// are fewer rows than that.
 	Shown int
 }
