@@ -21,15 +21,15 @@ pub spec fn has_right_leads(rows: [Row], lead_count: Int, margins: Margins) -> B
   }
 }
 
-// True if the rows are as `into_layers` leaves them, but for any leads of layer 0 that have
-// moved to the front. If there are any, they include each row of layer 0 that has a kept place.
+// True if the rows are as `into_layers` leaves them, but for the leads, which have moved to the
+// front of layer 0. They include each row of that layer that has a reason to be kept.
 pub spec fn has_leads_in_front(rows: [Row], lead_count: Int) -> Bool {
-  0 <= lead_count <= rows.size
+  min(1, rows.size) <= lead_count <= rows.size
     and has_each_group_in_order(rows, 0, lead_count)
     and every at in 0..lead_count { rows[at].layer == 0 }
-    and (lead_count == 0 or every at in lead_count..rows.size {
+    and every at in lead_count..rows.size {
       rows[at].layer > 0 or reason_to_keep(rows[at], rows) == not_kept
-    })
+    }
 }
 
 pub spec fn has_right_stand_ins(
