@@ -190,7 +190,8 @@ fn true_sources(rows: [Row], saved_source: Int?) -> (List<Int>, Int?) {
   claim is_new_position(result.1, saved_source, result.0)
   claim if result.1 is some(at) { rows[at].is_saved() }
 
-  var sources = rows.map(row => row.source)
+  // Without its type, this would be a list of Sources, and would be copied on the way out.
+  var sources: List<Int> = rows.map(row => row.source)
   source = saved_source else return (sources, none)
   position = rows.find_where(row => row.is_saved()) else never
   sources[position] = source
