@@ -157,7 +157,7 @@ fn plain_page(
   page
 }
 
-// Returns the trips' positions in the order that NOTES.md asks for.
+// Returns the trips' positions in the order that README.md and NOTES.md ask for.
 pub fn plain_order(
   trips: [Trip],
   page_size: Int,

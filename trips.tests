@@ -407,6 +407,10 @@ test "the saved trip has a place, and uses just one if it's the best on a count"
   expect answer(nine_unbeaten, 5, saved_source: 1) == "0 4 2 1 3 | 5 8 6 7; saved at 3"
 }
 
+test "the saved trip has the place that README.md shows" {
+  expect answer(nine_with_one_beaten, 5, saved_source: 8) == "0 4 2 8 1 | 5 6 3 7; saved at 3"
+}
+
 test "a saved trip that would miss the page has a place kept for it" {
   expect answer(six_trips, 4, saved_source: 3) == "0 1 3 5 | 2 4; saved at 2"
   expect answer(six_trips, 4, saved_source: 4) == "0 2 4 5 | 1 3; saved at 2"
