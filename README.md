@@ -201,14 +201,18 @@ nothing saved. The one exception is when saving makes it a lead, and neither it 
 one.
 
 ## Speed
-A page of 20 takes about 0.15 ms from 1,000 trips, 2 ms from 10,000 and 25 ms from 100,000, with
-scratch memory in proportion to the number of trips. To time it yourself, run `go test -bench .` in
-hosts/go, since some machines take twice as long. With margins and a few dozen leads, a usual search
-takes about 1.2 times as long, and any of up to 100,000 trips takes at most about twice as long, or
-0.2 ms more for each 1,000 trips if that's more. Saving a trip adds little to a usual search. But if
-it needs its kept place then the page is picked twice, which can double the time for a large page.
+A page of 20 takes about 0.15 ms from 1,000 trips, 2 ms from 10,000 and 25 ms from 100,000. To time
+it yourself, run `go test -bench .` in hosts/go, since some machines take twice as long. With
+margins and a few dozen leads, a usual search takes about 1.2 times as long, and any of up to
+100,000 trips takes at most about twice as long, or 0.2 ms more for each 1,000 trips if that's more.
+Saving a trip adds little to a usual search. But if it needs its kept place then the page is picked
+twice, which can double the time for a large page.
 
-There's no limit on size, and these are the slower cases that we know of:
+A call needs about 130 to 300 bytes for each trip, beyond the columns. Most of that is outside Go's
+heap, so `GOMEMLIMIT` doesn't count it.
+
+There's no limit on the size of a search or a page, and **a call can't be canceled, so a service
+that takes the page size from a request should cap it.** These are the slower cases that we know of:
 - A page costs its size times that of the layer it's picked from: 0.1 s for 5,000 from 10,000, and
   several seconds for 25,000 from 50,000. The picking takes about five times as long if the four
   counts' ranges multiply to 2^61 or more. If whole layers fill the page exactly, nothing is picked,
@@ -218,8 +222,9 @@ There's no limit on size, and these are the slower cases that we know of:
 - A huge layer in which duration trades against departure gap, as in the trips (i, n - i, 0, i),
   takes 3 ms for 10,000, 0.1 s for 100,000 and about 5 s for a million.
 - With margins, the stand-ins cost up to the number of leads times the number of other rows. If half
-  of the trips are leads, that's 15 ms for 10,000 and 2 s for 100,000. The two cases above can also
-  take twice as long.
+  of the trips are leads, that's 15 ms for 10,000 and 2 s for 100,000, and it can be four times as
+  long, or more, if the trips are shuffled. With margins, the two cases above can also take twice as
+  long.
 
 ## What's proved, and what's tested
 All four Go calls go through one Stet function, `arrange` in trips.stet. The proofs are of that
