@@ -103,11 +103,9 @@ fn given_rows(rows: [Row], pool: Pool) -> List<Int> {
   }
 
   var best = kept.best_on_each_count(rows[..pool.contenders])
-  spec all = best
   proof best_rows_keep_their_reasons(best, rows, pool)
   proof best_rows_start_right(best, rows, pool)
   best.truncate(pool.page_size)
-  prove best == all[..min(all.size, pool.page_size)]
   best
 }
 
@@ -121,7 +119,6 @@ fn pick_page(rows: [Row], pool: Pool, take given: List<Int>) -> Picks {
   claim any unaided: List<Row> { are_final(result, unaided, rows, pool) }
 
   first = pool.pick_after(given)
-  spec unaided = first.order.map(at => rows[at])
   proof picks_are_right(first, given, rows, pool, false)
 
   if rows[..pool.end].find_where(row => row.is_saved()) is some(at) and not first.is_picked[at] {
@@ -129,11 +126,9 @@ fn pick_page(rows: [Row], pool: Pool, take given: List<Int>) -> Picks {
     if given.size < pool.page_size { given.push(at) }
     second = pool.pick_after(given)
     proof picks_are_right(second, given, rows, pool, true)
-    prove are_final(second, unaided, rows, pool)
     return second
   }
 
-  prove are_final(first, unaided, rows, pool)
   first
 }
 

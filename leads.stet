@@ -72,8 +72,9 @@ fn mark_leads(unbeaten: [Row], margins: Margins) -> List<Bool> {
 
     is_needed = best.has(at) or row.is_saved() or not frontier.covers(worst)
 
-    // A row with a kept place is the first of its equals, so no earlier lead covers it.
+    // No earlier lead equals or beats a row that's needed.
     prove if is_needed { not frontier.reaches(row.trip) } by {
+      // A row with a kept place is the first of its equals.
       prove every i in 0..at {
         if unbeaten[i].trip == row.trip { reason_to_keep(row, unbeaten) == not_kept }
       } by {

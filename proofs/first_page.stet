@@ -238,7 +238,6 @@ proof fn picks_fill_the_page(picks: Picks, given: [Int], pool: Pool) {
   claim pool.is_filled_by(picks)
 
   prove every at in 0..pool.start { picks.is_picked[at] }
-  prove picks.is_picked[..pool.start].count(each => each) == pool.start
 }
 
 proof fn farthest_row_is_best(
@@ -363,7 +362,6 @@ proof fn final_picks_make_right_page(before: [Row], after: [Row], pool: Pool, pi
     picks_survive_the_move(unaided, before, after, pool, false)
     picks_survive_the_move(page, before, after, pool, keeps_saved)
     prove passes_over_saved(unaided, after, page_size) == keeps_saved
-    prove explains_page(after, page_size, after[..pool.lead_count], pool.ranges, page, keeps_saved)
   }
 }
 

@@ -17,6 +17,7 @@ pub proof fn right_leads_are_first_copies(rows: [Row], lead_count: Int, margins:
   require is_layered(rows), has_right_leads(rows, lead_count, margins), not margins.has_negative()
   claim are_first_copies(rows[..lead_count], rows)
 
+  // A later copy has no kept place, and whatever stands in for the first copy stands in for it.
   prove every at in 0..lead_count {
     every other in rows {
       if other.trip == rows[at].trip { rows[at].source <= other.source }
