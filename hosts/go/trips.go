@@ -131,7 +131,7 @@ func ArrangeWithMargins(
 // for it after those for the best on each count. savedSource is that trip's position before the
 // call. It counts as the first of any trips that equal it. If another trip beats it, it only has a
 // place if the page reaches its layer. A call succeeds whether or not the trip has a place.
-func ArrangeWithSaved(columns Columns, pageSize int, savedSource int) (ArrangementWithSaved, error) {
+func ArrangeWithSaved(columns Columns, pageSize, savedSource int) (ArrangementWithSaved, error) {
 	arranged, err := arrange(columns, pageSize, nil, &savedSource)
 	return ArrangementWithSaved{Arrangement: arranged.Arrangement, Saved: arranged.Saved}, err
 }
