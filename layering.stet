@@ -1,7 +1,6 @@
 // Sorts trips into layers. Layer 0 has the trips that nothing beats, layer 1 has those that only
 // layer 0 beats, and so on.
 
-import hint
 import ./frontier { Frontier }
 import ./trip { Trip }
 
@@ -70,9 +69,6 @@ pub fn into_layers(trips: [Trip], saved_source: Int? = none) -> List<Row> {
   claim has_each_once(result, trips, saved_source)
   claim is_layered(result)
   claim has_each_layer_in_order(result)
-
-  // Inside its one caller, these loops take more instructions.
-  hint.no_inline()
 
   var rows = List.filled_by(trips.size, source => Row { trip: trips[source], source, layer: 0 })
   if saved_source is some(at) {
